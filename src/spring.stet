@@ -1,0 +1,56 @@
+// The mechanics of a round-wire compression spring with closed, ground ends, in inches and lbf.
+import math { pi }
+import extra/dual { Dual }
+import ./units { Inches, Length }
+
+// Each closed, ground end adds one coil that doesn't flex.
+pub const end_quarter_turns = 8
+
+pub type Coils = Decimal(2)
+
+// A quarter of a length needs two more places to be exact.
+pub type SolidHeight = Decimal(8)
+
+pub data Spring {
+  wire_diameter: Length,
+  mean_diameter: Inches,
+  quarter_turns: Int,  // of the active coils
+}
+
+// This takes floats or dual numbers, so the rate and both of its slopes come from one formula.
+pub fn rate_formula<T: Float>(wire: T, mean: T, active_coils: F64, shear_modulus: F64) -> T {
+  shear_modulus * (wire * wire * wire * wire) / (8.0 * active_coils * (mean * mean * mean))
+}
+
+// Wahl's correction for the curvature of the wire and for direct shear.
+pub fn wahl_factor(index: F64) -> F64 { (4.0 * index - 1.0) / (4.0 * index - 4.0) + 0.615 / index }
+
+pub fn Spring.active_coils(self) -> Coils { Coils.units(25 * @quarter_turns) }
+
+pub fn Spring.total_coils(self) -> Coils { Coils.units(25 * (@quarter_turns + end_quarter_turns)) }
+
+pub fn Spring.solid_height(self) -> SolidHeight {
+  SolidHeight.units(@total_coils().units * @wire_diameter.units)
+}
+
+pub fn Spring.outside_diameter(self) -> Inches { @mean_diameter + @wire_diameter }
+
+pub fn Spring.index(self) -> F64 { F64(@mean_diameter) / F64(@wire_diameter) }
+
+pub fn Spring.rate(self, shear_modulus: F64) -> F64 {
+  rate_formula(F64(@wire_diameter), F64(@mean_diameter), F64(@active_coils()), shear_modulus)
+}
+
+// Returns how far the rate moves for 0.001 in more wire diameter, at the same mean diameter.
+pub fn Spring.rate_per_thousandth(self, shear_modulus: F64) -> F64 {
+  [wire, mean] = Dual.variables([F64(@wire_diameter), F64(@mean_diameter)])
+  [per_inch_of_wire, _] = rate_formula(wire, mean, F64(@active_coils()), shear_modulus).d
+  per_inch_of_wire / 1000.0
+}
+
+// Returns the corrected shear stress when the spring is pressed down by `deflection`.
+pub fn Spring.stress(self, shear_modulus: F64, deflection: F64) -> F64 {
+  wire = F64(@wire_diameter)
+  force = @rate(shear_modulus) * deflection
+  wahl_factor(@index()) * (8.0 * force * F64(@mean_diameter) / (pi * (wire * wire * wire)))
+}
