@@ -1,0 +1,46 @@
+import ./helpers { everyday, is_close }
+
+fn tuned_diameter(rate: F64, wire: Length) -> Inches? {
+  tune(Request { ..everyday, rate }, wire, 40)?.mean_diameter
+}
+
+expect tuned_diameter(14.375, 0.1) == 1
+expect tuned_diameter(20.0, 0.1) == 0.8958
+
+test "a rate that's out of reach gives the nearest allowed index" {
+  expect tuned_diameter(1e15, 0.1) == 0.4
+  expect tuned_diameter(1e-15, 0.1) == 1.2
+}
+
+test "rounding the diameter doesn't take the index out of its range" {
+  expect tuned_diameter(1e15, 0.03937) == 0.1575
+  expect tuned_diameter(1e-15, 0.03933) == 0.4719
+}
+
+test "the finest and the thickest wire" {
+  expect tuned_diameter(20.0, 0.000008) is none
+  expect tuned_diameter(20.0, 0.000009) == 0.0001
+  expect tuned_diameter(20.0, 1_000_000) == 12_000_000
+}
+
+test "Newton's method finds the diameter that a rate came from" (wire: Length, turns: u16, at: u8) {
+  coils = F64(Int(turns) + 1) / 4.0
+  mean = F64(wire) * (4.0 + F64(at) / 32.0)
+  rate = rate_formula(F64(wire), mean, coils, everyday.shear_modulus)
+  expect is_close(ideal_mean_diameter(Request { ..everyday, rate }, F64(wire), coils), mean)
+}
+
+test "no allowed diameter comes nearer to the rate" (thousandths: u8, turns: u8, index: u8) {
+  wire = Inches.units(1000 * (Int(thousandths) + 1))
+  quarter_turns = Int(turns) + 1
+
+  // This aims at an index from 2 to about 15, so some targets are out of reach.
+  mean = F64(wire) * (2.0 + F64(index) / 19.7)
+  rate = rate_formula(F64(wire), mean, F64(quarter_turns) / 4.0, everyday.shear_modulus)
+  request = Request { ..everyday, rate }
+  tuned = tune(request, wire, quarter_turns) else panic("this wire isn't too fine")
+  for units in 4 * wire.units..=12 * wire.units by 100 {
+    other = Spring { ..tuned, mean_diameter: Inches.units(units) }
+    expect rate_miss(request, tuned) <= rate_miss(request, other)
+  }
+}
