@@ -18,7 +18,8 @@ pub data Spring {
 }
 
 // This takes floats or dual numbers, so the rate and both of its slopes come from one formula.
-pub fn rate_formula<T: Float>(wire: T, mean: T, active_coils: F64, shear_modulus: F64) -> T {
+pub fn rate_formula<T: Float>(wire: T, mean: T, quarter_turns: Int, shear_modulus: F64) -> T {
+  active_coils = F64(quarter_turns) / 4.0
   shear_modulus * (wire * wire * wire * wire) / (8.0 * active_coils * (mean * mean * mean))
 }
 
@@ -38,13 +39,13 @@ pub fn Spring.outside_diameter(self) -> Inches { @mean_diameter + @wire_diameter
 pub fn Spring.index(self) -> F64 { F64(@mean_diameter) / F64(@wire_diameter) }
 
 pub fn Spring.rate(self, shear_modulus: F64) -> F64 {
-  rate_formula(F64(@wire_diameter), F64(@mean_diameter), F64(@active_coils()), shear_modulus)
+  rate_formula(F64(@wire_diameter), F64(@mean_diameter), @quarter_turns, shear_modulus)
 }
 
 // Returns how far the rate moves for 0.001 in more wire diameter, at the same mean diameter.
 pub fn Spring.rate_per_thousandth(self, shear_modulus: F64) -> F64 {
   [wire, mean] = Dual.variables([F64(@wire_diameter), F64(@mean_diameter)])
-  [per_inch_of_wire, _] = rate_formula(wire, mean, F64(@active_coils()), shear_modulus).d
+  [per_inch_of_wire, _] = rate_formula(wire, mean, @quarter_turns, shear_modulus).d
   per_inch_of_wire / 1000.0
 }
 

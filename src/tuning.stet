@@ -27,7 +27,7 @@ pub fn tune(request: Request, wire: Length, quarter_turns: Int) -> Spring? {
   most_steps = (wire * max_index).units / diameter_step.units
   if fewest_steps > most_steps { return none }
 
-  ideal = ideal_mean_diameter(request, F64(wire), F64(quarter_turns) / 4.0)
+  ideal = ideal_mean_diameter(request, F64(wire), quarter_turns)
   steps = (ideal / F64(diameter_step)).floor().to_int_clamped(fewest_steps, most_steps)
   smaller = Spring { wire_diameter: wire, mean_diameter: diameter_step * steps, quarter_turns }
   if steps == most_steps { return smaller }
@@ -43,11 +43,11 @@ fn rate_miss(request: Request, candidate: Spring) -> F64 {
 // Solves for the mean diameter by Newton's method. The rate falls ever more slowly as the diameter
 // grows, so from the smallest index each step rises toward the answer and never overshoots it. If
 // the answer is outside the allowed indexes, this stops at or past the nearer end of them.
-fn ideal_mean_diameter(request: Request, wire: F64, active_coils: F64) -> F64 {
+fn ideal_mean_diameter(request: Request, wire: F64, quarter_turns: Int) -> F64 {
   var mean = F64(min_index) * wire
   while mean < F64(max_index) * wire {
     [dual_wire, dual_mean] = Dual.variables([wire, mean])
-    rate = rate_formula(dual_wire, dual_mean, active_coils, request.shear_modulus)
+    rate = rate_formula(dual_wire, dual_mean, quarter_turns, request.shear_modulus)
     [_, slope] = rate.d
     step = (request.rate - rate.v) / slope
     if step <= 1e-14 * mean { break }

@@ -24,10 +24,10 @@ test "the finest and the thickest wire" {
 }
 
 test "Newton's method finds the diameter that a rate came from" (wire: Length, turns: u16, at: u8) {
-  coils = F64(Int(turns) + 1) / 4.0
+  quarter_turns = Int(turns) + 1
   mean = F64(wire) * (4.0 + F64(at) / 32.0)
-  rate = rate_formula(F64(wire), mean, coils, everyday.shear_modulus)
-  expect is_close(ideal_mean_diameter(Request { ..everyday, rate }, F64(wire), coils), mean)
+  rate = rate_formula(F64(wire), mean, quarter_turns, everyday.shear_modulus)
+  expect is_close(ideal_mean_diameter(Request { ..everyday, rate }, F64(wire), quarter_turns), mean)
 }
 
 test "no allowed diameter comes nearer to the rate" (thousandths: u8, turns: u8, index: u8) {
@@ -36,7 +36,7 @@ test "no allowed diameter comes nearer to the rate" (thousandths: u8, turns: u8,
 
   // This aims at an index from 2 to about 15, so some targets are out of reach.
   mean = F64(wire) * (2.0 + F64(index) / 19.7)
-  rate = rate_formula(F64(wire), mean, F64(quarter_turns) / 4.0, everyday.shear_modulus)
+  rate = rate_formula(F64(wire), mean, quarter_turns, everyday.shear_modulus)
   request = Request { ..everyday, rate }
   tuned = tune(request, wire, quarter_turns) else panic("this wire isn't too fine")
   for units in 4 * wire.units..=12 * wire.units by 100 {

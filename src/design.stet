@@ -1,0 +1,70 @@
+// Decides whether a tuned spring passes, and how well.
+import math { pi }
+import ./request { Request }
+import ./spring { Spring }
+
+// A spring that passed, with the figures that are reported for it.
+pub data Design {
+  spring: Spring,
+  rate: F64,
+  rate_per_thousandth: F64,
+  stress: F64,  // at the working deflection
+  margin: F64,  // the share that's left of the allowable stress or of the tolerance, if that's less
+}
+
+pub type Verdict = passed(Design) | too_stiff | too_soft | overstressed
+
+pub fn judge(request: Request, candidate: Spring) -> Verdict {
+  claim (result is :passed(_)) == meets_rate_and_stress(request, candidate)
+  claim if result is :passed(design) {
+    design.spring == candidate and has_true_figures(request, design)
+  }
+
+  rate = candidate.rate(request.shear_modulus)
+  error = request.rate_error(rate)
+  if not (error.abs() <= request.tolerance) {
+    return if error > 0.0 { :too_stiff } else { :too_soft }
+  }
+
+  stress = candidate.stress(request.shear_modulus, F64(request.deflection))
+  if not (stress < request.allowable_stress) { return :overstressed }
+
+  :passed(Design {
+    spring: candidate,
+    rate,
+    rate_per_thousandth: candidate.rate_per_thousandth(request.shear_modulus),
+    stress,
+    margin: 1.0 - max(stress / request.allowable_stress, error.abs() / request.tolerance),
+  })
+}
+
+// The claims use these textbook formulas. They share no code with what they check, on purpose.
+
+pub spec fn meets_rate_and_stress(request: Request, candidate: Spring) -> Bool {
+  percent_off = 100.0 * (textbook_rate(request, candidate) - request.rate) / request.rate
+  percent_off.abs() <= request.tolerance
+    and textbook_stress(request, candidate) < request.allowable_stress
+}
+
+pub spec fn has_true_figures(request: Request, design: Design) -> Bool {
+  design.rate == textbook_rate(request, design.spring)
+    and design.stress == textbook_stress(request, design.spring)
+}
+
+// k = G d^4 / (8 n D^3)
+spec fn textbook_rate(request: Request, candidate: Spring) -> F64 {
+  wire = F64(candidate.wire_diameter)
+  mean = F64(candidate.mean_diameter)
+  coils = F64(candidate.quarter_turns) / 4.0
+  request.shear_modulus * (wire * wire * wire * wire) / (8.0 * coils * (mean * mean * mean))
+}
+
+// stress = K 8 F D / (pi d^3), where K = (4C - 1) / (4C - 4) + 0.615 / C and C = D / d
+spec fn textbook_stress(request: Request, candidate: Spring) -> F64 {
+  wire = F64(candidate.wire_diameter)
+  mean = F64(candidate.mean_diameter)
+  index = mean / wire
+  correction = (4.0 * index - 1.0) / (4.0 * index - 4.0) + 0.615 / index
+  force = textbook_rate(request, candidate) * F64(request.deflection)
+  correction * (8.0 * force * mean / (pi * (wire * wire * wire)))
+}
