@@ -20,6 +20,9 @@ pub fn judge(request: Request, candidate: Spring) -> Verdict {
     design.spring == candidate and has_true_figures(request, design)
   }
 
+  // Designs are sorted by their margins.
+  claim if result is :passed(design) { not design.margin.is_nan() }
+
   rate = candidate.rate(request.shear_modulus)
   error = request.rate_error(rate)
   if not (error.abs() <= request.tolerance) {

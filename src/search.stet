@@ -1,0 +1,79 @@
+// Tries every stocked wire with every coil count that fits, and ranks the designs that pass.
+import ./design { Design, has_true_figures, judge, meets_rate_and_stress }
+import ./request { Request }
+import ./spring { Spring, end_quarter_turns }
+import ./tuning { tune }
+import ./units { Length }
+
+// Returns the designs with the most margin first. Ties go to the thinner wire, then to fewer coils.
+pub fn ranked_designs(request: Request, stock: Set<Length>) -> List<Design> {
+  claim every found in result {
+    stock.has(found.spring.wire_diameter) and is_sound(request, found)
+  }
+
+  // Nothing that passes is overlooked.
+  claim every wire in stock { covers_every_coil_count(request, wire, result) }
+
+  // No design has more margin than one that's listed above it.
+  claim every i in 1..result.size { result[i - 1].margin >= result[i].margin }
+
+  var designs = List<Design>()
+  for wire in stock { designs.append(designs_with_wire(request, wire)) }
+  designs.sort_by(found => (-found.margin, found.spring.wire_diameter, found.spring.quarter_turns))
+  designs
+}
+
+fn designs_with_wire(request: Request, wire: Length) -> List<Design> {
+  claim every found in result {
+    found.spring.wire_diameter == wire and is_sound(request, found)
+  }
+
+  claim covers_every_coil_count(request, wire, result)
+
+  var designs = List<Design>()
+  for quarter_turns in 1..most_quarter_turns(request, wire) + 1 {
+    candidate = tune(request, wire, quarter_turns) else continue
+    if judge(request, candidate) is :passed(found) { designs.push(found) }
+  }
+
+  designs
+}
+
+// Returns the most active quarter turns that fit, which is below 1 if the wire is too thick.
+fn most_quarter_turns(request: Request, wire: Length) -> Int {
+  claim every quarter_turns: Int {
+    fits(request, wire, quarter_turns) == (quarter_turns <= result)
+  }
+
+  room = min(request.max_solid_height, request.free_length - request.deflection)
+  4 * room.units / wire.units - end_quarter_turns
+}
+
+// All that's promised of a design, apart from where its wire comes from.
+spec fn is_sound(request: Request, found: Design) -> Bool {
+  wire = found.spring.wire_diameter
+  found.spring.quarter_turns >= 1
+    and fits(request, wire, found.spring.quarter_turns)
+    and 4 * wire.units <= found.spring.mean_diameter.units <= 12 * wire.units
+    and meets_rate_and_stress(request, found.spring)
+    and has_true_figures(request, found)
+    and not found.margin.is_nan()
+}
+
+// The solid height is within its limit, and the coils don't close up before the working deflection.
+spec fn fits(request: Request, wire: Length, quarter_turns: Int) -> Bool {
+  four_solid_heights = (quarter_turns + 4 * 2) * wire.units
+  four_solid_heights <= 4 * request.max_solid_height.units
+    and four_solid_heights + 4 * request.deflection.units <= 4 * request.free_length.units
+}
+
+spec fn covers_every_coil_count(request: Request, wire: Length, designs: [Design]) -> Bool {
+  every quarter_turns: Int {
+    if quarter_turns >= 1
+        and fits(request, wire, quarter_turns)
+        and tune(request, wire, quarter_turns) is some(tuned)
+        and meets_rate_and_stress(request, tuned) {
+      any found in designs { found.spring == tuned }
+    }
+  }
+}

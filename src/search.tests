@@ -1,0 +1,118 @@
+import math { pi }
+import ./helpers { everyday, is_close }
+import ./units { Inches }
+
+fn springs(request: Request, wires: [Length]) -> List<Spring> {
+  ranked_designs(request, Set.of(wires)).map(found => found.spring)
+}
+
+expect springs(everyday, []) == []
+expect springs(everyday, [0.5, 1_000_000]) == []
+
+test "a spring that fills its pocket exactly is offered" {
+  // In floats, 10 times 0.035 is more than 0.35.
+  exact = Request { ..everyday, rate: 5.0, max_solid_height: 0.35 }
+  expect springs(exact, [0.035]).map(found => found.total_coils()).max() == 10
+  short = Request { ..exact, max_solid_height: 0.349999 }
+  expect springs(short, [0.035]).map(found => found.total_coils()).max() == 9.75
+}
+
+test "the coils don't close up before the working deflection" {
+  exact = Request { ..everyday, rate: 5.0, free_length: 1.1 }
+  expect springs(exact, [0.035]).map(found => found.total_coils()).max() == 10
+  short = Request { ..exact, free_length: 1.099999 }
+  expect springs(short, [0.035]).map(found => found.total_coils()).max() == 9.75
+}
+
+test "the order of the stock doesn't matter" {
+  expect springs(everyday, [0.08, 0.063, 0.072]).size > 50
+  expect springs(everyday, [0.08, 0.063, 0.072]) == springs(everyday, [0.063, 0.072, 0.08])
+}
+
+// A plain model, written from the spec. It counts lengths in ten-thousandths of an inch, tries
+// every mean diameter, and has its formulas in terms of the index.
+data ModelDesign { wire: Int, quarter_turns: Int, mean: Int, rate: F64, stress: F64, margin: F64 }
+
+fn model_design(request: Request, wire: Int, quarter_turns: Int) -> ModelDesign? {
+  inches = F64(wire) / 10_000.0
+  coils = F64(quarter_turns) / 4.0
+  var mean = 0, rate = F64.infinity()
+  for other in 4 * wire..=12 * wire {
+    other_rate = request.shear_modulus * inches / (8.0 * coils * (F64(other) / F64(wire)).powi(3))
+    if (other_rate - request.rate).abs() < (rate - request.rate).abs() {
+      mean = other
+      rate = other_rate
+    }
+  }
+
+  index = F64(mean) / F64(wire)
+  wahl = 1.0 + 0.75 / (index - 1.0) + 0.615 / index
+  stress =
+    wahl * request.shear_modulus * F64(request.deflection) / (pi * coils * index * index * inches)
+  stress_left = 1.0 - stress / request.allowable_stress
+  tolerance_left = 1.0 - (rate / request.rate - 1.0).abs() / (request.tolerance / 100.0)
+  if stress_left <= 0.0 or tolerance_left < 0.0 { return none }
+  ModelDesign { wire, quarter_turns, mean, rate, stress, margin: min(stress_left, tolerance_left) }
+}
+
+fn model_designs(request: Request, wires: [Int]) -> List<ModelDesign> {
+  var designs = List<ModelDesign>()
+  for wire in wires.sorted() {
+    var quarter_turns = 1
+    loop {
+      solid = Inches.units(25 * wire * (quarter_turns + 8))
+      if solid > request.max_solid_height or request.free_length - request.deflection < solid {
+        break
+      }
+
+      if model_design(request, wire, quarter_turns) is some(found) { designs.push(found) }
+      quarter_turns += 1
+    }
+  }
+
+  designs.sorted_by(found => -found.margin)
+}
+
+// Returns how many designs there are.
+fn expect_same_as_model(request: Request, wires: [Int]) -> Int {
+  expected = model_designs(request, wires)
+  actual = ranked_designs(request, Set.of(wires.map(wire => Length.units(100 * wire))))
+  expect actual.size == expected.size
+  for i, found in actual {
+    expect found.spring == Spring {
+      wire_diameter: Inches.units(100 * expected[i].wire),
+      mean_diameter: Inches.units(100 * expected[i].mean),
+      quarter_turns: expected[i].quarter_turns,
+    }
+
+    expect is_close(found.rate, expected[i].rate) and is_close(found.stress, expected[i].stress)
+    expect (found.margin - expected[i].margin).abs() < 1e-9
+  }
+
+  actual.size
+}
+
+test "an everyday request matches the model" {
+  expect expect_same_as_model(everyday, [410, 510, 625, 720, 800, 915, 1055, 1250]) > 100
+}
+
+test "generated requests match the model" (
+  wires: [u8; 2],
+  rate: u8,
+  tolerance: u8,
+  pocket: u8,
+  travel: u8,
+  stress: u8,
+) {
+  request = Request {
+    ..everyday,
+    rate: 3.1 + F64(rate) / 3.0,
+    tolerance: 0.013 + F64(tolerance) / 10.0,
+    free_length: 1,
+    max_solid_height: Inches.units(200_000 + 2500 * Int(pocket)),
+    deflection: Inches.units(100_000 + 2500 * Int(travel)),
+    allowable_stress: 40_000.0 + 500.0 * F64(stress),
+  }
+
+  _ = expect_same_as_model(request, [300 + Int(wires[0]), 560 + Int(wires[1])])
+}
