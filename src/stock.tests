@@ -1,0 +1,35 @@
+fn problem(table_text: Str) -> Text? {
+  _ = parse(table_text) catch e { return "{e}" }
+  none
+}
+
+test "a size that's listed twice counts once" {
+  expect parse("diameter\n0.08\n.0625\n0.080\n").keys() == [0.08, 0.0625]
+}
+
+test "a spreadsheet's file is read as it is" {
+  expect parse("\u{feff}Part, Diameter \r\n\"MW, 80\", 0.08 \r\n,\r\n\r\n").keys() == [0.08]
+}
+
+test "a table needs a header and a size" {
+  expect problem("") == "the table has no wire sizes"
+  expect problem("diameter\n") == "the table has no wire sizes"
+  expect problem("0.08\n0.09\n")
+    == "diameter: there's no column with this name (no field matches '0.08'), on line 2"
+}
+
+test "a bad size is refused with its line, and never skipped or rounded" {
+  expect problem("diameter\n0.08\n{each("thick", "0.0393701")}\n")
+    == "diameter: must be a number with at most 6 decimal places, on line 3"
+  expect problem("diameter\n{each("0", "-0.08", "1000000.000001")}\n")
+    == "diameter: has to be above 0 and at most 1000000, on line 2"
+  expect problem("diameter\n0,08\n")
+    == "a row has a different number of cells than the header, on line 2"
+  expect problem("part,diameter\na,\n")
+    == "diameter: is empty, but must be a number with at most 6 decimal places, on line 2"
+}
+
+test "every size that's written is read back" (first: Length, rest: List<Length>) {
+  wires = [first].list() + rest
+  expect parse("diameter\n" + wires.map(wire => "{wire}\n").join("")) == Set.of(wires)
+}
