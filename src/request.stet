@@ -1,15 +1,15 @@
 import ./units { Length, Positive }
 
-// What the designer asks for.
+// What the designer asks for, in inches, lbf and psi.
 pub data Request {
-  rate: Positive,              // the target spring rate, in lbf/in
-  tolerance: Positive,         // how far the rate may be off either way, in percent
-  free_length: Length,         // the length with no load, in inches
-  max_solid_height: Length,    // the most that it may measure when fully compressed, in inches
-  deflection: Length,          // the working deflection from the free length, in inches
-  shear_modulus: Positive,     // the material's shear modulus, in psi
-  allowable_stress: Positive,  // the material's allowable shear stress, in psi
-} where deflection < free_length, "--deflection has to be less than --free-length"
+  rate: Positive,
+  tolerance: Positive,  // on the rate, in percent either way
+  free_length: Length,
+  max_solid_height: Length,
+  deflection: Length,
+  shear_modulus: Positive,
+  allowable_stress: Positive,
+} where deflection < free_length
 
 // Returns how far `rate` is above the target, in percent. It's negative for a softer spring.
 pub fn Request.rate_error(self, rate: F64) -> F64 { 100.0 * (rate - @rate) / @rate }

@@ -1,0 +1,29 @@
+import ./design { judge }
+import ./helpers { everyday }
+import ./spring { Spring }
+
+// Returns the table's cells for one spring that passes.
+fn cells(request: Request, candidate: Spring) -> List<Text> {
+  :passed(found) = judge(request, candidate) else panic("this spring should pass")
+  columns(request, [found]).map(column => column.cells[0])
+}
+
+const sample = Spring { wire_diameter: 0.1, mean_diameter: 1, quarter_turns: 40 }
+
+test "each figure is in its own column" {
+  expect cells(Request { ..everyday, rate: 14.0 }, sample).join(" ")
+    == "1 0.100 1.000 1.100 10.00 10.00 12.00 1.200 14.38 31430 46.4% 0.575 (4.0%)"
+}
+
+test "a very soft spring's rate still has four digits" {
+  soft = Request { ..everyday, rate: 0.0014, shear_modulus: 1100.0 }
+  expect cells(soft, sample)[8] == "0.001375"
+}
+
+test "lengths line up without being rounded" {
+  expect length_column("", ["0.062500", "10.100000"]).cells == ["0.0625", "10.1000"]
+  expect length_column("", ["100.000000"]).cells == ["100.000"]
+  expect length_column("", ["0.03515625"]).cells == ["0.03515625"]
+}
+
+expect psi(99_999.9) == "99999"
