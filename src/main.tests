@@ -30,11 +30,15 @@ fn refusal(message: Str) -> CommandResult {
 const best_three = """
   49 designs pass for 20 lbf/in +/- 5%. Showing the best 3.
 
-  rank   wire    mean  outside  index  active  total  solid    rate  stress  margin      per thou
-           in      in       in          coils  coils     in  lbf/in     psi                lbf/in
-     1  0.080  0.6828   0.7628   8.54    9.25  11.25  0.900   20.00   59668   40.3%  1.000 (5.0%)
-     2  0.080  0.6890   0.7690   8.61    9.00  11.00  0.880   20.00   60142   39.9%  1.000 (5.0%)
-     3  0.080  0.6955   0.7755   8.69    8.75  10.75  0.860   20.00   60620   39.4%  1.000 (5.0%)
+  rank   wire    mean  outside  index  active  total  solid    rate  stress  at solid  margin      per thou  notes
+           in      in       in          coils  coils     in  lbf/in     psi       psi                lbf/in
+     1  0.080  0.6828   0.7628   8.54    9.25  11.25  0.900   20.00   59668     87514   40.3%  1.000 (5.0%)      F
+     2  0.080  0.6890   0.7690   8.61    9.00  11.00  0.880   20.00   60142     89812   39.9%  1.000 (5.0%)      F
+     3  0.080  0.6955   0.7755   8.69    8.75  10.75  0.860   20.00   60620     92143   39.4%  1.000 (5.0%)      F
+
+  margin: what's left of the allowable stress or the rate tolerance, whichever is less
+  per thou: how far the rate moves for each 0.001 in of wire diameter
+  F: fragile: wire that's 0.001 in off size can put the rate out of tolerance
 
   """
 

@@ -1,5 +1,6 @@
 // Lays out designs as a table.
 import unicode
+import ./caution { Caution, stress_at_solid }
 import ./design { Design }
 import ./request { Request }
 
@@ -14,6 +15,22 @@ pub fn ranking(request: Request, designs: [Design], top: Int) -> Text {
   extent = if shown.size < designs.size { "the best {shown.size}" } else { "the best first" }
   "{count} for {request.rate} lbf/in +/- {request.tolerance}%. Showing {extent}.\n\n"
     + format_columns(columns(request, shown))
+    + "\n"
+    + legend(request, shown)
+}
+
+// Explains the columns that need it, and each mark that's in the table.
+fn legend(request: Request, designs: [Design]) -> Text {
+  var text =
+    "margin: what's left of the allowable stress or the rate tolerance, whichever is less\n"
+  text.add("per thou: how far the rate moves for each 0.001 in of wire diameter\n")
+  for each in Caution.all {
+    if designs.any(found => each.applies_to(request, found)) {
+      text.add("{each.mark}: {each.meaning}\n")
+    }
+  }
+
+  text
 }
 
 fn columns(request: Request, designs: [Design]) -> List<Column> {
@@ -42,6 +59,11 @@ fn columns(request: Request, designs: [Design]) -> List<Column> {
       cells: designs.map(each => each.rate.to_fixed(rate_places)),
     },
     Column { title: "stress", unit: "psi", cells: designs.map(each => psi(each.stress)) },
+    Column {
+      title: "at solid",
+      unit: "psi",
+      cells: designs.map(each => psi(stress_at_solid(request, each))),
+    },
     Column { title: "margin", cells: designs.map(each => percent(each.margin)) },
     Column {
       title: "per thou",
@@ -51,7 +73,12 @@ fn columns(request: Request, designs: [Design]) -> List<Column> {
         "{each.rate_per_thousandth.to_fixed(rate_places + 1)} ({share})"
       }),
     },
+    Column { title: "notes", cells: designs.map(each => marks(request, each)) },
   ]
+}
+
+fn marks(request: Request, found: Design) -> Text {
+  Caution.all.filter(each => each.applies_to(request, found)).map(each => each.mark).join("")
 }
 
 // Lengths are never rounded. This only drops the last zeros that the whole column has, down to

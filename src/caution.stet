@@ -1,0 +1,31 @@
+// What a designer should know about a design, even though it passes.
+import ./design { Design }
+import ./request { Request }
+import ./spring { Spring, rate_formula }
+
+pub table Caution  | mark: Str | meaning: Str {
+  fragile          | "F"       | "fragile: wire that's 0.001 in off size can put the rate out of tolerance"
+  solid_overstress | "S"       | "reaches the allowable stress if it's pressed solid"
+  few_coils        | "C"       | "has fewer than 3 active coils, so its real rate may differ from the formula's"
+}
+
+pub fn Caution.applies_to(self, request: Request, found: Design) -> Bool {
+  match self {
+    :fragile => [-0.001, 0.001].any(off_size => misses_rate(request, found.spring, off_size))
+    :solid_overstress => stress_at_solid(request, found) >= request.allowable_stress
+    :few_coils => found.spring.active_coils() < 3
+  }
+}
+
+pub fn stress_at_solid(request: Request, found: Design) -> F64 {
+  travel = F64(request.free_length) - F64(found.spring.solid_height())
+  found.spring.stress(request.shear_modulus, travel)
+}
+
+// This uses the rate itself and not its slope, which understates what thicker wire does.
+fn misses_rate(request: Request, nominal: Spring, off_size: F64) -> Bool {
+  wire = F64(nominal.wire_diameter) + off_size
+  rate =
+    rate_formula(wire, F64(nominal.mean_diameter), nominal.quarter_turns, request.shear_modulus)
+  request.rate_error(rate).abs() > request.tolerance
+}
