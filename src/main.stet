@@ -56,7 +56,10 @@ fn main() -> u8 {
   }
 
   designs = search.ranked_designs(options.request(), wires)
-  if designs.is_empty() { return io.report(exit_no_design, "spring: no design passes") }
+  if designs.is_empty() {
+    io.print_error("spring: {report.no_design(search.count_refusals(options.request(), wires))}")
+    return exit_no_design
+  }
 
   Console.print(report.ranking(options.request(), designs, options.top).trim_end())
   0

@@ -56,10 +56,20 @@ test "a column that isn't UTF-8 is ignored like any other" with scenarios {
   })
 }
 
-test "exits with 1 if no design passes" with scenarios {
+test "says why, and exits with 1, if no design passes" with scenarios {
   with_tool(() => {
-    expect run_command("wires.csv {options_with("--allowable-stress", "1000")}")
-      == CommandResult { exit_code: 1, stderr: "spring: no design passes\n" }
+    expect run_command("wires.csv {options_with("--allowable-stress", "1000")}") == CommandResult {
+      exit_code: 1,
+      stderr: "spring: no design passes. Of the wires and coil counts that fit:\n"
+        + "  21 are too stiff at the nearest allowed diameter\n"
+        + "  65 are on rate, but overstressed\n",
+    }
+
+    expect run_command("wires.csv {options_with("--max-solid-height", "0.14")}") == CommandResult {
+      exit_code: 1,
+      stderr: "spring: no design passes: every wire is too thick for the solid height limit, "
+        + "or for the free length less the deflection\n",
+    }
   })
 }
 

@@ -1,8 +1,9 @@
-// Lays out designs as a table.
+// Lays out designs as a table, or says why there are none.
 import unicode
 import ./caution { Caution, stress_at_solid }
 import ./design { Design }
 import ./request { Request }
+import ./search { Refusals }
 
 data Column { title: Text, unit: Text = "", cells: List<Text> }
 
@@ -17,6 +18,30 @@ pub fn ranking(request: Request, designs: [Design], top: Int) -> Text {
     + format_columns(columns(request, shown))
     + "\n"
     + legend(request, shown)
+}
+
+// Says why nothing passed, so that the designer knows what to change.
+pub fn no_design(refusals: Refusals) -> Text {
+  if refusals == Refusals {} {
+    return "no design passes: every wire is too thick for the solid height limit, or for the "
+      + "free length less the deflection"
+  }
+
+  reasons = [
+    (refusals.too_stiff, "too stiff at the nearest allowed diameter"),
+    (refusals.too_soft, "too soft at the nearest allowed diameter"),
+    (refusals.overstressed, "on rate, but overstressed"),
+    (refusals.too_fine, "too fine for a mean diameter in steps of 0.0001 in"),
+  ]
+
+  var text = "no design passes. Of the wires and coil counts that fit:"
+  for (count, reason) in reasons {
+    if count > 0 {
+      text.add("\n  {count} {if count == 1 { "is" } else { "are" }} {reason}")
+    }
+  }
+
+  text
 }
 
 // Explains the columns that need it, and each mark that's in the table.

@@ -39,6 +39,31 @@ fn designs_with_wire(request: Request, wire: Length) -> List<Design> {
   designs
 }
 
+// How many pairs of a wire and a coil count fit, but don't pass.
+pub data Refusals {
+  too_stiff: Int = 0,
+  too_soft: Int = 0,
+  overstressed: Int = 0,
+  too_fine: Int = 0,
+}
+
+pub fn count_refusals(request: Request, stock: Set<Length>) -> Refusals {
+  var refusals = Refusals {}
+  for wire in stock {
+    for quarter_turns in 1..=most_quarter_turns(request, wire) {
+      match tune(request, wire, quarter_turns).map(candidate => judge(request, candidate)) {
+        some(:passed(_)) => {}
+        some(:too_stiff) => refusals.too_stiff += 1
+        some(:too_soft) => refusals.too_soft += 1
+        some(:overstressed) => refusals.overstressed += 1
+        none => refusals.too_fine += 1
+      }
+    }
+  }
+
+  refusals
+}
+
 // Returns the most active quarter turns that fit, which is below 1 if the wire is too thick.
 fn most_quarter_turns(request: Request, wire: Length) -> Int {
   claim every quarter_turns: Int {

@@ -29,6 +29,16 @@ test "the order of the stock doesn't matter" {
   expect springs(everyday, [0.08, 0.063, 0.072]) == springs(everyday, [0.063, 0.072, 0.08])
 }
 
+test "each coil count that fits is refused for one reason" {
+  // Up to 7 active coils fit. At an index of 12 the rate is 83.2 lbf/in divided by the coils, which
+  // is over 21 up to 3.75 of them.
+  weak = Request { ..everyday, allowable_stress: 1000.0 }
+  expect count_refusals(weak, Set.of([0.1])) == Refusals { too_stiff: 15, overstressed: 13 }
+  expect count_refusals(Request { ..weak, rate: 1e5 }, Set.of([0.1])) == Refusals { too_soft: 28 }
+  expect count_refusals(Request { ..weak, max_solid_height: 0.000003 }, Set.of([0.000001]))
+    == Refusals { too_fine: 4 }
+}
+
 // A plain model, written from the spec. It counts lengths in ten-thousandths of an inch, tries
 // every mean diameter, and has its formulas in terms of the index.
 data ModelDesign { wire: Int, quarter_turns: Int, mean: Int, rate: F64, stress: F64, margin: F64 }
