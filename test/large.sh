@@ -1,0 +1,38 @@
+#!/bin/sh
+# Runs the built program on 500 wire sizes and a 100 in pocket, which is 2.7 million candidates.
+# Then it checks every listed design against the rules, using only the sizes that were printed.
+set -eu
+
+awk 'BEGIN { print "diameter"; for (i = 1; i <= 500; i++) printf "%.3f\n", i / 1000 }' > wires.csv
+"$PROGRAM" wires.csv --rate 3 --tolerance 2 --free-length 130 --max-solid-height 100 \
+  --deflection 25 --shear-modulus 11.5e6 --allowable-stress 90000 --top 1000000 > out
+
+awk '
+  function check(holds, rule) { if (!holds) { print "broken: " rule ": " $0; broken = 1; exit } }
+  function near(a, b, by) { return a - b <= by && b - a <= by }
+  function units(inches) { return int(inches * 1e6 + 0.5) }
+
+  NR == FNR { stocked[units($1)] = 1; next }
+  FNR == 1 { passing = $1; next }
+  $1 ~ /^[0-9]+$/ {
+    d = $2; D = $3; n = $6; C = D / d
+    rate = 11.5e6 * d / (8 * n * C ^ 3)
+    stress = (1 + 0.75 / (C - 1) + 0.615 / C) * 8 * rate * 25 * C / (3.141592653589793 * d * d)
+
+    check($1 == ++listed, "ranks count up")
+    check(units(d) in stocked, "the wire is stocked")
+    check(n > 0 && n * 4 == int(n * 4) && $7 == n + 2, "quarter turns, plus two")
+    check(units($8) == $7 * units(d) && $8 <= 100, "solid height")
+    check(4 * units(d) <= units(D) && units(D) <= 12 * units(d), "index")
+    check(near(rate, 3, 0.06 + 1e-12) && near($9, rate, 0.00051), "rate")
+    check(stress < 90000 && near($10, stress - 0.5, 0.501), "stress")
+    check(near($13, 0.004 * rate / d, 0.000051), "sensitivity")
+    check(listed == 1 || $12 + 0 <= margin, "the most margin comes first")
+    margin = $12 + 0
+  }
+
+  END {
+    if (broken) exit 1
+    if (listed != passing || listed < 100000) { print "listed " listed " of " passing; exit 1 }
+  }
+' wires.csv out
