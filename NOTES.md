@@ -19,3 +19,16 @@
 5. The spring that I'd order from the printed sizes has my rate, within my tolerance.
 6. The spring can travel my working deflection before its coils close up.
 7. No stocked wire or coil count that passes is overlooked, and the best design comes first.
+
+## Other rules
+- A mean diameter is a multiple of 0.0001 in. It's tuned for the rate alone, and isn't moved within
+  the tolerance to lower the stress.
+- If the target rate needs an index outside 4 to 12, the nearest allowed diameter is used, and the
+  design passes if its rate is still within the tolerance.
+- Designs with the same margin are listed by thinner wire, and then by fewer coils.
+- The sensitivity is taken at a fixed mean diameter.
+- A length has at most six decimal places and is at most 1,000,000 in. The other numbers are from
+  1e-15 to 1e15. Anything else is refused, as is a deflection that isn't less than the free length.
+- In the wire table, a repeated size counts once, and blank rows and other columns are ignored. One
+  bad size refuses the whole table.
+- Lengths are printed exactly, and stresses are rounded down to a whole psi.

@@ -1,4 +1,58 @@
 # Compression Spring Designer
 
-Chooses the wire, coil count and mean diameter of a compression spring. SPEC.md has the brief, and
-NOTES.md has the rules.
+Chooses the wire, coil count and mean diameter of a compression spring with closed, ground ends. It
+tries each stocked wire with each coil count that fits, tunes the mean diameter to the target rate,
+checks the stress with Wahl's curvature correction, and ranks the designs that pass. Everything is
+in inches, lbf and psi.
+
+## Running it
+Build it with `stet build`, and then:
+
+    tmp/main examples/music-wire.csv --rate 20 --tolerance 5 \
+      --free-length 2 --max-solid-height 0.9 --deflection 0.75 \
+      --shear-modulus 11.5e6 --allowable-stress 100000 --top 3
+
+```
+239 designs pass for 20 lbf/in +/- 5%. Showing the best 3.
+
+rank   wire    mean  outside  index  active  total   solid    rate  stress  at solid  margin      per thou  notes
+         in      in       in          coils  coils      in  lbf/in     psi       psi                lbf/in
+   1  0.124  1.4792   1.6032  11.93    5.25   7.25  0.8990   20.00   33197     48733   66.8%  0.645 (3.2%)
+   2  0.118  1.3633   1.4813  11.55    5.50   7.50  0.8850   20.00   35630     52971   64.4%  0.678 (3.4%)
+   3  0.118  1.3846   1.5026  11.73    5.25   7.25  0.8555   20.00   36123     55123   63.9%  0.678 (3.4%)
+
+margin: what's left of the allowable stress or the rate tolerance, whichever is less
+per thou: how far the rate moves for each 0.001 in of wire diameter
+```
+
+- The wire table is CSV with a column named `diameter`. A `-` reads it from standard input.
+- `--tolerance` is on the rate, in percent. `--top` is 10 unless you give it.
+- `stress` is at the working deflection, and has to be below the allowable stress. `at solid` is the
+  stress when the spring is fully compressed, which doesn't have to be.
+- `notes` has F if wire that's a thousandth off size can put the rate out of tolerance, S if the
+  stress at solid reaches the allowable stress, and C if there are fewer than three active coils.
+- It exits with 1 and says why if no design passes, and with 2 for a bad option or table.
+
+With wire diameter d, mean diameter D, index C = D / d, n active coils and shear modulus G, the rate
+is G d⁴ / (8 n D³). The stress under a force F is 8 K F D / (π d³), where
+K = (4C − 1) / (4C − 4) + 0.615 / C. Buckling, fatigue and the width of the pocket aren't checked.
+
+## What's proved
+For every design that the search returns:
+- Its wire is one of the stocked sizes, and its active coils are a whole number of quarter turns.
+- Its active coils plus two, times the wire diameter, are within the solid height limit, and leave
+  room for the working deflection. Its index is from 4 to 12. These hold exactly, with no rounding.
+- Its rate is within the tolerance, and its corrected stress is below the allowable stress, by the
+  formulas above as they're worked out in floating point. The search checks these two on every
+  candidate, and the proof is that none gets past that check.
+
+Every stocked wire and coil count that fits, and that passes at its tuned diameter, is among the
+designs. They're in order of their margins.
+
+## What's only tested
+- That tuning finds the diameter nearest to the rate, and that the margin is worked out correctly.
+  Both are compared with a plain model that tries every diameter.
+- The sensitivity, the stress at solid, the notes, and the reasons when no design passes.
+- Reading the options and the table, and printing. A script checks 430,000 printed designs against
+  the rules. That search, of 500 wires and a 100 in pocket, takes under a second and 50 MB. Memory
+  grows with the number of designs that pass.
