@@ -12,20 +12,24 @@ pub table Caution  | mark: Str | meaning: Str {
 pub fn Caution.applies_to(self, request: Request, found: Design) -> Bool {
   match self {
     :fragile => [-0.001, 0.001].any(off_size => misses_rate(request, found.spring, off_size))
-    :solid_overstress => stress_at_solid(request, found) >= request.allowable_stress
+    :solid_overstress => stress_at_solid(request, found) >= request.allowable_stress.float
     :few_coils => found.spring.active_coils() < 3
   }
 }
 
 pub fn stress_at_solid(request: Request, found: Design) -> F64 {
   travel = F64(request.free_length) - F64(found.spring.solid_height())
-  found.spring.stress(request.shear_modulus, travel)
+  found.spring.stress(request.shear_modulus.float, travel)
 }
 
 // This uses the rate itself and not its slope, which understates what thicker wire does.
 fn misses_rate(request: Request, nominal: Spring, off_size: F64) -> Bool {
   wire = F64(nominal.wire_diameter) + off_size
-  rate =
-    rate_formula(wire, F64(nominal.mean_diameter), nominal.quarter_turns, request.shear_modulus)
-  request.rate_error(rate).abs() > request.tolerance
+  rate = rate_formula(
+    wire,
+    F64(nominal.mean_diameter),
+    nominal.quarter_turns,
+    request.shear_modulus.float,
+  )
+  request.rate_error(rate).abs() > request.tolerance.float
 }

@@ -1,10 +1,11 @@
 import ./design { judge }
 import ./helpers { everyday }
+import ./units { Quantity }
 
 // Its rate is 14.375 lbf/in, which a thousandth raises by 4.06% or lowers by 3.94%. It goes solid
 // after 0.8 in.
 const sample = Spring { wire_diameter: 0.1, mean_diameter: 1, quarter_turns: 40 }
-const on_target = Request { ..everyday, rate: 14.375, max_solid_height: 1.2 }
+const on_target = Request { ..everyday, rate: Quantity(14.375), max_solid_height: 1.2 }
 
 fn passing(asked: Request, candidate: Spring) -> Design {
   :passed(found) = judge(asked, candidate) else panic("this spring should pass")
@@ -16,22 +17,28 @@ fn cautions(asked: Request, candidate: Spring) -> List<Caution> {
 }
 
 test "a design is fragile if a thousandth takes more of the tolerance than is left" {
-  expect cautions(Request { ..on_target, tolerance: 4.1 }, sample) == []
-  expect cautions(Request { ..on_target, tolerance: 4.05 }, sample) == [:fragile]
+  expect cautions(Request { ..on_target, tolerance: Quantity(4.1) }, sample) == []
+  expect cautions(Request { ..on_target, tolerance: Quantity(4.05) }, sample) == [:fragile]
 
   // The rate is already more than 1% above or below these targets.
-  expect cautions(Request { ..on_target, rate: each(14.2, 14.6) }, sample) == [:fragile]
+  expect cautions(Request { ..on_target, rate: Quantity(each(14.2, 14.6)) }, sample) == [:fragile]
 }
 
 test "the stress at solid height is that of the whole travel" {
   expect stress_at_solid(on_target, passing(on_target, sample)).round() == 33_526.0
-  expect cautions(Request { ..on_target, allowable_stress: 33_526.0 }, sample) == []
-  expect cautions(Request { ..on_target, allowable_stress: 33_525.0 }, sample)
+  expect cautions(Request { ..on_target, allowable_stress: Quantity(33_526.0) }, sample) == []
+  expect cautions(Request { ..on_target, allowable_stress: Quantity(33_525.0) }, sample)
     == [:solid_overstress]
 }
 
 test "three active coils are enough" {
-  stiff = Request { ..on_target, rate: 50.0, tolerance: 20.0, allowable_stress: 1e6 }
+  stiff = Request {
+    ..on_target,
+    rate: Quantity(50.0),
+    tolerance: Quantity(20.0),
+    allowable_stress: Quantity(1e6),
+  }
+
   expect cautions(stiff, Spring { ..sample, quarter_turns: 12 }) == []
   expect cautions(stiff, Spring { ..sample, quarter_turns: 11 }) == [:few_coils]
 }

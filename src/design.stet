@@ -23,30 +23,32 @@ pub fn judge(request: Request, candidate: Spring) -> Verdict {
   // Designs are sorted by their margins.
   claim if result is :passed(design) { not design.margin.is_nan() }
 
-  rate = candidate.rate(request.shear_modulus)
+  rate = candidate.rate(request.shear_modulus.float)
   error = request.rate_error(rate)
-  if not (error.abs() <= request.tolerance) {
+  if not (error.abs() <= request.tolerance.float) {
     return if error > 0.0 { :too_stiff } else { :too_soft }
   }
 
-  stress = candidate.stress(request.shear_modulus, F64(request.deflection))
-  if not (stress < request.allowable_stress) { return :overstressed }
+  stress = candidate.stress(request.shear_modulus.float, F64(request.deflection))
+  if not (stress < request.allowable_stress.float) { return :overstressed }
 
   :passed(Design {
     spring: candidate,
     rate,
-    rate_per_thousandth: candidate.rate_per_thousandth(request.shear_modulus),
+    rate_per_thousandth: candidate.rate_per_thousandth(request.shear_modulus.float),
     stress,
-    margin: 1.0 - max(stress / request.allowable_stress, error.abs() / request.tolerance),
+    margin: 1.0
+      - max(stress / request.allowable_stress.float, error.abs() / request.tolerance.float),
   })
 }
 
 // The claims use these textbook formulas. They share no code with what they check, on purpose.
 
 pub spec fn meets_rate_and_stress(request: Request, candidate: Spring) -> Bool {
-  percent_off = 100.0 * (textbook_rate(request, candidate) - request.rate) / request.rate
-  percent_off.abs() <= request.tolerance
-    and textbook_stress(request, candidate) < request.allowable_stress
+  percent_off =
+    100.0 * (textbook_rate(request, candidate) - request.rate.float) / request.rate.float
+  percent_off.abs() <= request.tolerance.float
+    and textbook_stress(request, candidate) < request.allowable_stress.float
 }
 
 pub spec fn has_true_figures(request: Request, design: Design) -> Bool {
@@ -59,7 +61,7 @@ spec fn textbook_rate(request: Request, candidate: Spring) -> F64 {
   wire = F64(candidate.wire_diameter)
   mean = F64(candidate.mean_diameter)
   coils = F64(candidate.quarter_turns) / 4.0
-  request.shear_modulus * (wire * wire * wire * wire) / (8.0 * coils * (mean * mean * mean))
+  request.shear_modulus.float * (wire * wire * wire * wire) / (8.0 * coils * (mean * mean * mean))
 }
 
 // stress = K 8 F D / (pi d^3), where K = (4C - 1) / (4C - 4) + 0.615 / C and C = D / d

@@ -1,8 +1,9 @@
 import ./helpers { everyday, is_close }
+import ./units { Quantity }
 
 // Its rate is 14.375 lbf/in, and its stress at 0.75 in is 31,430.5 psi.
 const sample = Spring { wire_diameter: 0.1, mean_diameter: 1, quarter_turns: 40 }
-const on_target = Request { ..everyday, rate: 14.375 }
+const on_target = Request { ..everyday, rate: Quantity(14.375) }
 
 fn margin(asked: Request) -> F64 {
   :passed(design) = judge(asked, sample) else panic("the sample should pass")
@@ -17,25 +18,27 @@ test "a spring that passes has its figures" {
 }
 
 test "the rate may be off by the tolerance either way, and no more" {
-  expect judge(Request { ..on_target, rate: 13.69 }, sample) is :too_stiff
-  expect judge(Request { ..on_target, rate: 13.70 }, sample) is :passed(_)
-  expect judge(Request { ..on_target, rate: 15.13 }, sample) is :passed(_)
-  expect judge(Request { ..on_target, rate: 15.14 }, sample) is :too_soft
+  expect judge(Request { ..on_target, rate: Quantity(13.69) }, sample) is :too_stiff
+  expect judge(Request { ..on_target, rate: Quantity(13.70) }, sample) is :passed(_)
+  expect judge(Request { ..on_target, rate: Quantity(15.13) }, sample) is :passed(_)
+  expect judge(Request { ..on_target, rate: Quantity(15.14) }, sample) is :too_soft
 }
 
 test "a stress that equals the allowable stress isn't below it" {
-  stress = sample.stress(on_target.shear_modulus, 0.75)
-  expect judge(Request { ..on_target, allowable_stress: stress }, sample) is :overstressed
-  expect judge(Request { ..on_target, allowable_stress: stress + 1e-6 }, sample) is :passed(_)
+  stress = sample.stress(on_target.shear_modulus.float, 0.75)
+  expect judge(Request { ..on_target, allowable_stress: Quantity(stress) }, sample) is :overstressed
+  expect judge(Request { ..on_target, allowable_stress: Quantity(stress + 1e-6) }, sample)
+    is :passed(_)
 }
 
 test "a spring that only passes without the curvature correction is refused" {
   // The uncorrected stress is 27,454 psi.
-  expect judge(Request { ..on_target, allowable_stress: 30_000.0 }, sample) is :overstressed
+  expect judge(Request { ..on_target, allowable_stress: Quantity(30_000.0) }, sample)
+    is :overstressed
 }
 
 test "the margin is what's left of the nearer limit" {
   expect margin(on_target).to_fixed(4) == "0.6857"
-  expect margin(Request { ..on_target, rate: 15.0 }).to_fixed(4) == "0.1667"
-  expect margin(Request { ..on_target, rate: 14.0 }).to_fixed(4) == "0.4643"
+  expect margin(Request { ..on_target, rate: Quantity(15.0) }).to_fixed(4) == "0.1667"
+  expect margin(Request { ..on_target, rate: Quantity(14.0) }).to_fixed(4) == "0.4643"
 }

@@ -1,14 +1,15 @@
 import ./request { Request }
+import ./units { Quantity }
 
 // A music-wire spring of an everyday size.
 pub const everyday = Request {
-  rate: 20.0,
-  tolerance: 5.0,
+  rate: Quantity(20.0),
+  tolerance: Quantity(5.0),
   free_length: 2,
   max_solid_height: 0.9,
   deflection: 0.75,
-  shear_modulus: 11.5e6,
-  allowable_stress: 100_000.0,
+  shear_modulus: Quantity(11.5e6),
+  allowable_stress: Quantity(100_000.0),
 }
 
 // Whether two floats differ by no more than rounding.

@@ -5,7 +5,7 @@ import ./report
 import ./request { Request }
 import ./search
 import ./stock
-import ./units { Length, Positive }
+import ./units { Length, Positive, Quantity }
 
 // Designs a compression spring from stocked wire, in inches, lbf and psi.
 data Options {
@@ -36,13 +36,13 @@ Options is cli.Cli {
 
 fn Options.request(self) -> Request {
   Request {
-    rate: @rate,
-    tolerance: @tolerance,
+    rate: Quantity(@rate),
+    tolerance: Quantity(@tolerance),
     free_length: @free_length,
     max_solid_height: @max_solid_height,
     deflection: @deflection,
-    shear_modulus: @shear_modulus,
-    allowable_stress: @allowable_stress,
+    shear_modulus: Quantity(@shear_modulus),
+    allowable_stress: Quantity(@allowable_stress),
   }
 }
 

@@ -14,7 +14,7 @@ pub fn ranking(request: Request, designs: [Design], top: Int) -> Text {
   shown = designs[..min(top, designs.size)]
   count = if designs.size == 1 { "1 design passes" } else { "{designs.size} designs pass" }
   extent = if shown.size < designs.size { "the best {shown.size}" } else { "the best first" }
-  "{count} for {request.rate} lbf/in +/- {request.tolerance}%. Showing {extent}.\n\n"
+  "{count} for {request.rate.float} lbf/in +/- {request.tolerance.float}%. Showing {extent}.\n\n"
     + format_columns(columns(request, shown))
     + "\n"
     + legend(request, shown)
@@ -62,7 +62,7 @@ fn columns(request: Request, designs: [Design]) -> List<Column> {
   springs = designs.map(found => found.spring)
 
   // Rates get four significant digits or more, however soft the spring is.
-  places = request.rate.log10().floor().to_int() else panic("a rate is positive and finite")
+  places = request.rate.float.log10().floor().to_int() else panic("a rate is positive and finite")
   rate_places = max(3 - places, 1)
 
   [

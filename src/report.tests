@@ -1,6 +1,7 @@
 import ./design { judge }
 import ./helpers { everyday }
 import ./spring { Spring }
+import ./units { Quantity }
 
 // Returns the table's cells for one spring that passes.
 fn cells(request: Request, candidate: Spring) -> List<Text> {
@@ -11,19 +12,19 @@ fn cells(request: Request, candidate: Spring) -> List<Text> {
 const sample = Spring { wire_diameter: 0.1, mean_diameter: 1, quarter_turns: 40 }
 
 test "each figure is in its own column" {
-  expect cells(Request { ..everyday, rate: 14.0 }, sample).join(" ")
+  expect cells(Request { ..everyday, rate: Quantity(14.0) }, sample).join(" ")
     == "1 0.100 1.000 1.100 10.00 10.00 12.00 1.200 14.38 31430 33525 46.4% 0.575 (4.0%) F"
 }
 
 test "every mark in the table is explained below it" {
-  risky = Request { ..everyday, rate: 70.0, allowable_stress: 200_000.0 }
+  risky = Request { ..everyday, rate: Quantity(70.0), allowable_stress: Quantity(200_000.0) }
   :passed(found) = judge(risky, Spring { ..sample, quarter_turns: 8 }) else panic("it should pass")
   expect marks(risky, found) == "FSC"
   expect legend(risky, [found]).lines()[2..].map(line => line.first_bytes(2)) == ["F:", "S:", "C:"]
 }
 
 test "a very soft spring's rate still has four digits" {
-  soft = Request { ..everyday, rate: 0.0014, shear_modulus: 1100.0 }
+  soft = Request { ..everyday, rate: Quantity(0.0014), shear_modulus: Quantity(1100.0) }
   expect cells(soft, sample)[8] == "0.001375"
 }
 

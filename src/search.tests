@@ -1,6 +1,6 @@
 import math { pi }
 import ./helpers { everyday, is_close }
-import ./units { Inches }
+import ./units { Inches, Quantity }
 
 fn springs(request: Request, wires: [Length]) -> List<Spring> {
   ranked_designs(request, Set.of(wires)).map(found => found.spring)
@@ -11,14 +11,14 @@ expect springs(everyday, [0.5, 1_000_000]) == []
 
 test "a spring that fills its pocket exactly is offered" {
   // In floats, 10 times 0.035 is more than 0.35.
-  exact = Request { ..everyday, rate: 5.0, max_solid_height: 0.35 }
+  exact = Request { ..everyday, rate: Quantity(5.0), max_solid_height: 0.35 }
   expect springs(exact, [0.035]).map(found => found.total_coils()).max() == 10
   short = Request { ..exact, max_solid_height: 0.349999 }
   expect springs(short, [0.035]).map(found => found.total_coils()).max() == 9.75
 }
 
 test "the coils don't close up before the working deflection" {
-  exact = Request { ..everyday, rate: 5.0, free_length: 1.1 }
+  exact = Request { ..everyday, rate: Quantity(5.0), free_length: 1.1 }
   expect springs(exact, [0.035]).map(found => found.total_coils()).max() == 10
   short = Request { ..exact, free_length: 1.099999 }
   expect springs(short, [0.035]).map(found => found.total_coils()).max() == 9.75
@@ -32,9 +32,10 @@ test "the order of the stock doesn't matter" {
 test "each coil count that fits is refused for one reason" {
   // Up to 7 active coils fit. At an index of 12 the rate is 83.2 lbf/in divided by the coils, which
   // is over 21 up to 3.75 of them.
-  weak = Request { ..everyday, allowable_stress: 1000.0 }
+  weak = Request { ..everyday, allowable_stress: Quantity(1000.0) }
   expect count_refusals(weak, Set.of([0.1])) == Refusals { too_stiff: 15, overstressed: 13 }
-  expect count_refusals(Request { ..weak, rate: 1e5 }, Set.of([0.1])) == Refusals { too_soft: 28 }
+  expect count_refusals(Request { ..weak, rate: Quantity(1e5) }, Set.of([0.1]))
+    == Refusals { too_soft: 28 }
   expect count_refusals(Request { ..weak, max_solid_height: 0.000003 }, Set.of([0.000001]))
     == Refusals { too_fine: 4 }
 }
@@ -48,8 +49,9 @@ fn model_design(request: Request, wire: Int, quarter_turns: Int) -> ModelDesign?
   coils = F64(quarter_turns) / 4.0
   var mean = 0, rate = F64.infinity()
   for other in 4 * wire..=12 * wire {
-    other_rate = request.shear_modulus * inches / (8.0 * coils * (F64(other) / F64(wire)).powi(3))
-    if (other_rate - request.rate).abs() < (rate - request.rate).abs() {
+    other_rate =
+      request.shear_modulus.float * inches / (8.0 * coils * (F64(other) / F64(wire)).powi(3))
+    if (other_rate - request.rate.float).abs() < (rate - request.rate.float).abs() {
       mean = other
       rate = other_rate
     }
@@ -57,10 +59,10 @@ fn model_design(request: Request, wire: Int, quarter_turns: Int) -> ModelDesign?
 
   index = F64(mean) / F64(wire)
   wahl = 1.0 + 0.75 / (index - 1.0) + 0.615 / index
-  stress =
-    wahl * request.shear_modulus * F64(request.deflection) / (pi * coils * index * index * inches)
-  stress_left = 1.0 - stress / request.allowable_stress
-  tolerance_left = 1.0 - (rate / request.rate - 1.0).abs() / (request.tolerance / 100.0)
+  stress = wahl * request.shear_modulus.float * F64(request.deflection)
+    / (pi * coils * index * index * inches)
+  stress_left = 1.0 - stress / request.allowable_stress.float
+  tolerance_left = 1.0 - (rate / request.rate.float - 1.0).abs() / (request.tolerance.float / 100.0)
   if stress_left <= 0.0 or tolerance_left < 0.0 { return none }
   ModelDesign { wire, quarter_turns, mean, rate, stress, margin: min(stress_left, tolerance_left) }
 }
@@ -116,12 +118,12 @@ test "generated requests match the model" (
 ) {
   request = Request {
     ..everyday,
-    rate: 3.1 + F64(rate) / 3.0,
-    tolerance: 0.013 + F64(tolerance) / 10.0,
+    rate: Quantity(3.1 + F64(rate) / 3.0),
+    tolerance: Quantity(0.013 + F64(tolerance) / 10.0),
     free_length: 1,
     max_solid_height: Inches.units(200_000 + 2500 * Int(pocket)),
     deflection: Inches.units(100_000 + 2500 * Int(travel)),
-    allowable_stress: 40_000.0 + 500.0 * F64(stress),
+    allowable_stress: Quantity(40_000.0 + 500.0 * F64(stress)),
   }
 
   _ = expect_same_as_model(request, [300 + Int(wires[0]), 560 + Int(wires[1])])

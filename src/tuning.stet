@@ -37,7 +37,7 @@ pub fn tune(request: Request, wire: Length, quarter_turns: Int) -> Spring? {
 }
 
 fn rate_miss(request: Request, candidate: Spring) -> F64 {
-  (candidate.rate(request.shear_modulus) - request.rate).abs()
+  (candidate.rate(request.shear_modulus.float) - request.rate.float).abs()
 }
 
 // Solves for the mean diameter by Newton's method. The rate falls ever more slowly as the diameter
@@ -47,9 +47,9 @@ fn ideal_mean_diameter(request: Request, wire: F64, quarter_turns: Int) -> F64 {
   var mean = F64(min_index) * wire
   while mean < F64(max_index) * wire {
     [dual_wire, dual_mean] = Dual.variables([wire, mean])
-    rate = rate_formula(dual_wire, dual_mean, quarter_turns, request.shear_modulus)
+    rate = rate_formula(dual_wire, dual_mean, quarter_turns, request.shear_modulus.float)
     [_, slope] = rate.d
-    step = (request.rate - rate.v) / slope
+    step = (request.rate.float - rate.v) / slope
     if step <= 1e-14 * mean { break }
     mean += step
   }

@@ -1,7 +1,8 @@
 import ./helpers { everyday, is_close }
+import ./units { Quantity }
 
 fn tuned_diameter(rate: F64, wire: Length) -> Inches? {
-  tune(Request { ..everyday, rate }, wire, 40)?.mean_diameter
+  tune(Request { ..everyday, rate: Quantity(rate) }, wire, 40)?.mean_diameter
 }
 
 expect tuned_diameter(14.375, 0.1) == 1
@@ -26,8 +27,11 @@ test "the finest and the thickest wire" {
 test "Newton's method finds the diameter that a rate came from" (wire: Length, turns: u16, at: u8) {
   quarter_turns = Int(turns) + 1
   mean = F64(wire) * (4.0 + F64(at) / 32.0)
-  rate = rate_formula(F64(wire), mean, quarter_turns, everyday.shear_modulus)
-  expect is_close(ideal_mean_diameter(Request { ..everyday, rate }, F64(wire), quarter_turns), mean)
+  rate = rate_formula(F64(wire), mean, quarter_turns, everyday.shear_modulus.float)
+  expect is_close(
+    ideal_mean_diameter(Request { ..everyday, rate: Quantity(rate) }, F64(wire), quarter_turns),
+    mean,
+  )
 }
 
 test "no allowed diameter comes nearer to the rate" (thousandths: u8, turns: u8, index: u8) {
@@ -36,8 +40,8 @@ test "no allowed diameter comes nearer to the rate" (thousandths: u8, turns: u8,
 
   // This aims at an index from 2 to about 15, so some targets are out of reach.
   mean = F64(wire) * (2.0 + F64(index) / 19.7)
-  rate = rate_formula(F64(wire), mean, quarter_turns, everyday.shear_modulus)
-  request = Request { ..everyday, rate }
+  rate = rate_formula(F64(wire), mean, quarter_turns, everyday.shear_modulus.float)
+  request = Request { ..everyday, rate: Quantity(rate) }
   tuned = tune(request, wire, quarter_turns) else panic("this wire isn't too fine")
   for units in 4 * wire.units..=12 * wire.units by 100 {
     other = Spring { ..tuned, mean_diameter: Inches.units(units) }
