@@ -29,6 +29,8 @@
 - The sensitivity is taken at a fixed mean diameter.
 - A length has at most six decimal places and is at most 1,000,000 in. The other numbers are from
   1e-15 to 1e15. Anything else is refused, as is a deflection that isn't less than the free length.
+- A rate that's exactly on the tolerance passes. For this the numbers are taken exactly as they were
+  written, though one with more than 15 significant digits may be rounded after the 15th.
 - In the wire table, a repeated size counts once, and blank rows and other columns are ignored. One
   bad size refuses the whole table.
 - Lengths are printed exactly, and stresses are rounded down to a whole psi.

@@ -1,16 +1,10 @@
-import ./design { judge }
-import ./helpers { everyday }
+import ./helpers { everyday, passing }
 import ./units { Quantity }
 
 // Its rate is 14.375 lbf/in, which a thousandth raises by 4.06% or lowers by 3.94%. It goes solid
 // after 0.8 in.
 const sample = Spring { wire_diameter: 0.1, mean_diameter: 1, quarter_turns: 40 }
 const on_target = Request { ..everyday, rate: Quantity(14.375), max_solid_height: 1.2 }
-
-fn passing(asked: Request, candidate: Spring) -> Design {
-  :passed(found) = judge(asked, candidate) else panic("this spring should pass")
-  found
-}
 
 fn cautions(asked: Request, candidate: Spring) -> List<Caution> {
   Caution.all.filter(each => each.applies_to(asked, passing(asked, candidate)))

@@ -2,6 +2,8 @@
 import math { pi }
 import ./request { Request }
 import ./spring { Spring }
+import ./textbook { is_on_rate }
+import ./trial { Trial }
 
 // A spring that passed, with the figures that are reported for it.
 pub data Design {
@@ -14,21 +16,26 @@ pub data Design {
 
 pub type Verdict = passed(Design) | too_stiff | too_soft | overstressed
 
-pub fn judge(request: Request, candidate: Spring) -> Verdict {
-  claim (result is :passed(_)) == meets_rate_and_stress(request, candidate)
+pub fn judge(trial: Trial, candidate: Spring) -> Verdict {
+  proved require trial.covers(candidate)
+
+  claim (result is :passed(_)) == meets_rate_and_stress(trial.request, candidate)
   claim if result is :passed(design) {
-    design.spring == candidate and has_true_figures(request, design)
+    design.spring == candidate and has_true_figures(trial.request, design)
   }
 
   // Designs are sorted by their margins.
   claim if result is :passed(design) { not design.margin.is_nan() }
 
-  rate = candidate.rate(request.shear_modulus.float)
-  error = request.rate_error(rate)
-  if not (error.abs() <= request.tolerance.float) {
-    return if error > 0.0 { :too_stiff } else { :too_soft }
+  match trial.rate_fit(candidate) {
+    :too_stiff => return :too_stiff
+    :too_soft => return :too_soft
+    :on_rate => {}
   }
 
+  request = trial.request
+  rate = candidate.rate(request.shear_modulus.float)
+  error = request.rate_error(rate)
   stress = candidate.stress(request.shear_modulus.float, F64(request.deflection))
   if not (stress < request.allowable_stress.float) { return :overstressed }
 
@@ -45,9 +52,7 @@ pub fn judge(request: Request, candidate: Spring) -> Verdict {
 // The claims use these textbook formulas. They share no code with what they check, on purpose.
 
 pub spec fn meets_rate_and_stress(request: Request, candidate: Spring) -> Bool {
-  percent_off =
-    100.0 * (textbook_rate(request, candidate) - request.rate.float) / request.rate.float
-  percent_off.abs() <= request.tolerance.float
+  is_on_rate(request, candidate)
     and textbook_stress(request, candidate) < request.allowable_stress.float
 }
 

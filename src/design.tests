@@ -1,4 +1,4 @@
-import ./helpers { everyday, is_close }
+import ./helpers { everyday, is_close, verdict }
 import ./units { Quantity }
 
 // Its rate is 14.375 lbf/in, and its stress at 0.75 in is 31,430.5 psi.
@@ -6,34 +6,35 @@ const sample = Spring { wire_diameter: 0.1, mean_diameter: 1, quarter_turns: 40 
 const on_target = Request { ..everyday, rate: Quantity(14.375) }
 
 fn margin(asked: Request) -> F64 {
-  :passed(design) = judge(asked, sample) else panic("the sample should pass")
+  :passed(design) = verdict(asked, sample) else panic("the sample should pass")
   design.margin
 }
 
 test "a spring that passes has its figures" {
-  :passed(design) = judge(on_target, sample) else panic("the sample should pass")
+  :passed(design) = verdict(on_target, sample) else panic("the sample should pass")
   expect design.spring == sample
   expect is_close(design.rate, 14.375) and is_close(design.rate_per_thousandth, 0.575)
   expect design.stress.to_fixed(1) == "31430.5"
 }
 
 test "the rate may be off by the tolerance either way, and no more" {
-  expect judge(Request { ..on_target, rate: Quantity(13.69) }, sample) is :too_stiff
-  expect judge(Request { ..on_target, rate: Quantity(13.70) }, sample) is :passed(_)
-  expect judge(Request { ..on_target, rate: Quantity(15.13) }, sample) is :passed(_)
-  expect judge(Request { ..on_target, rate: Quantity(15.14) }, sample) is :too_soft
+  expect verdict(Request { ..on_target, rate: Quantity(13.69) }, sample) is :too_stiff
+  expect verdict(Request { ..on_target, rate: Quantity(13.70) }, sample) is :passed(_)
+  expect verdict(Request { ..on_target, rate: Quantity(15.13) }, sample) is :passed(_)
+  expect verdict(Request { ..on_target, rate: Quantity(15.14) }, sample) is :too_soft
 }
 
 test "a stress that equals the allowable stress isn't below it" {
   stress = sample.stress(on_target.shear_modulus.float, 0.75)
-  expect judge(Request { ..on_target, allowable_stress: Quantity(stress) }, sample) is :overstressed
-  expect judge(Request { ..on_target, allowable_stress: Quantity(stress + 1e-6) }, sample)
+  expect verdict(Request { ..on_target, allowable_stress: Quantity(stress) }, sample)
+    is :overstressed
+  expect verdict(Request { ..on_target, allowable_stress: Quantity(stress + 1e-6) }, sample)
     is :passed(_)
 }
 
 test "a spring that only passes without the curvature correction is refused" {
   // The uncorrected stress is 27,454 psi.
-  expect judge(Request { ..on_target, allowable_stress: Quantity(30_000.0) }, sample)
+  expect verdict(Request { ..on_target, allowable_stress: Quantity(30_000.0) }, sample)
     is :overstressed
 }
 

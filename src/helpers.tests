@@ -1,4 +1,7 @@
+import ./design { Design, Verdict, judge }
 import ./request { Request }
+import ./spring { Spring }
+import ./trial { Trial }
 import ./units { Quantity }
 
 // A music-wire spring of an everyday size.
@@ -14,3 +17,12 @@ pub const everyday = Request {
 
 // Whether two floats differ by no more than rounding.
 pub fn is_close(a: F64, b: F64) -> Bool { (a - b).abs() <= 1e-12 * b.abs() }
+
+pub fn verdict(request: Request, candidate: Spring) -> Verdict {
+  judge(Trial(request, candidate.wire_diameter), candidate)
+}
+
+pub fn passing(request: Request, candidate: Spring) -> Design {
+  :passed(found) = verdict(request, candidate) else panic("this spring should pass")
+  found
+}

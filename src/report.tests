@@ -1,12 +1,10 @@
-import ./design { judge }
-import ./helpers { everyday }
+import ./helpers { everyday, passing }
 import ./spring { Spring }
 import ./units { Quantity }
 
 // Returns the table's cells for one spring that passes.
 fn cells(request: Request, candidate: Spring) -> List<Text> {
-  :passed(found) = judge(request, candidate) else panic("this spring should pass")
-  columns(request, [found]).map(column => column.cells[0])
+  columns(request, [passing(request, candidate)]).map(column => column.cells[0])
 }
 
 const sample = Spring { wire_diameter: 0.1, mean_diameter: 1, quarter_turns: 40 }
@@ -18,7 +16,7 @@ test "each figure is in its own column" {
 
 test "every mark in the table is explained below it" {
   risky = Request { ..everyday, rate: Quantity(70.0), allowable_stress: Quantity(200_000.0) }
-  :passed(found) = judge(risky, Spring { ..sample, quarter_turns: 8 }) else panic("it should pass")
+  found = passing(risky, Spring { ..sample, quarter_turns: 8 })
   expect marks(risky, found) == "FSC"
   expect legend(risky, [found]).lines()[2..].map(line => line.first_bytes(2)) == ["F:", "S:", "C:"]
 }

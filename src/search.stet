@@ -2,6 +2,7 @@
 import ./design { Design, has_true_figures, judge, meets_rate_and_stress }
 import ./request { Request }
 import ./spring { Spring, end_quarter_turns }
+import ./trial { Trial }
 import ./tuning { tune }
 import ./units { Length }
 
@@ -30,10 +31,11 @@ fn designs_with_wire(request: Request, wire: Length) -> List<Design> {
 
   claim covers_every_coil_count(request, wire, result)
 
+  trial = Trial(request, wire)
   var designs = List<Design>()
   for quarter_turns in 1..most_quarter_turns(request, wire) + 1 {
     candidate = tune(request, wire, quarter_turns) else continue
-    if judge(request, candidate) is :passed(found) { designs.push(found) }
+    if judge(trial, candidate) is :passed(found) { designs.push(found) }
   }
 
   designs
@@ -50,8 +52,9 @@ pub data Refusals {
 pub fn count_refusals(request: Request, stock: Set<Length>) -> Refusals {
   var refusals = Refusals {}
   for wire in stock {
+    trial = Trial(request, wire)
     for quarter_turns in 1..=most_quarter_turns(request, wire) {
-      match tune(request, wire, quarter_turns).map(candidate => judge(request, candidate)) {
+      match tune(request, wire, quarter_turns).map(candidate => judge(trial, candidate)) {
         some(:passed(_)) => {}
         some(:too_stiff) => refusals.too_stiff += 1
         some(:too_soft) => refusals.too_soft += 1

@@ -24,6 +24,22 @@ test "the coils don't close up before the working deflection" {
   expect springs(short, [0.035]).map(found => found.total_coils()).max() == 9.75
 }
 
+test "a rate that's exactly on the tolerance is offered" {
+  // These coils give 31.25 lbf/in at an index of 12, which is a little more in floats.
+  edge = Request {
+    ..everyday,
+    rate: Quantity(25.0),
+    tolerance: Quantity(25.0),
+    max_solid_height: 0.23625,
+    deflection: 0.01,
+    shear_modulus: Quantity(12e6),
+  }
+
+  expect springs(edge, [0.063])
+    == [Spring { wire_diameter: 0.063, mean_diameter: 0.756, quarter_turns: 7 }]
+  expect springs(Request { ..edge, tolerance: Quantity(24.9999999999999) }, [0.063]) == []
+}
+
 test "the order of the stock doesn't matter" {
   expect springs(everyday, [0.08, 0.063, 0.072]).size > 50
   expect springs(everyday, [0.08, 0.063, 0.072]) == springs(everyday, [0.063, 0.072, 0.08])

@@ -2,13 +2,11 @@
 import extra/dual { Dual }
 import ./request { Request }
 import ./spring { Spring, rate_formula }
-import ./units { Inches, Length }
+import ./trial { diameter_step }
+import ./units { Length }
 
 const min_index = 4
 const max_index = 12
-
-// A mean diameter is a multiple of this, so the spring that's checked is the one that's printed.
-const diameter_step: Inches = 0.0001
 
 // Returns the spring of this wire and coil count whose rate is nearest to the target, among those
 // with an allowed index. Returns none if the wire is so fine that no diameter has such an index.

@@ -1,5 +1,5 @@
 import ./helpers { everyday, is_close }
-import ./units { Quantity }
+import ./units { Inches, Quantity }
 
 fn tuned_diameter(rate: F64, wire: Length) -> Inches? {
   tune(Request { ..everyday, rate: Quantity(rate) }, wire, 40)?.mean_diameter
