@@ -25,7 +25,8 @@
   the tolerance to lower the stress.
 - If the target rate needs an index outside 4 to 12, the nearest allowed diameter is used, and the
   design passes if its rate is still within the tolerance.
-- Designs with the same margin are listed by thinner wire, and then by fewer coils.
+- Designs with the same margin are listed by thinner wire, and then by fewer coils. Margins are
+  compared to 18 decimal places, which are rounded down from their exact values.
 - The sensitivity is taken at a fixed mean diameter.
 - A length has at most six decimal places and is at most 1,000,000 in. The other numbers are from
   1e-15 to 1e15. Anything else is refused, as is a deflection that isn't less than the free length.

@@ -2,16 +2,17 @@
 import math { pi }
 import ./request { Request }
 import ./spring { Spring }
-import ./textbook { is_on_rate }
+import ./textbook { is_below_allowable, is_on_rate, margin_units }
 import ./trial { Trial }
+import ./units { Share }
 
 // A spring that passed, with the figures that are reported for it.
 pub data Design {
   spring: Spring,
   rate: F64,
   rate_per_thousandth: F64,
-  stress: F64,  // at the working deflection
-  margin: F64,  // the share that's left of the allowable stress or of the tolerance, if that's less
+  stress: F64,    // at the working deflection
+  margin: Share,  // what's left of the allowable stress or of the tolerance, if that's less
 }
 
 pub type Verdict = passed(Design) | too_stiff | too_soft | overstressed
@@ -24,9 +25,6 @@ pub fn judge(trial: Trial, candidate: Spring) -> Verdict {
     design.spring == candidate and has_true_figures(trial.request, design)
   }
 
-  // Designs are sorted by their margins.
-  claim if result is :passed(design) { not design.margin.is_nan() }
-
   match trial.rate_fit(candidate) {
     :too_stiff => return :too_stiff
     :too_soft => return :too_soft
@@ -35,30 +33,36 @@ pub fn judge(trial: Trial, candidate: Spring) -> Verdict {
 
   request = trial.request
   rate = candidate.rate(request.shear_modulus.float)
-  error = request.rate_error(rate)
   stress = candidate.stress(request.shear_modulus.float, F64(request.deflection))
   if not (stress < request.allowable_stress.float) { return :overstressed }
+  stress_left = trial.stress_left(candidate) else return :overstressed
 
   :passed(Design {
     spring: candidate,
     rate,
     rate_per_thousandth: candidate.rate_per_thousandth(request.shear_modulus.float),
     stress,
-    margin: 1.0
-      - max(stress / request.allowable_stress.float, error.abs() / request.tolerance.float),
+    margin: min(stress_left, trial.tolerance_left(candidate)),
   })
 }
 
 // The claims use these textbook formulas. They share no code with what they check, on purpose.
 
 pub spec fn meets_rate_and_stress(request: Request, candidate: Spring) -> Bool {
+  opaque
+
   is_on_rate(request, candidate)
+    and is_below_allowable(request, candidate)
     and textbook_stress(request, candidate) < request.allowable_stress.float
 }
 
 pub spec fn has_true_figures(request: Request, design: Design) -> Bool {
+  opaque
+
   design.rate == textbook_rate(request, design.spring)
     and design.stress == textbook_stress(request, design.spring)
+    and design.margin.units == margin_units(request, design.spring)
+    and 0 <= design.margin <= 1
 }
 
 // k = G d^4 / (8 n D^3)

@@ -1,14 +1,11 @@
-import ./helpers { everyday, is_close, verdict }
+import ./helpers { everyday, is_close, passing, verdict }
 import ./units { Quantity }
 
 // Its rate is 14.375 lbf/in, and its stress at 0.75 in is 31,430.5 psi.
 const sample = Spring { wire_diameter: 0.1, mean_diameter: 1, quarter_turns: 40 }
 const on_target = Request { ..everyday, rate: Quantity(14.375) }
 
-fn margin(asked: Request) -> F64 {
-  :passed(design) = verdict(asked, sample) else panic("the sample should pass")
-  design.margin
-}
+fn margin(asked: Request) -> F64 { F64(passing(asked, sample).margin) }
 
 test "a spring that passes has its figures" {
   :passed(design) = verdict(on_target, sample) else panic("the sample should pass")
@@ -36,6 +33,22 @@ test "a spring that only passes without the curvature correction is refused" {
   // The uncorrected stress is 27,454 psi.
   expect verdict(Request { ..on_target, allowable_stress: Quantity(30_000.0) }, sample)
     is :overstressed
+}
+
+test "a margin is exact, and is the same either side of the target" {
+  // The rates are 14 lbf/in plus or minus 3%, and 14 lbf/in plus or minus 5%.
+  asked = Request { ..everyday, rate: Quantity(14.0) }
+  near = Request { ..asked, shear_modulus: Quantity(each(11_536_000.0, 10_864_000.0)) }
+  expect passing(near, sample).margin == 0.4
+  edge = Request { ..asked, shear_modulus: Quantity(each(11_760_000.0, 10_640_000.0)) }
+  expect passing(edge, sample).margin == 0
+}
+
+test "springs with the same stress have the same margin" {
+  // They have the same index, and the same wire diameter times coils.
+  loose = Request { ..on_target, tolerance: Quantity(1e6) }
+  thinner = Spring { wire_diameter: 0.08, mean_diameter: 0.8, quarter_turns: 50 }
+  expect passing(loose, thinner).margin == passing(loose, sample).margin
 }
 
 test "the margin is what's left of the nearer limit" {

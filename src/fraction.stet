@@ -9,6 +9,13 @@ pub spec fn fraction(numerator: Int, denominator: Int) -> Fraction {
 
 pub spec fn whole(number: Int) -> Fraction { fraction(number, 1) }
 
+pub spec fn Fraction.plus(self, other: Fraction) -> Fraction {
+  fraction(
+    @numerator * other.denominator + other.numerator * @denominator,
+    @denominator * other.denominator,
+  )
+}
+
 pub spec fn Fraction.minus(self, other: Fraction) -> Fraction {
   fraction(
     @numerator * other.denominator - other.numerator * @denominator,
@@ -34,3 +41,7 @@ pub spec fn Fraction.is_below(self, other: Fraction) -> Bool {
 }
 
 pub spec fn Fraction.is_at_most(self, other: Fraction) -> Bool { not other.is_below(self) }
+
+pub spec fn Fraction.floor(self) -> Int {
+  if @denominator > 0 { @numerator.floor_div(@denominator) } else { 0 }
+}

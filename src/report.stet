@@ -89,7 +89,7 @@ fn columns(request: Request, designs: [Design]) -> List<Column> {
       unit: "psi",
       cells: designs.map(each => psi(stress_at_solid(request, each))),
     },
-    Column { title: "margin", cells: designs.map(each => percent(each.margin)) },
+    Column { title: "margin", cells: designs.map(each => percent(F64(each.margin))) },
     Column {
       title: "per thou",
       unit: "lbf/in",

@@ -18,8 +18,19 @@ pub fn ranked_designs(request: Request, stock: Set<Length>) -> List<Design> {
   // No design has more margin than one that's listed above it.
   claim every i in 1..result.size { result[i - 1].margin >= result[i].margin }
 
+  // Ties are broken by the rule, and no wire and coil count is listed twice.
+  claim every i in 0..result.size {
+    every j in 0..i { ranks_above(result[j], result[i]) }
+  }
+
   var designs = List<Design>()
-  for wire in stock { designs.append(designs_with_wire(request, wire)) }
+  for wire in stock {
+    invariant has_no_repeats(designs)
+    invariant every found in designs { not _rest.has(found.spring.wire_diameter) }
+
+    designs.append(designs_with_wire(request, wire))
+  }
+
   designs.sort_by(found => (-found.margin, found.spring.wire_diameter, found.spring.quarter_turns))
   designs
 }
@@ -30,10 +41,14 @@ fn designs_with_wire(request: Request, wire: Length) -> List<Design> {
   }
 
   claim covers_every_coil_count(request, wire, result)
+  claim has_no_repeats(result)
 
   trial = Trial(request, wire)
   var designs = List<Design>()
   for quarter_turns in 1..most_quarter_turns(request, wire) + 1 {
+    invariant has_no_repeats(designs)
+    invariant every found in designs { found.spring.quarter_turns < quarter_turns }
+
     candidate = tune(request, wire, quarter_turns) else continue
     if judge(trial, candidate) is :passed(found) { designs.push(found) }
   }
@@ -85,7 +100,25 @@ spec fn is_sound(request: Request, found: Design) -> Bool {
     and 4 * wire.units <= found.spring.mean_diameter.units <= 12 * wire.units
     and meets_rate_and_stress(request, found.spring)
     and has_true_figures(request, found)
-    and not found.margin.is_nan()
+}
+
+spec fn ranks_above(first: Design, second: Design) -> Bool {
+  if first.margin != second.margin {
+    first.margin > second.margin
+  } else if first.spring.wire_diameter != second.spring.wire_diameter {
+    first.spring.wire_diameter < second.spring.wire_diameter
+  } else {
+    first.spring.quarter_turns < second.spring.quarter_turns
+  }
+}
+
+spec fn has_no_repeats(designs: [Design]) -> Bool {
+  every i in 0..designs.size {
+    every j in 0..i {
+      designs[i].spring.wire_diameter != designs[j].spring.wire_diameter
+        or designs[i].spring.quarter_turns != designs[j].spring.quarter_turns
+    }
+  }
 }
 
 // The solid height is within its limit, and the coils don't close up before the working deflection.

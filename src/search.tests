@@ -40,6 +40,27 @@ test "a rate that's exactly on the tolerance is offered" {
   expect springs(Request { ..edge, tolerance: Quantity(24.9999999999999) }, [0.063]) == []
 }
 
+// Returns the designs that have the same margin as the one at this rank, as "wire x coils".
+fn tied_with(rank: Int, request: Request, wires: [Length]) -> List<Text> {
+  designs = ranked_designs(request, Set.of(wires))
+  designs
+    .filter(found => found.margin == designs[rank - 1].margin)
+    .map(found => "{found.spring.wire_diameter} x {found.spring.active_coils()}")
+}
+
+test "of two designs with the same rate, the one with thinner wire comes first" {
+  // Both give 2875/1944 lbf/in at an index of 12, but not in floats.
+  request = Request {
+    ..everyday,
+    rate: Quantity(1.43),
+    max_solid_height: 0.5,
+    deflection: 0.493,
+    allowable_stress: Quantity(130_000.0),
+  }
+
+  expect tied_with(48, request, [0.028, 0.020]) == ["0.020000 x 11.25", "0.028000 x 15.75"]
+}
+
 test "the order of the stock doesn't matter" {
   expect springs(everyday, [0.08, 0.063, 0.072]).size > 50
   expect springs(everyday, [0.08, 0.063, 0.072]) == springs(everyday, [0.063, 0.072, 0.08])
@@ -114,7 +135,7 @@ fn expect_same_as_model(request: Request, wires: [Int]) -> Int {
     }
 
     expect is_close(found.rate, expected[i].rate) and is_close(found.stress, expected[i].stress)
-    expect (found.margin - expected[i].margin).abs() < 1e-9
+    expect (F64(found.margin) - expected[i].margin).abs() < 1e-9
   }
 
   actual.size

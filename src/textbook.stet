@@ -18,6 +18,34 @@ pub spec fn is_on_rate(request: Request, spring: Spring) -> Bool {
   rate_miss(request, spring).is_at_most(allowed_miss(request))
 }
 
+pub spec fn is_below_allowable(request: Request, spring: Spring) -> Bool {
+  opaque
+
+  stress(request, spring).is_below(exact(request.allowable_stress))
+}
+
+// What's left of the allowable stress or of the tolerance, whichever is less.
+pub spec fn margin_units(request: Request, spring: Spring) -> Int {
+  min(stress_left_units(request, spring), tolerance_left_units(request, spring))
+}
+
+pub spec fn stress_left_units(request: Request, spring: Spring) -> Int {
+  opaque
+
+  units_left(stress(request, spring).over(exact(request.allowable_stress)))
+}
+
+pub spec fn tolerance_left_units(request: Request, spring: Spring) -> Int {
+  opaque
+
+  units_left(rate_miss(request, spring).over(allowed_miss(request)))
+}
+
+// The share that isn't used, in units of its 18th decimal place, rounded down.
+pub spec fn units_left(used: Fraction) -> Int {
+  whole(1).minus(used).times(whole(10.power(18))).floor()
+}
+
 // How far the spring's rate is from the target, either way.
 pub spec fn rate_miss(request: Request, spring: Spring) -> Fraction {
   opaque
@@ -30,6 +58,8 @@ pub spec fn allowed_miss(request: Request) -> Fraction {
 
 // k = G d^4 / (8 n D^3)
 pub spec fn rate(request: Request, spring: Spring) -> Fraction {
+  opaque
+
   wire = inches(spring.wire_diameter)
   mean = inches(spring.mean_diameter)
   coils = fraction(spring.quarter_turns, 4)
@@ -38,6 +68,29 @@ pub spec fn rate(request: Request, spring: Spring) -> Fraction {
     .over(whole(8).times(coils).times(mean.cubed()))
 }
 
+// stress = K 8 F D / (pi d^3), where F is the force at the working deflection
+pub spec fn stress(request: Request, spring: Spring) -> Fraction {
+  opaque
+
+  wire = inches(spring.wire_diameter)
+  mean = inches(spring.mean_diameter)
+  force = rate(request, spring).times(inches(request.deflection))
+
+  // This is a little less than pi, so the true stress is never more than the result.
+  pi = fraction(3_141_592_653_589_793_238, 10.power(18))
+  wahl_factor(mean.over(wire)).times(whole(8)).times(force).times(mean).over(pi.times(wire.cubed()))
+}
+
+// K = (4C - 1) / (4C - 4) + 0.615 / C
+pub spec fn wahl_factor(index: Fraction) -> Fraction {
+  opaque
+
+  four_c = whole(4).times(index)
+  four_c.minus(whole(1)).over(four_c.minus(whole(4))).plus(fraction(615, 1000).over(index))
+}
+
 spec fn inches(length: Inches) -> Fraction { fraction(length.units, 1_000_000) }
 
-spec fn exact(quantity: Quantity) -> Fraction { fraction(quantity.numerator, quantity.denominator) }
+pub spec fn exact(quantity: Quantity) -> Fraction {
+  fraction(quantity.numerator, quantity.denominator)
+}

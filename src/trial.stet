@@ -6,21 +6,29 @@
 part proofs/trial
 
 import big { Integer }
+import ./fraction { Fraction, fraction }
 import ./request { Request }
 import ./spring { Spring }
-import ./textbook { is_allowed, is_on_rate, rate_miss }
-import ./units { Inches, Length }
+import ./textbook { is_allowed, is_below_allowable, is_on_rate, rate_miss }
+import ./units { Inches, Length, Share }
 
 // A mean diameter is a multiple of this, so the spring that's checked is the one that's printed.
 pub const diameter_step: Inches = 0.0001
+
+const pi_numerator = 3_141_592_653_589_793_238
+const pi_denominator = 1_000_000_000_000_000_000
 
 // What a request asks of one wire.
 pub type Trial {
   pub readonly request: Request,
   pub readonly wire: Length,
+  target_flex: Ratio,    // what would give exactly the target rate
+  stress_scale: Ratio,   // the part of the stress, over the allowable, that all its springs share
   most_too_stiff: i128,  // the most flex that leaves the rate above the tolerance
   most_on_rate: i128,    // the most flex that doesn't take it below the tolerance
 }
+  claim @target_flex.holds(target_numerator(@request, @wire), target_denominator(@request))
+  claim @stress_scale.holds(stress_numerator(@request, @wire), stress_denominator(@request))
   claim is_quotient(
     @most_too_stiff,
     target_numerator(@request, @wire) * percent(@request, 0) - 1,
@@ -32,28 +40,53 @@ pub type Trial {
     target_denominator(@request) * percent(@request, -1),
   )
 
+data Ratio { numerator: Integer, denominator: Integer }
+
 pub fn Trial.new(request: Request, wire: Length) -> Trial {
   claim identical(result.request, request) and result.wire == wire
 
-  Request { rate, tolerance, shear_modulus, .. } = request
-  numerator = long(rate.denominator)
-    .mul_int(shear_modulus.numerator)
-    .mul_int(wire.units)
-    .mul_int(wire.units)
-    .mul_int(wire.units)
-    .mul_int(wire.units)
-  denominator = long(shear_modulus.denominator).mul_int(rate.numerator).mul_int(2_000_000_000_000)
-
-  hundred = long(tolerance.denominator).mul_int(100)
-  scaled = numerator.mul(hundred)
+  target = target_flex(request, wire)
+  hundred = long(request.tolerance.denominator).mul_int(100)
+  dividend = target.numerator.mul(hundred)
+  stiffest = target.denominator.mul(hundred.add_int(request.tolerance.numerator))
+  softest = target.denominator.mul(hundred.sub_int(request.tolerance.numerator))
   Trial {
     request,
     wire,
-    most_too_stiff: quotient(
-      scaled.sub_int(1),
-      denominator.mul(hundred.add_int(tolerance.numerator)),
-    ),
-    most_on_rate: quotient(scaled, denominator.mul(hundred.sub_int(tolerance.numerator))),
+    target_flex: target,
+    stress_scale: stress_scale(request, wire),
+    most_too_stiff: quotient(dividend.sub_int(1), stiffest),
+    most_on_rate: quotient(dividend, softest),
+  }
+}
+
+// With the wire d in millionths of an inch, the rate is G d^4 / (2e12 flex).
+fn target_flex(request: Request, wire: Length) -> Ratio {
+  claim result.holds(target_numerator(request, wire), target_denominator(request))
+
+  Request { rate, shear_modulus, .. } = request
+  squared = long(i128(wire.units) * wire.units)
+  Ratio {
+    numerator: squared.mul(squared).mul_int(shear_modulus.numerator).mul(long(rate.denominator)),
+    denominator: long(shear_modulus.denominator).mul_int(rate.numerator).mul_int(2_000_000_000_000),
+  }
+}
+
+// With the wire d, the mean diameter D and the deflection y in millionths of an inch, the stress is
+// G d y / (5e7 pi) times (200 D^2 + 73 D d - 123 d^2) / ((D - d) flex).
+fn stress_scale(request: Request, wire: Length) -> Ratio {
+  claim result.holds(stress_numerator(request, wire), stress_denominator(request))
+
+  Request { shear_modulus, allowable_stress, deflection, .. } = request
+  Ratio {
+    numerator: long(allowable_stress.denominator)
+      .mul_int(shear_modulus.numerator)
+      .mul_int(wire.units)
+      .mul_int(deflection.units)
+      .mul_int(pi_denominator / 50_000_000),
+    denominator: long(shear_modulus.denominator)
+      .mul_int(allowable_stress.numerator)
+      .mul_int(pi_numerator),
   }
 }
 
@@ -79,6 +112,47 @@ pub fn Trial.rate_fit(self, spring: Spring) -> RateFit {
   }
 }
 
+// Returns the share of the tolerance that the spring's rate leaves.
+pub fn Trial.tolerance_left(self, spring: Spring) -> Share {
+  proved require @covers(spring) and is_on_rate(@request, spring)
+
+  claim result.units == textbook.tolerance_left_units(@request, spring)
+  claim 0 <= result <= 1
+
+  scaled_flex = @target_flex.denominator.mul(long(flex(spring)))
+  miss = @target_flex.numerator.sub(scaled_flex).abs()
+  tolerance = @request.tolerance
+  proof tolerance_by_flex(@request, spring)
+  share_left(miss.mul(long(100 * tolerance.denominator)), scaled_flex.mul_int(tolerance.numerator))
+}
+
+// Returns the share of the allowable stress that the spring leaves, or none if it isn't below it.
+pub fn Trial.stress_left(self, spring: Spring) -> Share? {
+  proved require @covers(spring)
+
+  claim (result is not none) == is_below_allowable(@request, spring)
+  claim if result is some(left) {
+    left.units == textbook.stress_left_units(@request, spring) and 0 <= left <= 1
+  }
+
+  wire = i128(@wire.units)
+  mean = i128(spring.mean_diameter.units)
+  used = @stress_scale.numerator.mul(long(200 * mean * mean + 73 * mean * wire - 123 * wire * wire))
+  limit = @stress_scale.denominator.mul(long(flex(spring))).mul_int(Int(mean - wire))
+  proof stress_by_flex(@request, spring)
+  if used.compare(limit) >= 0 { return none }
+  share_left(used, limit)
+}
+
+fn share_left(used: Integer, limit: Integer) -> Share {
+  proved require 0 <= used.value() <= limit.value() and limit.value() >= 1
+
+  claim result.units == textbook.units_left(fraction(used.value(), limit.value()))
+  claim 0 <= result <= 1
+
+  Share.units(Int(quotient(limit.sub(used).mul_int(Share(1).units), limit)))
+}
+
 // For a spring that's at most 1,000,000 in solid, this is below 1e34.
 fn flex(spring: Spring) -> i128 {
   claim result == flex_of(spring)
@@ -100,29 +174,3 @@ fn quotient(dividend: Integer, divisor: Integer) -> i128 {
 }
 
 fn long(number: i128) -> Integer { Integer.from_i128(number) }
-
-spec fn is_quotient(times: Int, dividend: Int, divisor: Int) -> Bool {
-  times >= 0
-    and times * divisor <= dividend
-    and (dividend < (times + 1) * divisor or times == i128.max_value())
-}
-
-spec fn flex_of(spring: Spring) -> Int {
-  steps = spring.mean_diameter.units / 100
-  steps * steps * steps * spring.quarter_turns
-}
-
-// The flex that gives exactly the target rate is this, divided by `target_denominator`.
-spec fn target_numerator(request: Request, wire: Length) -> Int {
-  request.rate.denominator * request.shear_modulus.numerator * wire.units * wire.units * wire.units
-    * wire.units
-}
-
-spec fn target_denominator(request: Request) -> Int {
-  request.shear_modulus.denominator * request.rate.numerator * 2_000_000_000_000
-}
-
-// 100 percent plus this many tolerances, in the tolerance's last decimal place.
-spec fn percent(request: Request, tolerances: Int) -> Int {
-  100 * request.tolerance.denominator + tolerances * request.tolerance.numerator
-}

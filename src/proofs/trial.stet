@@ -22,8 +22,7 @@ proof fn miss_by_flex(request: Request, spring: Spring) {
       * flex_of(spring)
 
   mean_in_steps(spring)
-  prove textbook.rate(request, spring).denominator
-    == 8 * 10.power(30) * request.shear_modulus.denominator * flex_of(spring)
+  rate_by_flex(request, spring)
 }
 
 proof fn on_rate_by_flex(request: Request, spring: Spring) {
@@ -92,4 +91,187 @@ spec fn distance(request: Request, spring: Spring) -> Int {
   excess =
     target_numerator(request, spring.wire_diameter) - target_denominator(request) * flex_of(spring)
   max(excess, -excess)
+}
+
+proof fn tolerance_by_flex(request: Request, spring: Spring) {
+  require is_allowed(spring), is_on_rate(request, spring)
+
+  spec used = distance(request, spring) * percent(request, 0)
+  spec limit = request.tolerance.numerator * target_denominator(request) * flex_of(spring)
+  claim 0 <= used <= limit and limit >= 1
+  claim textbook.tolerance_left_units(request, spring) == textbook.units_left(fraction(used, limit))
+
+  mean_in_steps(spring)
+  miss_by_flex(request, spring)
+  on_rate_by_flex(request, spring)
+  same_units_left(
+    rate_miss(request, spring).over(textbook.allowed_miss(request)),
+    used,
+    limit,
+    4 * 10.power(18) * request.rate.denominator,
+  )
+}
+
+proof fn stress_by_flex(request: Request, spring: Spring) {
+  require is_allowed(spring)
+
+  spec wire = spring.wire_diameter.units
+  spec mean = spring.mean_diameter.units
+  spec used = stress_numerator(request, spring.wire_diameter) * curvature(wire, mean)
+  spec limit = stress_denominator(request) * flex_of(spring) * (mean - wire)
+  claim used >= 0 and limit >= 1
+  claim is_below_allowable(request, spring) == (used < limit)
+  claim textbook.stress_left_units(request, spring) == textbook.units_left(fraction(used, limit))
+
+  mean_in_steps(spring)
+  stress_in_units(request, spring)
+  share = textbook.stress(request, spring).over(textbook.exact(request.allowable_stress))
+  factor = 32 * 10.power(63) * wire * wire * wire * wire * mean
+  multiply_both_sides(
+    textbook.stress(request, spring).denominator,
+    request.shear_modulus.denominator * pi_numerator * flex_of(spring) * (mean - wire) * factor,
+    request.allowable_stress.numerator,
+  )
+  prove share.numerator == used * factor
+  prove share.denominator == limit * factor
+  prove factor >= 1
+  cancel(limit, used, factor)
+  same_units_left(share, used, limit, factor)
+}
+
+proof fn stress_in_units(request: Request, spring: Spring) {
+  require is_allowed(spring)
+
+  spec wire = spring.wire_diameter.units
+  spec mean = spring.mean_diameter.units
+  spec factor = 32 * 10.power(63) * wire * wire * wire * wire * mean
+  claim textbook.stress(request, spring).numerator
+    == request.shear_modulus.numerator * wire * request.deflection.units * 20_000_000_000
+      * curvature(wire, mean) * factor
+  claim textbook.stress(request, spring).denominator
+    == request.shear_modulus.denominator * pi_numerator * flex_of(spring) * (mean - wire) * factor
+
+  rate = textbook.rate(request, spring)
+  wahl = textbook.wahl_factor(fraction(mean * 1_000_000, 1_000_000 * wire))
+  rate_by_flex(request, spring)
+  wahl_in_units(wire, mean)
+  stress_from_parts(request, spring, rate, wahl)
+  multiply_equals(
+    rate.numerator,
+    4 * 10.power(18) * request.shear_modulus.numerator * wire * wire * wire * wire,
+    wahl.numerator,
+    20 * 10.power(18) * wire * curvature(wire, mean),
+    8 * 10.power(36) * request.deflection.units * mean,
+    textbook.stress(request, spring).numerator,
+  )
+  multiply_equals(
+    rate.denominator,
+    8 * 10.power(30) * request.shear_modulus.denominator * flex_of(spring),
+    wahl.denominator,
+    4000 * 10.power(18) * wire * mean * (mean - wire),
+    10.power(12) * pi_numerator * wire * wire * wire,
+    textbook.stress(request, spring).denominator,
+  )
+}
+
+proof fn stress_from_parts(request: Request, spring: Spring, rate: Fraction, wahl: Fraction) {
+  spec wire = spring.wire_diameter.units
+  spec mean = spring.mean_diameter.units
+
+  require rate == textbook.rate(request, spring)
+  require wahl == textbook.wahl_factor(fraction(mean * 1_000_000, 1_000_000 * wire))
+
+  claim textbook.stress(request, spring).numerator
+    == rate.numerator * wahl.numerator * (8 * 10.power(36) * request.deflection.units * mean)
+  claim textbook.stress(request, spring).denominator
+    == rate.denominator * wahl.denominator * (10.power(12) * pi_numerator * wire * wire * wire)
+}
+
+proof fn multiply_equals(a: Int, same_a: Int, b: Int, same_b: Int, factor: Int, product: Int) {
+  require a == same_a, b == same_b, product == a * b * factor
+  claim product == same_a * same_b * factor
+}
+
+proof fn wahl_in_units(wire: Int, mean: Int) {
+  spec factor = textbook.wahl_factor(fraction(mean * 1_000_000, 1_000_000 * wire))
+  claim factor.numerator == 20 * 10.power(18) * wire * curvature(wire, mean)
+  claim factor.denominator == 4000 * 10.power(18) * wire * mean * (mean - wire)
+}
+
+proof fn rate_by_flex(request: Request, spring: Spring) {
+  require is_allowed(spring)
+
+  spec wire = spring.wire_diameter.units
+  claim textbook.rate(request, spring).numerator
+    == 4 * 10.power(18) * request.shear_modulus.numerator * wire * wire * wire * wire
+  claim textbook.rate(request, spring).denominator
+    == 8 * 10.power(30) * request.shear_modulus.denominator * flex_of(spring)
+
+  mean_in_steps(spring)
+}
+
+proof fn same_units_left(share: Fraction, used: Int, limit: Int, factor: Int) {
+  require share.numerator == used * factor, share.denominator == limit * factor
+  require limit >= 1, factor >= 1
+
+  claim textbook.units_left(share) == textbook.units_left(fraction(used, limit))
+
+  same_floor((limit - used) * 10.power(18), limit, factor)
+}
+
+proof fn same_floor(numerator: Int, denominator: Int, factor: Int) {
+  require denominator >= 1, factor >= 1
+
+  claim (numerator * factor).floor_div(denominator * factor) == numerator.floor_div(denominator)
+
+  floor = numerator.floor_div(denominator)
+  cancel(floor * denominator, numerator, factor)
+  cancel((floor + 1) * denominator, numerator, factor)
+}
+
+spec fn curvature(wire: Int, mean: Int) -> Int {
+  opaque
+
+  200 * mean * mean + 73 * mean * wire - 123 * wire * wire
+}
+
+spec fn Ratio.holds(self, numerator: Int, denominator: Int) -> Bool {
+  @numerator.value() == numerator and @denominator.value() == denominator
+}
+
+spec fn stress_numerator(request: Request, wire: Length) -> Int {
+  request.allowable_stress.denominator * request.shear_modulus.numerator * wire.units
+    * request.deflection.units * 20_000_000_000
+}
+
+spec fn stress_denominator(request: Request) -> Int {
+  request.shear_modulus.denominator * request.allowable_stress.numerator * pi_numerator
+}
+
+spec fn is_quotient(times: Int, dividend: Int, divisor: Int) -> Bool {
+  times >= 0
+    and times * divisor <= dividend
+    and (dividend < (times + 1) * divisor or times == i128.max_value())
+}
+
+spec fn flex_of(spring: Spring) -> Int {
+  opaque
+
+  steps = spring.mean_diameter.units / 100
+  steps * steps * steps * spring.quarter_turns
+}
+
+// The flex that gives exactly the target rate is this, divided by `target_denominator`.
+spec fn target_numerator(request: Request, wire: Length) -> Int {
+  request.rate.denominator * request.shear_modulus.numerator * wire.units * wire.units * wire.units
+    * wire.units
+}
+
+spec fn target_denominator(request: Request) -> Int {
+  request.shear_modulus.denominator * request.rate.numerator * 2_000_000_000_000
+}
+
+// 100 percent plus this many tolerances, in the tolerance's last decimal place.
+spec fn percent(request: Request, tolerances: Int) -> Int {
+  100 * request.tolerance.denominator + tolerances * request.tolerance.numerator
 }
