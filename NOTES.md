@@ -22,7 +22,7 @@
 
 ## Other rules
 - A mean diameter is a multiple of 0.0001 in. It's tuned for the rate alone, and isn't moved within
-  the tolerance to lower the stress.
+  the tolerance to lower the stress. Of two that come equally near to the rate, the smaller is taken.
 - If the target rate needs an index outside 4 to 12, the nearest allowed diameter is used, and the
   design passes if its rate is still within the tolerance.
 - Designs with the same margin are listed by thinner wire, and then by fewer coils. Margins are

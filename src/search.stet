@@ -2,6 +2,7 @@
 import ./design { Design, has_true_figures, judge, meets_rate_and_stress }
 import ./request { Request }
 import ./spring { Spring, end_quarter_turns }
+import ./textbook { is_tuned }
 import ./trial { Trial }
 import ./tuning { tune }
 import ./units { Length }
@@ -48,8 +49,16 @@ fn designs_with_wire(request: Request, wire: Length) -> List<Design> {
   for quarter_turns in 1..most_quarter_turns(request, wire) + 1 {
     invariant has_no_repeats(designs)
     invariant every found in designs { found.spring.quarter_turns < quarter_turns }
+    invariant every tuned: Spring {
+      if tuned.wire_diameter == wire
+          and tuned.quarter_turns < quarter_turns
+          and is_tuned(request, tuned)
+          and meets_rate_and_stress(request, tuned) {
+        any found in designs { found.spring == tuned }
+      }
+    }
 
-    candidate = tune(request, wire, quarter_turns) else continue
+    candidate = tune(trial, quarter_turns) else continue
     if judge(trial, candidate) is :passed(found) { designs.push(found) }
   }
 
@@ -69,7 +78,7 @@ pub fn count_refusals(request: Request, stock: Set<Length>) -> Refusals {
   for wire in stock {
     trial = Trial(request, wire)
     for quarter_turns in 1..=most_quarter_turns(request, wire) {
-      match tune(request, wire, quarter_turns).map(candidate => judge(trial, candidate)) {
+      match tune(trial, quarter_turns).map(candidate => judge(trial, candidate)) {
         some(:passed(_)) => {}
         some(:too_stiff) => refusals.too_stiff += 1
         some(:too_soft) => refusals.too_soft += 1
@@ -98,6 +107,7 @@ spec fn is_sound(request: Request, found: Design) -> Bool {
   found.spring.quarter_turns >= 1
     and fits(request, wire, found.spring.quarter_turns)
     and 4 * wire.units <= found.spring.mean_diameter.units <= 12 * wire.units
+    and is_tuned(request, found.spring)
     and meets_rate_and_stress(request, found.spring)
     and has_true_figures(request, found)
 }
@@ -129,10 +139,10 @@ spec fn fits(request: Request, wire: Length, quarter_turns: Int) -> Bool {
 }
 
 spec fn covers_every_coil_count(request: Request, wire: Length, designs: [Design]) -> Bool {
-  every quarter_turns: Int {
-    if quarter_turns >= 1
-        and fits(request, wire, quarter_turns)
-        and tune(request, wire, quarter_turns) is some(tuned)
+  every tuned: Spring {
+    if tuned.wire_diameter == wire
+        and fits(request, wire, tuned.quarter_turns)
+        and is_tuned(request, tuned)
         and meets_rate_and_stress(request, tuned) {
       any found in designs { found.spring == tuned }
     }

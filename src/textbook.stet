@@ -13,6 +13,33 @@ pub spec fn is_allowed(spring: Spring) -> Bool {
   spring.quarter_turns >= 1 and 4 * wire <= mean <= 12 * wire and mean % 100 == 0
 }
 
+// No other allowed mean diameter comes nearer to the target rate. A tie goes to the smaller.
+pub spec fn is_tuned(request: Request, spring: Spring) -> Bool {
+  opaque
+
+  claim if result { is_allowed(spring) }
+
+  is_allowed(spring) and every other: Spring {
+    if is_alternative(other, spring) {
+      not is_nearer(request, other, spring)
+        and if other.mean_diameter < spring.mean_diameter { is_nearer(request, spring, other) }
+    }
+  }
+}
+
+// `other` is an allowed spring with the same wire and coil count.
+pub spec fn is_alternative(other: Spring, spring: Spring) -> Bool {
+  is_allowed(other)
+    and other.wire_diameter == spring.wire_diameter
+    and other.quarter_turns == spring.quarter_turns
+}
+
+pub spec fn is_nearer(request: Request, spring: Spring, other: Spring) -> Bool {
+  opaque
+
+  rate_miss(request, spring).is_below(rate_miss(request, other))
+}
+
 pub spec fn is_on_rate(request: Request, spring: Spring) -> Bool {
   opaque
   rate_miss(request, spring).is_at_most(allowed_miss(request))

@@ -9,7 +9,9 @@ import big { Integer }
 import ./fraction { Fraction, fraction }
 import ./request { Request }
 import ./spring { Spring }
-import ./textbook { is_allowed, is_below_allowable, is_on_rate, rate_miss }
+import ./textbook {
+  is_allowed, is_alternative, is_below_allowable, is_nearer, is_on_rate, rate_miss,
+}
 import ./units { Inches, Length, Share }
 
 // A mean diameter is a multiple of this, so the spring that's checked is the one that's printed.
@@ -24,11 +26,17 @@ pub type Trial {
   pub readonly wire: Length,
   target_flex: Ratio,    // what would give exactly the target rate
   stress_scale: Ratio,   // the part of the stress, over the allowable, that all its springs share
+  most_at_target: i128,  // the most flex that doesn't take the rate below the target
   most_too_stiff: i128,  // the most flex that leaves the rate above the tolerance
   most_on_rate: i128,    // the most flex that doesn't take it below the tolerance
 }
   claim @target_flex.holds(target_numerator(@request, @wire), target_denominator(@request))
   claim @stress_scale.holds(stress_numerator(@request, @wire), stress_denominator(@request))
+  claim is_quotient(
+    @most_at_target,
+    target_numerator(@request, @wire),
+    target_denominator(@request),
+  )
   claim is_quotient(
     @most_too_stiff,
     target_numerator(@request, @wire) * percent(@request, 0) - 1,
@@ -53,6 +61,7 @@ pub fn Trial.new(request: Request, wire: Length) -> Trial {
   Trial {
     request,
     wire,
+    most_at_target: quotient(target.numerator, target.denominator),
     target_flex: target,
     stress_scale: stress_scale(request, wire),
     most_too_stiff: quotient(dividend.sub_int(1), stiffest),
@@ -92,6 +101,39 @@ fn stress_scale(request: Request, wire: Length) -> Ratio {
 
 pub spec fn Trial.covers(self, spring: Spring) -> Bool {
   spring.wire_diameter == @wire and is_allowed(spring)
+}
+
+pub fn Trial.reaches_target(self, spring: Spring) -> Bool { flex(spring) <= @most_at_target }
+
+// Returns whether the spring with the larger mean diameter comes nearer to the target rate.
+pub fn Trial.is_larger_nearer(self, smaller: Spring, larger: Spring) -> Bool {
+  proved require @covers(smaller) and is_alternative(larger, smaller)
+  proved require smaller.mean_diameter < larger.mean_diameter
+
+  claim result == is_nearer(@request, larger, smaller)
+
+  less = flex(smaller)
+  more = flex(larger)
+  proof nearer_by_flex(@request, smaller, larger)
+  proof compare_with_quotient(
+    @most_at_target,
+    target_numerator(@request, @wire),
+    target_denominator(@request),
+    less,
+  )
+  proof compare_with_quotient(
+    @most_at_target,
+    target_numerator(@request, @wire),
+    target_denominator(@request),
+    more,
+  )
+  proof same_side(target_numerator(@request, @wire), target_denominator(@request), less, more)
+  if more <= @most_at_target { return true }
+  if less > @most_at_target { return false }
+
+  // The target is between the two rates, so this asks whether their average is above it.
+  rates = @target_flex.numerator.mul(long(less + more))
+  rates.compare(@target_flex.denominator.mul(long(2 * less)).mul(long(more))) > 0
 }
 
 pub type RateFit = too_stiff | on_rate | too_soft

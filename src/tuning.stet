@@ -1,8 +1,11 @@
 // Finds the mean diameter that gives the target rate.
+part proofs/tuning
+
 import extra/dual { Dual }
 import ./request { Request }
 import ./spring { Spring, rate_formula }
-import ./trial { diameter_step }
+import ./textbook { is_allowed, is_alternative, is_nearer, is_on_rate, is_tuned }
+import ./trial { Trial, diameter_step, nearer_from_below, nearer_is_on_rate, no_nearer_above }
 import ./units { Length }
 
 const min_index = 4
@@ -10,32 +13,106 @@ const max_index = 12
 
 // Returns the spring of this wire and coil count whose rate is nearest to the target, among those
 // with an allowed index. Returns none if the wire is so fine that no diameter has such an index.
-pub fn tune(request: Request, wire: Length, quarter_turns: Int) -> Spring? {
+pub fn tune(trial: Trial, quarter_turns: Int) -> Spring? {
   require quarter_turns >= 1
 
-  claim if wire >= 0.00001 { result is not none }
+  claim if trial.wire >= 0.00001 { result is not none }
   claim if result is some(tuned) {
-    tuned.wire_diameter == wire
-      and tuned.quarter_turns == quarter_turns
-      and wire * 4 <= tuned.mean_diameter <= wire * 12
-      and tuned.mean_diameter.units % 100 == 0
+    trial.covers(tuned) and tuned.quarter_turns == quarter_turns and is_tuned(trial.request, tuned)
   }
 
-  fewest_steps = (wire * min_index).units.ceil_div(diameter_step.units)
-  most_steps = (wire * max_index).units / diameter_step.units
+  claim every other: Spring {
+    if trial.covers(other) and other.quarter_turns == quarter_turns { result is not none }
+  }
+
+  claim every other: Spring {
+    if trial.covers(other)
+        and other.quarter_turns == quarter_turns
+        and is_tuned(trial.request, other) {
+      result == other
+    }
+  }
+
+  fewest_steps = (trial.wire * min_index).units.ceil_div(diameter_step.units)
+  most_steps = (trial.wire * max_index).units / diameter_step.units
   if fewest_steps > most_steps { return none }
 
-  ideal = ideal_mean_diameter(request, F64(wire), quarter_turns)
-  steps = (ideal / F64(diameter_step)).floor().to_int_clamped(fewest_steps, most_steps)
-  smaller = Spring { wire_diameter: wire, mean_diameter: diameter_step * steps, quarter_turns }
-  if steps == most_steps { return smaller }
+  // The guess is made in floats, so it only says where to start. Exact steps go on from there.
+  var steps = guess_steps(trial, quarter_turns, fewest_steps, most_steps)
+  while steps > fewest_steps and not is_next_nearer(trial, quarter_turns, steps - 1) {
+    invariant fewest_steps <= steps <= most_steps
 
-  larger = Spring { ..smaller, mean_diameter: smaller.mean_diameter + diameter_step }
-  if rate_miss(request, larger) < rate_miss(request, smaller) { larger } else { smaller }
+    steps -= 1
+  }
+
+  while steps < most_steps and is_next_nearer(trial, quarter_turns, steps) {
+    invariant fewest_steps <= steps <= most_steps
+    invariant steps == fewest_steps
+      or is_nearer(
+        trial.request,
+        wound(trial.wire, quarter_turns, steps),
+        wound(trial.wire, quarter_turns, steps - 1),
+      )
+
+    steps += 1
+  }
+
+  tuned = wound(trial.wire, quarter_turns, steps)
+  proof best_of_neighbors(
+    trial.request,
+    tuned,
+    wound(trial.wire, quarter_turns, steps - 1),
+    wound(trial.wire, quarter_turns, steps + 1),
+  )
+  prove every other: Spring {
+    if is_alternative(other, tuned) and is_tuned(trial.request, other) { other == tuned }
+  } by {
+    tuned_is_unique(trial.request, tuned, other)
+  }
+
+  tuned
 }
 
-fn rate_miss(request: Request, candidate: Spring) -> F64 {
-  (candidate.rate(request.shear_modulus.float) - request.rate.float).abs()
+// Most coil counts put the target out of reach, and those need no solving.
+fn guess_steps(trial: Trial, quarter_turns: Int, fewest: Int, most: Int) -> Int {
+  require fewest <= most
+
+  claim fewest <= result <= most
+
+  if not trial.reaches_target(wound(trial.wire, quarter_turns, fewest)) { return fewest }
+  if trial.reaches_target(wound(trial.wire, quarter_turns, most)) { return most }
+  ideal = ideal_mean_diameter(trial.request, F64(trial.wire), quarter_turns)
+  (ideal / F64(diameter_step)).floor().to_int_clamped(fewest, most)
+}
+
+// Returns whether one more step of mean diameter brings the rate nearer to the target.
+fn is_next_nearer(trial: Trial, quarter_turns: Int, steps: Int) -> Bool {
+  proved require quarter_turns >= 1
+    and 4 * trial.wire.units <= 100 * steps
+    and 100 * (steps + 1) <= 12 * trial.wire.units
+  claim result == is_nearer(
+    trial.request,
+    wound(trial.wire, quarter_turns, steps + 1),
+    wound(trial.wire, quarter_turns, steps),
+  )
+
+  trial.is_larger_nearer(
+    wound(trial.wire, quarter_turns, steps),
+    wound(trial.wire, quarter_turns, steps + 1),
+  )
+}
+
+fn wound(wire: Length, quarter_turns: Int, steps: Int) -> Spring {
+  Spring { wire_diameter: wire, mean_diameter: diameter_step * steps, quarter_turns }
+}
+
+// If any diameter would give the rate, the tuned one does.
+pub proof fn tuning_never_loses_the_rate(request: Request, tuned: Spring, other: Spring) {
+  require is_tuned(request, tuned), is_alternative(other, tuned), is_on_rate(request, other)
+
+  claim is_on_rate(request, tuned)
+
+  nearer_is_on_rate(request, tuned, other)
 }
 
 // Solves for the mean diameter by Newton's method. The rate falls ever more slowly as the diameter

@@ -93,6 +93,206 @@ spec fn distance(request: Request, spring: Spring) -> Int {
   max(excess, -excess)
 }
 
+// Of two different rates, the lower is nearer to the target just when their average is above it.
+pub proof fn nearer_by_flex(request: Request, smaller: Spring, larger: Spring) {
+  require is_allowed(smaller), is_alternative(larger, smaller)
+  require smaller.mean_diameter < larger.mean_diameter
+
+  spec lead = average_excess(
+    target_numerator(request, smaller.wire_diameter),
+    target_denominator(request),
+    flex_of(smaller),
+    flex_of(larger),
+  )
+  claim 1 <= flex_of(smaller) < flex_of(larger)
+  claim is_nearer(request, larger, smaller) == (lead > 0)
+  claim is_nearer(request, smaller, larger) == (lead < 0)
+
+  flex_grows(smaller, larger)
+  nearer_by_distance(request, smaller, larger)
+  nearer_by_distance(request, larger, smaller)
+  nearer_by_average(
+    target_numerator(request, smaller.wire_diameter),
+    target_denominator(request),
+    flex_of(smaller),
+    flex_of(larger),
+  )
+}
+
+proof fn flex_grows(smaller: Spring, larger: Spring) {
+  require is_allowed(smaller), is_alternative(larger, smaller)
+  require smaller.mean_diameter < larger.mean_diameter
+
+  claim 1 <= flex_of(smaller) < flex_of(larger)
+
+  mean_in_steps(smaller)
+  mean_in_steps(larger)
+  cube_grows(smaller.mean_diameter.units, larger.mean_diameter.units, smaller.quarter_turns)
+}
+
+proof fn cube_grows(a: Int, b: Int, factor: Int) {
+  require 1 <= a < b, factor >= 1
+  claim a * a * a * factor < b * b * b * factor
+
+  prove a * a < b * b
+  prove a * a * a < b * b * b
+}
+
+proof fn nearer_by_distance(request: Request, spring: Spring, other: Spring) {
+  require is_allowed(spring), is_allowed(other)
+
+  claim is_nearer(request, spring, other)
+    == (distance(request, spring) * flex_of(other) < distance(request, other) * flex_of(spring))
+
+  miss_by_flex(request, spring)
+  miss_by_flex(request, other)
+  prove request.shear_modulus.denominator * request.rate.denominator >= 1
+  below_by_parts(
+    rate_miss(request, spring),
+    rate_miss(request, other),
+    distance(request, spring),
+    distance(request, other),
+    flex_of(spring),
+    flex_of(other),
+    8 * 10.power(30) * request.shear_modulus.denominator * request.rate.denominator,
+  )
+}
+
+proof fn below_by_parts(
+  a: Fraction,
+  b: Fraction,
+  a_over: Int,
+  b_over: Int,
+  a_under: Int,
+  b_under: Int,
+  factor: Int,
+) {
+  require a.numerator == 4 * 10.power(18) * a_over, a.denominator == factor * a_under
+  require b.numerator == 4 * 10.power(18) * b_over, b.denominator == factor * b_under
+  require factor >= 1
+
+  claim a.is_below(b) == (a_over * b_under < b_over * a_under)
+
+  cancel(b_over * a_under, a_over * b_under, factor)
+}
+
+proof fn nearer_by_average(target: Int, scale: Int, less: Int, more: Int) {
+  require target >= 1, scale >= 1, 1 <= less < more
+
+  spec less_miss = max(target - scale * less, scale * less - target) * more
+  spec more_miss = max(target - scale * more, scale * more - target) * less
+  claim (more_miss < less_miss) == (average_excess(target, scale, less, more) > 0)
+  claim (less_miss < more_miss) == (average_excess(target, scale, less, more) < 0)
+
+  prove target * less < target * more
+  times_abs(target - scale * less, more)
+  times_abs(target - scale * more, less)
+}
+
+proof fn times_abs(number: Int, factor: Int) {
+  require factor >= 1
+  claim max(number, -number) * factor == max(number * factor, -number * factor)
+}
+
+proof fn same_side(target: Int, scale: Int, less: Int, more: Int) {
+  require scale >= 1, 1 <= less < more
+
+  claim if more * scale <= target { average_excess(target, scale, less, more) > 0 }
+  claim if less * scale > target { average_excess(target, scale, less, more) < 0 }
+
+  cancel(more * scale, target, less + more)
+  cancel(less * scale, target, less + more)
+}
+
+// This has the sign of the average of two rates, less the target.
+spec fn average_excess(target: Int, scale: Int, less: Int, more: Int) -> Int {
+  target * (less + more) - 2 * scale * less * more
+}
+
+// If a step between two diameters comes nearer, so does any step up between smaller ones.
+pub proof fn nearer_from_below(request: Request, a: Spring, b: Spring, c: Spring) {
+  require is_allowed(c), is_alternative(a, c), is_alternative(b, c)
+  require a.mean_diameter <= b.mean_diameter < c.mean_diameter, is_nearer(request, c, b)
+
+  claim is_nearer(request, c, a) and not is_nearer(request, a, c)
+
+  nearer_by_flex(request, b, c)
+  nearer_by_flex(request, a, c)
+  if a != b {
+    flex_grows(a, b)
+    average_falls(
+      target_numerator(request, c.wire_diameter),
+      target_denominator(request),
+      flex_of(a),
+      flex_of(b),
+      flex_of(c),
+    )
+  }
+}
+
+pub proof fn no_nearer_above(request: Request, a: Spring, b: Spring, c: Spring) {
+  require is_allowed(a), is_alternative(b, a), is_alternative(c, a)
+  require a.mean_diameter < b.mean_diameter <= c.mean_diameter, not is_nearer(request, b, a)
+
+  claim not is_nearer(request, c, a)
+
+  nearer_by_flex(request, a, b)
+  nearer_by_flex(request, a, c)
+  if b != c {
+    flex_grows(b, c)
+    average_falls(
+      target_numerator(request, a.wire_diameter),
+      target_denominator(request),
+      flex_of(b),
+      flex_of(c),
+      flex_of(a),
+    )
+  }
+}
+
+proof fn average_falls(target: Int, scale: Int, less: Int, more: Int, other: Int) {
+  require target >= 1, 1 <= less < more, other >= 1
+
+  claim if average_excess(target, scale, more, other) > 0 {
+    average_excess(target, scale, less, other) > 0
+  }
+
+  prove average_excess(target, scale, less, other) * more
+    == average_excess(target, scale, more, other) * less + target * other * (more - less)
+  prove target * other * (more - less) > 0
+}
+
+pub proof fn nearer_is_on_rate(request: Request, spring: Spring, other: Spring) {
+  require is_allowed(spring), is_allowed(other)
+  require is_on_rate(request, other), not is_nearer(request, other, spring)
+
+  claim is_on_rate(request, spring)
+
+  mean_in_steps(spring)
+  mean_in_steps(other)
+  on_rate_by_flex(request, spring)
+  on_rate_by_flex(request, other)
+  nearer_by_distance(request, other, spring)
+  at_most_twice(
+    distance(request, spring),
+    flex_of(spring),
+    distance(request, other),
+    flex_of(other),
+    request.tolerance.numerator * target_denominator(request),
+    percent(request, 0),
+  )
+}
+
+// If a / b <= c / d <= e / f, then a / b <= e / f.
+proof fn at_most_twice(a: Int, b: Int, c: Int, d: Int, e: Int, f: Int) {
+  require b >= 1, d >= 1, f >= 1, a * d <= c * b, c * f <= e * d
+  claim a * f <= e * b
+
+  cancel(a * d, c * b, f)
+  cancel(c * f, e * d, b)
+  cancel(a * f, e * b, d)
+}
+
 proof fn tolerance_by_flex(request: Request, spring: Spring) {
   require is_allowed(spring), is_on_rate(request, spring)
 

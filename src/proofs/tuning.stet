@@ -1,0 +1,34 @@
+// Shows that a search among neighbors finds the one best diameter.
+part of tuning
+
+// The rate falls as the diameter grows, so a spring that beats its two neighbors beats all others.
+proof fn best_of_neighbors(request: Request, spring: Spring, below: Spring, above: Spring) {
+  require is_allowed(spring)
+  require below == Spring { ..spring, mean_diameter: below.mean_diameter },
+    below.mean_diameter.units == spring.mean_diameter.units - 100
+  require above == Spring { ..spring, mean_diameter: above.mean_diameter },
+    above.mean_diameter.units == spring.mean_diameter.units + 100
+  require if is_allowed(below) { is_nearer(request, spring, below) }
+  require if is_allowed(above) { not is_nearer(request, above, spring) }
+
+  claim is_tuned(request, spring)
+
+  prove every other: Spring {
+    if is_alternative(other, spring) {
+      not is_nearer(request, other, spring)
+        and if other.mean_diameter < spring.mean_diameter { is_nearer(request, spring, other) }
+    }
+  } by {
+    if other.mean_diameter < spring.mean_diameter {
+      nearer_from_below(request, other, below, spring)
+    }
+
+    if other.mean_diameter > spring.mean_diameter { no_nearer_above(request, spring, above, other) }
+  }
+}
+
+proof fn tuned_is_unique(request: Request, spring: Spring, other: Spring) {
+  require is_tuned(request, spring), is_tuned(request, other), is_alternative(other, spring)
+
+  claim other == spring
+}
