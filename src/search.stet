@@ -5,7 +5,7 @@ import ./spring { Spring, end_quarter_turns }
 import ./textbook { is_tuned }
 import ./trial { Trial }
 import ./tuning { tune }
-import ./units { Length }
+import ./units { Inches, Length }
 
 // Returns the designs with the most margin first. Ties go to the thinner wire, then to fewer coils.
 pub fn ranked_designs(request: Request, stock: Set<Length>) -> List<Design> {
@@ -45,7 +45,7 @@ fn designs_with_wire(request: Request, wire: Length) -> List<Design> {
   claim has_no_repeats(result)
 
   trial = Trial(request, wire)
-  var designs = List<Design>()
+  var designs = List<Design>(), last_mean: Inches = 0
   for quarter_turns in 1..most_quarter_turns(request, wire) + 1 {
     invariant has_no_repeats(designs)
     invariant every found in designs { found.spring.quarter_turns < quarter_turns }
@@ -58,7 +58,8 @@ fn designs_with_wire(request: Request, wire: Length) -> List<Design> {
       }
     }
 
-    candidate = tune(trial, quarter_turns) else continue
+    candidate = tune(trial, quarter_turns, near: last_mean) else continue
+    last_mean = candidate.mean_diameter
     if judge(trial, candidate) is :passed(found) { designs.push(found) }
   }
 

@@ -132,8 +132,8 @@ pub fn Trial.is_larger_nearer(self, smaller: Spring, larger: Spring) -> Bool {
   if less > @most_at_target { return false }
 
   // The target is between the two rates, so this asks whether their average is above it.
-  rates = @target_flex.numerator.mul(long(less + more))
-  rates.compare(@target_flex.denominator.mul(long(2 * less)).mul(long(more))) > 0
+  rates = times(@target_flex.numerator, less + more)
+  rates.compare(times(times(@target_flex.denominator, 2 * less), more)) > 0
 }
 
 pub type RateFit = too_stiff | on_rate | too_soft
@@ -161,11 +161,11 @@ pub fn Trial.tolerance_left(self, spring: Spring) -> Share {
   claim result.units == textbook.tolerance_left_units(@request, spring)
   claim 0 <= result <= 1
 
-  scaled_flex = @target_flex.denominator.mul(long(flex(spring)))
+  scaled_flex = times(@target_flex.denominator, flex(spring))
   miss = @target_flex.numerator.sub(scaled_flex).abs()
   tolerance = @request.tolerance
   proof tolerance_by_flex(@request, spring)
-  share_left(miss.mul(long(100 * tolerance.denominator)), scaled_flex.mul_int(tolerance.numerator))
+  share_left(times(miss, 100 * tolerance.denominator), scaled_flex.mul_int(tolerance.numerator))
 }
 
 // Returns the share of the allowable stress that the spring leaves, or none if it isn't below it.
@@ -179,8 +179,8 @@ pub fn Trial.stress_left(self, spring: Spring) -> Share? {
 
   wire = i128(@wire.units)
   mean = i128(spring.mean_diameter.units)
-  used = @stress_scale.numerator.mul(long(200 * mean * mean + 73 * mean * wire - 123 * wire * wire))
-  limit = @stress_scale.denominator.mul(long(flex(spring))).mul_int(Int(mean - wire))
+  used = times(@stress_scale.numerator, 200 * mean * mean + 73 * mean * wire - 123 * wire * wire)
+  limit = times(times(@stress_scale.denominator, flex(spring)), mean - wire)
   proof stress_by_flex(@request, spring)
   if used.compare(limit) >= 0 { return none }
   share_left(used, limit)
@@ -213,6 +213,13 @@ fn quotient(dividend: Integer, divisor: Integer) -> i128 {
   if divisor.negative { return i128.max_value() }
   division = dividend.div_rem_floor(divisor) else return i128.max_value()
   division.quotient.to_i128() else i128.max_value()
+}
+
+// A factor nearly always fits in an Int, which is quicker.
+fn times(number: Integer, factor: i128) -> Integer {
+  claim result.value() == number.value() * factor
+
+  if Int.of(factor) is some(short) { number.mul_int(short) } else { number.mul(long(factor)) }
 }
 
 fn long(number: i128) -> Integer { Integer.from_i128(number) }

@@ -6,14 +6,15 @@ import ./request { Request }
 import ./spring { Spring, rate_formula }
 import ./textbook { is_allowed, is_alternative, is_nearer, is_on_rate, is_tuned }
 import ./trial { Trial, diameter_step, nearer_from_below, nearer_is_on_rate, no_nearer_above }
-import ./units { Length }
+import ./units { Inches, Length }
 
 const min_index = 4
 const max_index = 12
 
 // Returns the spring of this wire and coil count whose rate is nearest to the target, among those
 // with an allowed index. Returns none if the wire is so fine that no diameter has such an index.
-pub fn tune(trial: Trial, quarter_turns: Int) -> Spring? {
+// A mean diameter that's `near` the answer only saves time.
+pub fn tune(trial: Trial, quarter_turns: Int, near: Inches = 0) -> Spring? {
   require quarter_turns >= 1
 
   claim if trial.wire >= 0.00001 { result is not none }
@@ -38,7 +39,7 @@ pub fn tune(trial: Trial, quarter_turns: Int) -> Spring? {
   if fewest_steps > most_steps { return none }
 
   // The guess is made in floats, so it only says where to start. Exact steps go on from there.
-  var steps = guess_steps(trial, quarter_turns, fewest_steps, most_steps)
+  var steps = guess_steps(trial, quarter_turns, fewest_steps, most_steps, near)
   while steps > fewest_steps and not is_next_nearer(trial, quarter_turns, steps - 1) {
     invariant fewest_steps <= steps <= most_steps
 
@@ -74,14 +75,14 @@ pub fn tune(trial: Trial, quarter_turns: Int) -> Spring? {
 }
 
 // Most coil counts put the target out of reach, and those need no solving.
-fn guess_steps(trial: Trial, quarter_turns: Int, fewest: Int, most: Int) -> Int {
+fn guess_steps(trial: Trial, quarter_turns: Int, fewest: Int, most: Int, near: Inches) -> Int {
   require fewest <= most
 
   claim fewest <= result <= most
 
   if not trial.reaches_target(wound(trial.wire, quarter_turns, fewest)) { return fewest }
   if trial.reaches_target(wound(trial.wire, quarter_turns, most)) { return most }
-  ideal = ideal_mean_diameter(trial.request, F64(trial.wire), quarter_turns)
+  ideal = ideal_mean_diameter(trial.request, F64(trial.wire), quarter_turns, F64(near))
   (ideal / F64(diameter_step)).floor().to_int_clamped(fewest, most)
 }
 
@@ -115,19 +116,20 @@ pub proof fn tuning_never_loses_the_rate(request: Request, tuned: Spring, other:
   nearer_is_on_rate(request, tuned, other)
 }
 
-// Solves for the mean diameter by Newton's method. The rate falls ever more slowly as the diameter
-// grows, so from the smallest index each step rises toward the answer and never overshoots it. If
-// the answer is outside the allowed indexes, this stops at or past the nearer end of them.
-fn ideal_mean_diameter(request: Request, wire: F64, quarter_turns: Int) -> F64 {
-  var mean = F64(min_index) * wire
-  while mean < F64(max_index) * wire {
+// Solves for the mean diameter by Newton's method, for a target that an allowed index can reach.
+// The rate falls ever more slowly as the diameter grows, so only a first step from above can
+// overshoot. From below, each step rises toward the answer.
+fn ideal_mean_diameter(request: Request, wire: F64, quarter_turns: Int, start: F64) -> F64 {
+  least = F64(min_index) * wire
+  var mean = start.clamp(least, F64(max_index) * wire)
+  loop {
     [dual_wire, dual_mean] = Dual.variables([wire, mean])
     rate = rate_formula(dual_wire, dual_mean, quarter_turns, request.shear_modulus.float)
     [_, slope] = rate.d
-    step = (request.rate.float - rate.v) / slope
-    if step <= 1e-14 * mean { break }
-    mean += step
-  }
+    next = max(mean + (request.rate.float - rate.v) / slope, least)
 
-  mean
+    // The error that's left is about the square of the last step.
+    if (next - mean).abs() <= 1e-7 * mean { return next }
+    mean = next
+  }
 }

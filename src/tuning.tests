@@ -36,8 +36,14 @@ test "Newton's method finds the diameter that a rate came from" (wire: Length, t
   quarter_turns = Int(turns) + 1
   mean = F64(wire) * (4.0 + F64(at) / 32.0)
   rate = rate_formula(F64(wire), mean, quarter_turns, everyday.shear_modulus.float)
+  start = each(0.0, mean, 1e9)
   expect is_close(
-    ideal_mean_diameter(Request { ..everyday, rate: Quantity(rate) }, F64(wire), quarter_turns),
+    ideal_mean_diameter(
+      Request { ..everyday, rate: Quantity(rate) },
+      F64(wire),
+      quarter_turns,
+      start,
+    ),
     mean,
   )
 }
