@@ -4,12 +4,17 @@ import ./caution { Caution, stress_at_solid }
 import ./design { Design }
 import ./request { Request }
 import ./search { Refusals }
+import ./spring { Spring }
 
 data Column { title: Text, unit: Text = "", cells: List<Text> }
 
 // Returns a table of the first `top` designs, under a line that says how many there are.
 pub fn ranking(request: Request, designs: [Design], top: Int) -> Text {
   require top >= 1
+
+  claim before format_columns(shown_columns) {
+    shows_dimensions(shown_columns, designs[..min(top, designs.size)])
+  }
 
   shown = designs[..min(top, designs.size)]
   count = if designs.size == 1 { "1 design passes" } else { "{designs.size} designs pass" }
@@ -59,25 +64,39 @@ fn legend(request: Request, designs: [Design]) -> Text {
 }
 
 fn columns(request: Request, designs: [Design]) -> List<Column> {
-  springs = designs.map(found => found.spring)
+  claim shows_dimensions(result, designs)
 
+  ranks = Column { title: "rank", cells: List.filled_by(designs.size, i => "{i + 1}") }
+  [ranks].list() + dimension_columns(designs) + figure_columns(request, designs)
+}
+
+fn dimension_columns(designs: [Design]) -> List<Column> {
+  claim shows_dimensions(result, designs)
+
+  made: List<Column> = [
+    length_column("wire", designs.map(each => each.spring.wire_diameter.text())),
+    length_column("mean", designs.map(each => each.spring.mean_diameter.text())),
+    length_column("outside", designs.map(each => each.spring.outside_diameter().text())),
+    Column { title: "index", cells: designs.map(each => each.spring.index().to_fixed(2)) },
+    coils_column("active", designs.map(each => each.spring.active_coils().text())),
+    coils_column("total", designs.map(each => each.spring.total_coils().text())),
+    length_column("solid", designs.map(each => each.spring.solid_height().text())),
+  ]
+  prove shows(made[0], :wire, designs)
+  prove shows(made[1], :mean, designs)
+  prove shows(made[2], :outside, designs)
+  prove shows(made[4], :active, designs)
+  prove shows(made[5], :total, designs)
+  prove shows(made[6], :solid, designs)
+  made
+}
+
+fn figure_columns(request: Request, designs: [Design]) -> List<Column> {
   // Rates get four significant digits or more, however soft the spring is.
   places = request.rate.float.log10().floor().to_int() else panic("a rate is positive and finite")
   rate_places = max(3 - places, 1)
 
   [
-    Column { title: "rank", cells: List.filled_by(designs.size, i => "{i + 1}") },
-    length_column("wire", springs.map(each => each.wire_diameter.text())),
-    length_column("mean", springs.map(each => each.mean_diameter.text())),
-    length_column("outside", springs.map(each => each.outside_diameter().text())),
-    Column { title: "index", cells: springs.map(each => each.index().to_fixed(2)) },
-    Column {
-      title: "active",
-      unit: "coils",
-      cells: springs.map(each => each.active_coils().text()),
-    },
-    Column { title: "total", unit: "coils", cells: springs.map(each => each.total_coils().text()) },
-    length_column("solid", springs.map(each => each.solid_height().text())),
     Column {
       title: "rate",
       unit: "lbf/in",
@@ -106,15 +125,31 @@ fn marks(request: Request, found: Design) -> Text {
   Caution.all.filter(each => each.applies_to(request, found)).map(each => each.mark).join("")
 }
 
+fn coils_column(title: Str, take cells: List<Text>) -> Column {
+  Column { title, unit: "coils", cells }
+}
+
 // Lengths are never rounded. This only drops the last zeros that the whole column has, down to
 // three places. Every cell has to come with the same number of places.
-fn length_column(title: Str, take lengths: List<Text>) -> Column {
-  var cells = lengths
+fn length_column(title: Str, lengths: [Text]) -> Column {
+  claim result.title == title and result.cells.size == lengths.size
+  claim every i in 0..lengths.size { is_same_number(result.cells[i], lengths[i]) }
+
+  var cells = copy lengths
   while not cells.is_empty() and cells.all(cell => has_spare_zero(cell)) {
-    for edit cell in cells { cell.truncate(cell.size - 1) }
+    invariant cells.size == lengths.size
+    invariant every i in 0..lengths.size { is_same_number(cells[i], lengths[i]) }
+
+    cells = cells.map(cell => without_last_zero(cell))
   }
 
   Column { title, unit: "in", cells }
+}
+
+fn without_last_zero(length: Str) -> Text {
+  claim if has_spare_zero(length) { result.has('.') and length == result + "0" }
+
+  length.trim_suffix("0")
 }
 
 fn has_spare_zero(length: Str) -> Bool {
@@ -127,14 +162,70 @@ fn psi(stress: F64) -> Text { stress.floor().to_fixed(0) }
 fn percent(share: F64) -> Text { "{(100.0 * share).to_fixed(1)}%" }
 
 fn format_columns(table_columns: [Column]) -> Text {
+  // Each cell goes in its own row, under its own title.
+  claim before unicode.format_table(laid_out, _) {
+    laid_out.size == 2 + table_columns[0].cells.size and every at, column in table_columns {
+      laid_out[0].get(at) == column.title
+        and every row in 2..laid_out.size { laid_out[row].get(at) == column.cells.get(row - 2) }
+    }
+  }
+
   var rows: List<List<Text>> = [
     table_columns.map(column => column.title),
     table_columns.map(column => column.unit),
   ]
 
   for i in 0..table_columns[0].cells.size {
+    invariant rows.size == 2 + i
+    invariant every at, column in table_columns {
+      rows[0].get(at) == column.title
+        and every row in 2..rows.size { rows[row].get(at) == column.cells.get(row - 2) }
+    }
+
     rows.push(table_columns.map(column => column.cells[i]))
   }
 
   unicode.format_table(rows, table_columns.map(_ => unicode.Align.right))
+}
+
+// What a spring is ordered by. Each is named as its column is titled.
+type Dimension = wire | mean | outside | active | total | solid
+
+spec fn shows_dimensions(shown: [Column], designs: [Design]) -> Bool {
+  every dimension: Dimension {
+    any column in shown { shows(column, dimension, designs) }
+  }
+}
+
+spec fn shows(column: Column, dimension: Dimension, designs: [Design]) -> Bool {
+  opaque
+
+  column.title == dimension.name
+    and column.cells.size == designs.size
+    and every row in 0..designs.size {
+      is_same_number(column.cells[row], in_full(dimension, designs[row].spring))
+    }
+}
+
+// Writes out a dimension by the spec's rules, with none of the spring's own methods.
+spec fn in_full(dimension: Dimension, spring: Spring) -> List<u8> {
+  wire = spring.wire_diameter.units
+  mean = spring.mean_diameter.units
+  active_hundredths = spring.quarter_turns * 100 / 4
+  total_hundredths = active_hundredths + 2 * 100
+  match dimension {
+    :wire => fixed_point_text(wire, 6)
+    :mean => fixed_point_text(mean, 6)
+    :outside => fixed_point_text(mean + wire, 6)
+    :active => fixed_point_text(active_hundredths, 2)
+    :total => fixed_point_text(total_hundredths, 2)
+    :solid => fixed_point_text(total_hundredths * wire, 8)
+  }
+}
+
+// The cell is the number, but for any zeros that end it after its decimal point.
+spec fn is_same_number(cell: [u8], number: [u8]) -> Bool {
+  cell.is_prefix_of(number)
+    and (cell.size == number.size or cell.has('.'))
+    and every at in cell.size..number.size { number[at] == '0' }
 }

@@ -14,6 +14,12 @@ test "each figure is in its own column" {
     == "1 0.100 1.000 1.100 10.00 10.00 12.00 1.200 14.38 31430 33525 46.4% 0.575 (4.0%) F"
 }
 
+test "sizes that need every decimal place keep them" {
+  odd = Spring { wire_diameter: 0.039371, mean_diameter: 0.3001, quarter_turns: 13 }
+  loose = Request { ..everyday, tolerance: Quantity(1000.0), allowable_stress: Quantity(1e7) }
+  expect cells(loose, odd)[1..8].join(" ") == "0.039371 0.3001 0.339471 7.62 3.25 5.25 0.20669775"
+}
+
 test "every mark in the table is explained below it" {
   risky = Request { ..everyday, rate: Quantity(70.0), allowable_stress: Quantity(200_000.0) }
   found = passing(risky, Spring { ..sample, quarter_turns: 8 })
