@@ -46,22 +46,45 @@ fn Options.request(self) -> Request {
   }
 }
 
+spec fn asks_for(options: Options, request: Request) -> Bool {
+  request.rate.float == options.rate
+    and request.tolerance.float == options.tolerance
+    and request.free_length == options.free_length
+    and request.max_solid_height == options.max_solid_height
+    and request.deflection == options.deflection
+    and request.shear_modulus.float == options.shear_modulus
+    and request.allowable_stress.float == options.allowable_stress
+}
+
 const exit_no_design: u8 = 1
 const exit_bad_input: u8 = 2
 
 fn main() -> u8 {
+  // The table is of just what the search found, for the options and the wires that were read.
+  claim before report.ranking(request, designs, top) {
+    (any cli.read<Options>(_, _, _, _, _) returned options {
+      asks_for(options, request) and top == options.top
+    })
+      and any search.ranked_designs(searched, wires) returned found {
+        identical(searched, request)
+          and identical(found, designs)
+          and any stock.parse(_) returned stocked { identical(stocked, wires) }
+      }
+  }
+
   options = cli.read<Options>("spring") catch e { return cli.report(e) }
   wires = stock.parse(read_table(options.wires.path())) catch e {
     return io.report(exit_bad_input, "spring: {system.unquoted_line("{e}")}")
   }
 
-  designs = search.ranked_designs(options.request(), wires)
+  request = options.request()
+  designs = search.ranked_designs(request, wires)
   if designs.is_empty() {
-    io.print_error("spring: {report.no_design(search.count_refusals(options.request(), wires))}")
+    io.print_error("spring: {report.no_design(search.count_refusals(request, wires))}")
     return exit_no_design
   }
 
-  Console.print(report.ranking(options.request(), designs, options.top).trim_end())
+  Console.print(report.ranking(request, designs, options.top).trim_end())
   0
 }
 
