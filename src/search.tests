@@ -1,6 +1,6 @@
 import math { pi }
 import ./helpers { everyday, is_close }
-import ./units { Inches, Quantity }
+import ./units { Positive, Quantity }
 
 fn springs(request: Request, wires: [Length]) -> List<Spring> {
   ranked_designs(request, Set.of(wires)).map(found => found.spring)
@@ -77,17 +77,63 @@ test "each coil count that fits is refused for one reason" {
     == Refusals { too_fine: 4 }
 }
 
+// The whole numbers are at their longest here, and the floats at their least exact.
+test "a spring of any size is found again from its own rate" (
+  size: Length,
+  shear_modulus: Positive,
+  tolerance: Positive,
+  turns: u8,
+  index: u8,
+) {
+  wire = Length.units(max(size.units / 20, 25))
+  steps = min((wire.units * (4 + Int(index % 9))).ceil_div(100), wire.units * 12 / 100)
+  wanted = Spring {
+    wire_diameter: wire,
+    mean_diameter: Inches.units(100 * steps),
+    quarter_turns: Int(turns % 16) + 1,
+  }
+
+  rate = Positive.of(wanted.rate(shear_modulus)) else return
+  request = Request {
+    rate: Quantity(rate),
+    tolerance: Quantity(max(tolerance, 1e-12)),
+    free_length: 1_000_000,
+    max_solid_height: wire * 6,
+    deflection: 0.000001,
+    shear_modulus: Quantity(shear_modulus),
+    allowable_stress: Quantity(1e15),
+  }
+
+  expect springs(request, [wire]).has(wanted)
+}
+
+test "the ends of every range give an answer" {
+  request = Request {
+    rate: Quantity(each(1e-15, 1.0000000000000003e-15, 1e15)),
+    tolerance: Quantity(each(1.0000000000000003e-15, 1e15)),
+    free_length: 1_000_000,
+    max_solid_height: 1_000_000,
+    deflection: 0.000001,
+    shear_modulus: Quantity(each(1.0000000000000003e-15, 1e15)),
+    allowable_stress: Quantity(each(1.0000000000000003e-15, 1e15)),
+  }
+
+  // One quarter turn of the thicker wire fits, and 31 of the thinner.
+  stock: Set<Length> = Set.of([100_000, 400_000])
+  Refusals { too_stiff, too_soft, overstressed, too_fine } = count_refusals(request, stock)
+  expect ranked_designs(request, stock).size + too_stiff + too_soft + overstressed + too_fine == 32
+}
+
 // A plain model, written from the spec. It counts lengths in ten-thousandths of an inch, tries
-// every mean diameter, and has its formulas in terms of the index.
+// every mean diameter, and has its stress in terms of the index. It divides whole numbers first, so
+// that springs with the same rate get the same float, and tie.
 data ModelDesign { wire: Int, quarter_turns: Int, mean: Int, rate: F64, stress: F64, margin: F64 }
 
 fn model_design(request: Request, wire: Int, quarter_turns: Int) -> ModelDesign? {
-  inches = F64(wire) / 10_000.0
-  coils = F64(quarter_turns) / 4.0
   var mean = 0, rate = F64.infinity()
   for other in 4 * wire..=12 * wire {
-    other_rate =
-      request.shear_modulus.float * inches / (8.0 * coils * (F64(other) / F64(wire)).powi(3))
+    shape = F64(wire.pow(4)) / F64(quarter_turns * other * other * other)
+    other_rate = request.shear_modulus.float * shape / 20_000.0
     if (other_rate - request.rate.float).abs() < (rate - request.rate.float).abs() {
       mean = other
       rate = other_rate
@@ -96,8 +142,9 @@ fn model_design(request: Request, wire: Int, quarter_turns: Int) -> ModelDesign?
 
   index = F64(mean) / F64(wire)
   wahl = 1.0 + 0.75 / (index - 1.0) + 0.615 / index
+  coils_by_wire = F64(quarter_turns * wire) / 40_000.0
   stress = wahl * request.shear_modulus.float * F64(request.deflection)
-    / (pi * coils * index * index * inches)
+    / (pi * coils_by_wire * index * index)
   stress_left = 1.0 - stress / request.allowable_stress.float
   tolerance_left = 1.0 - (rate / request.rate.float - 1.0).abs() / (request.tolerance.float / 100.0)
   if stress_left <= 0.0 or tolerance_left < 0.0 { return none }
@@ -143,6 +190,24 @@ fn expect_same_as_model(request: Request, wires: [Int]) -> Int {
 
 test "an everyday request matches the model" {
   expect expect_same_as_model(everyday, [410, 510, 625, 720, 800, 915, 1055, 1250]) > 100
+}
+
+test "of two designs with the same wire and rate, the one with fewer coils comes first" {
+  // Their mean diameters are 0.3114 and 0.2076 in, and 1.5 cubed is 13.5 / 4.
+  request = Request {
+    ..everyday,
+    rate: Quantity(3.1 + 22.0 / 3.0),
+    tolerance: Quantity(0.013),
+    free_length: 1,
+    max_solid_height: 0.475,
+    deflection: 0.1,
+    allowable_stress: Quantity(40_000.0),
+  }
+
+  coils = springs(request, [0.0306]).map(found => found.active_coils())
+  at = coils.find(4) else panic("four coils should pass")
+  expect tied_with(at + 1, request, [0.0306]) == ["0.030600 x 4.00", "0.030600 x 13.50"]
+  _ = expect_same_as_model(request, [306, 560])
 }
 
 test "generated requests match the model" (

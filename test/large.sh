@@ -22,6 +22,8 @@ awk '
     check($1 == ++listed, "ranks count up")
     check(units(d) in stocked, "the wire is stocked")
     check(n > 0 && n * 4 == int(n * 4) && $7 == n + 2, "quarter turns, plus two")
+    check(units($4) == units(D) + units(d), "outside diameter")
+    check(!seen[d, n]++, "each wire and coil count is listed once")
     check(units($8) == $7 * units(d) && $8 <= 100, "solid height")
     check(4 * units(d) <= units(D) && units(D) <= 12 * units(d), "index")
     check(near(rate, 3, 0.06 + 1e-12) && near($9, rate, 0.00051), "rate")
@@ -29,10 +31,23 @@ awk '
     check(near($13, 0.004 * rate / d, 0.000051), "sensitivity")
     check(listed == 1 || $12 + 0 <= margin, "the most margin comes first")
     margin = $12 + 0
+
+    # At an index of 12, the same wire per coil gives the same rate. Where the rate sets the margin,
+    # that is a tie.
+    rate_used = (rate > 3 ? rate - 3 : 3 - rate) / 0.06
+    if (units(D) == 12 * units(d) && rate_used > stress / 90000) {
+      per_coil = sprintf("%.17g", units(d) / n)
+      if (per_coil in last_rank) {
+        check(d + 0 > last_wire[per_coil] && $1 == last_rank[per_coil] + 1, "ties go by wire")
+        ties++
+      }
+      last_wire[per_coil] = d + 0; last_rank[per_coil] = $1
+    }
   }
 
   END {
     if (broken) exit 1
     if (listed != passing || listed < 100000) { print "listed " listed " of " passing; exit 1 }
+    if (ties < 100) { print "only " ties + 0 " ties were checked"; exit 1 }
   }
 ' wires.csv out
