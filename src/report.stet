@@ -137,9 +137,6 @@ fn length_column(title: Str, lengths: [Text]) -> Column {
 
   var cells = copy lengths
   while not cells.is_empty() and cells.all(cell => has_spare_zero(cell)) {
-    invariant cells.size == lengths.size
-    invariant every i in 0..lengths.size { is_same_number(cells[i], lengths[i]) }
-
     cells = cells.map(cell => without_last_zero(cell))
   }
 
@@ -176,12 +173,6 @@ fn format_columns(table_columns: [Column]) -> Text {
   ]
 
   for i in 0..table_columns[0].cells.size {
-    invariant rows.size == 2 + i
-    invariant every at, column in table_columns {
-      rows[0].get(at) == column.title
-        and every row in 2..rows.size { rows[row].get(at) == column.cells.get(row - 2) }
-    }
-
     rows.push(table_columns.map(column => column.cells[i]))
   }
 

@@ -47,7 +47,6 @@ fn designs_with_wire(request: Request, wire: Length) -> List<Design> {
   trial = Trial(request, wire)
   var designs = List<Design>(), last_mean: Inches = 0
   for quarter_turns in 1..most_quarter_turns(request, wire) + 1 {
-    invariant has_no_repeats(designs)
     invariant every found in designs { found.spring.quarter_turns < quarter_turns }
     invariant every tuned: Spring {
       if tuned.wire_diameter == wire

@@ -121,12 +121,6 @@ pub fn Trial.is_larger_nearer(self, smaller: Spring, larger: Spring) -> Bool {
     target_denominator(@request),
     less,
   )
-  proof compare_with_quotient(
-    @most_at_target,
-    target_numerator(@request, @wire),
-    target_denominator(@request),
-    more,
-  )
   proof same_side(target_numerator(@request, @wire), target_denominator(@request), less, more)
   if more <= @most_at_target { return true }
   if less > @most_at_target { return false }

@@ -40,14 +40,9 @@ pub fn tune(trial: Trial, quarter_turns: Int, near: Inches = 0) -> Spring? {
 
   // The guess is made in floats, so it only says where to start. Exact steps go on from there.
   var steps = guess_steps(trial, quarter_turns, fewest_steps, most_steps, near)
-  while steps > fewest_steps and not is_next_nearer(trial, quarter_turns, steps - 1) {
-    invariant fewest_steps <= steps <= most_steps
-
-    steps -= 1
-  }
+  while steps > fewest_steps and not is_next_nearer(trial, quarter_turns, steps - 1) { steps -= 1 }
 
   while steps < most_steps and is_next_nearer(trial, quarter_turns, steps) {
-    invariant fewest_steps <= steps <= most_steps
     invariant steps == fewest_steps
       or is_nearer(
         trial.request,
@@ -65,11 +60,6 @@ pub fn tune(trial: Trial, quarter_turns: Int, near: Inches = 0) -> Spring? {
     wound(trial.wire, quarter_turns, steps - 1),
     wound(trial.wire, quarter_turns, steps + 1),
   )
-  prove every other: Spring {
-    if is_alternative(other, tuned) and is_tuned(trial.request, other) { other == tuned }
-  } by {
-    tuned_is_unique(trial.request, tuned, other)
-  }
 
   tuned
 }

@@ -7,9 +7,6 @@ proof fn mean_in_steps(spring: Spring) {
   spec mean = spring.mean_diameter.units
   claim flex_of(spring) >= 1
   claim mean * mean * mean * spring.quarter_turns == 1_000_000 * flex_of(spring)
-
-  steps = mean / 100
-  prove mean == 100 * steps
 }
 
 // The rate misses its target by the distance from the flex to the target's flex, over the flex.
@@ -50,9 +47,7 @@ proof fn on_rate_between_limits(trial: Trial, spring: Spring) {
   target = target_numerator(request, trial.wire)
   scale = target_denominator(request)
   hundred = percent(request, 0)
-  mean_in_steps(spring)
   on_rate_by_flex(request, spring)
-  prove target * hundred >= 1
   compare_with_quotient(
     trial.most_too_stiff,
     target * hundred - 1,
@@ -125,17 +120,12 @@ proof fn flex_grows(smaller: Spring, larger: Spring) {
 
   claim 1 <= flex_of(smaller) < flex_of(larger)
 
-  mean_in_steps(smaller)
-  mean_in_steps(larger)
   cube_grows(smaller.mean_diameter.units, larger.mean_diameter.units, smaller.quarter_turns)
 }
 
 proof fn cube_grows(a: Int, b: Int, factor: Int) {
   require 1 <= a < b, factor >= 1
   claim a * a * a * factor < b * b * b * factor
-
-  prove a * a < b * b
-  prove a * a * a < b * b * b
 }
 
 proof fn nearer_by_distance(request: Request, spring: Spring, other: Spring) {
@@ -146,7 +136,6 @@ proof fn nearer_by_distance(request: Request, spring: Spring, other: Spring) {
 
   miss_by_flex(request, spring)
   miss_by_flex(request, other)
-  prove request.shear_modulus.denominator * request.rate.denominator >= 1
   below_by_parts(
     rate_miss(request, spring),
     rate_miss(request, other),
@@ -172,8 +161,6 @@ proof fn below_by_parts(
   require factor >= 1
 
   claim a.is_below(b) == (a_over * b_under < b_over * a_under)
-
-  cancel(b_over * a_under, a_over * b_under, factor)
 }
 
 proof fn nearer_by_average(target: Int, scale: Int, less: Int, more: Int) {
@@ -183,15 +170,6 @@ proof fn nearer_by_average(target: Int, scale: Int, less: Int, more: Int) {
   spec more_miss = max(target - scale * more, scale * more - target) * less
   claim (more_miss < less_miss) == (average_excess(target, scale, less, more) > 0)
   claim (less_miss < more_miss) == (average_excess(target, scale, less, more) < 0)
-
-  prove target * less < target * more
-  times_abs(target - scale * less, more)
-  times_abs(target - scale * more, less)
-}
-
-proof fn times_abs(number: Int, factor: Int) {
-  require factor >= 1
-  claim max(number, -number) * factor == max(number * factor, -number * factor)
 }
 
 proof fn same_side(target: Int, scale: Int, less: Int, more: Int) {
@@ -199,9 +177,6 @@ proof fn same_side(target: Int, scale: Int, less: Int, more: Int) {
 
   claim if more * scale <= target { average_excess(target, scale, less, more) > 0 }
   claim if less * scale > target { average_excess(target, scale, less, more) < 0 }
-
-  cancel(more * scale, target, less + more)
-  cancel(less * scale, target, less + more)
 }
 
 // This has the sign of the average of two rates, less the target.
@@ -209,7 +184,7 @@ spec fn average_excess(target: Int, scale: Int, less: Int, more: Int) -> Int {
   target * (less + more) - 2 * scale * less * more
 }
 
-// If a step between two diameters comes nearer, so does any step up between smaller ones.
+// A spring that's nearer than a smaller one is nearer than any that's smaller still.
 pub proof fn nearer_from_below(request: Request, a: Spring, b: Spring, c: Spring) {
   require is_allowed(c), is_alternative(a, c), is_alternative(b, c)
   require a.mean_diameter <= b.mean_diameter < c.mean_diameter, is_nearer(request, c, b)
@@ -230,6 +205,7 @@ pub proof fn nearer_from_below(request: Request, a: Spring, b: Spring, c: Spring
   }
 }
 
+// If a larger spring is no nearer, nor is any that's larger still.
 pub proof fn no_nearer_above(request: Request, a: Spring, b: Spring, c: Spring) {
   require is_allowed(a), is_alternative(b, a), is_alternative(c, a)
   require a.mean_diameter < b.mean_diameter <= c.mean_diameter, not is_nearer(request, b, a)
@@ -238,16 +214,7 @@ pub proof fn no_nearer_above(request: Request, a: Spring, b: Spring, c: Spring) 
 
   nearer_by_flex(request, a, b)
   nearer_by_flex(request, a, c)
-  if b != c {
-    flex_grows(b, c)
-    average_falls(
-      target_numerator(request, a.wire_diameter),
-      target_denominator(request),
-      flex_of(b),
-      flex_of(c),
-      flex_of(a),
-    )
-  }
+  if b != c { flex_grows(b, c) }
 }
 
 proof fn average_falls(target: Int, scale: Int, less: Int, more: Int, other: Int) {
@@ -256,10 +223,6 @@ proof fn average_falls(target: Int, scale: Int, less: Int, more: Int, other: Int
   claim if average_excess(target, scale, more, other) > 0 {
     average_excess(target, scale, less, other) > 0
   }
-
-  prove average_excess(target, scale, less, other) * more
-    == average_excess(target, scale, more, other) * less + target * other * (more - less)
-  prove target * other * (more - less) > 0
 }
 
 pub proof fn nearer_is_on_rate(request: Request, spring: Spring, other: Spring) {
@@ -268,29 +231,10 @@ pub proof fn nearer_is_on_rate(request: Request, spring: Spring, other: Spring) 
 
   claim is_on_rate(request, spring)
 
-  mean_in_steps(spring)
   mean_in_steps(other)
   on_rate_by_flex(request, spring)
   on_rate_by_flex(request, other)
   nearer_by_distance(request, other, spring)
-  at_most_twice(
-    distance(request, spring),
-    flex_of(spring),
-    distance(request, other),
-    flex_of(other),
-    request.tolerance.numerator * target_denominator(request),
-    percent(request, 0),
-  )
-}
-
-// If a / b <= c / d <= e / f, then a / b <= e / f.
-proof fn at_most_twice(a: Int, b: Int, c: Int, d: Int, e: Int, f: Int) {
-  require b >= 1, d >= 1, f >= 1, a * d <= c * b, c * f <= e * d
-  claim a * f <= e * b
-
-  cancel(a * d, c * b, f)
-  cancel(c * f, e * d, b)
-  cancel(a * f, e * b, d)
 }
 
 proof fn tolerance_by_flex(request: Request, spring: Spring) {
@@ -312,6 +256,7 @@ proof fn tolerance_by_flex(request: Request, spring: Spring) {
   )
 }
 
+// The textbook's fraction isn't reduced, so both of its parts are the code's times `factor`.
 proof fn stress_by_flex(request: Request, spring: Spring) {
   require is_allowed(spring)
 
@@ -327,14 +272,16 @@ proof fn stress_by_flex(request: Request, spring: Spring) {
   stress_in_units(request, spring)
   share = textbook.stress(request, spring).over(textbook.exact(request.allowable_stress))
   factor = 32 * 10.power(63) * wire * wire * wire * wire * mean
-  multiply_both_sides(
+  multiply_equals(
     textbook.stress(request, spring).denominator,
     request.shear_modulus.denominator * pi_numerator * flex_of(spring) * (mean - wire) * factor,
     request.allowable_stress.numerator,
+    request.allowable_stress.numerator,
+    1,
+    share.denominator,
   )
   prove share.numerator == used * factor
   prove share.denominator == limit * factor
-  prove factor >= 1
   cancel(limit, used, factor)
   same_units_left(share, used, limit, factor)
 }
@@ -406,8 +353,6 @@ proof fn rate_by_flex(request: Request, spring: Spring) {
     == 4 * 10.power(18) * request.shear_modulus.numerator * wire * wire * wire * wire
   claim textbook.rate(request, spring).denominator
     == 8 * 10.power(30) * request.shear_modulus.denominator * flex_of(spring)
-
-  mean_in_steps(spring)
 }
 
 proof fn same_units_left(share: Fraction, used: Int, limit: Int, factor: Int) {
@@ -423,12 +368,9 @@ proof fn same_floor(numerator: Int, denominator: Int, factor: Int) {
   require denominator >= 1, factor >= 1
 
   claim (numerator * factor).floor_div(denominator * factor) == numerator.floor_div(denominator)
-
-  floor = numerator.floor_div(denominator)
-  cancel(floor * denominator, numerator, factor)
-  cancel((floor + 1) * denominator, numerator, factor)
 }
 
+// Wahl's factor is this, over 200 D (D - d).
 spec fn curvature(wire: Int, mean: Int) -> Int {
   opaque
 

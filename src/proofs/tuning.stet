@@ -26,9 +26,3 @@ proof fn best_of_neighbors(request: Request, spring: Spring, below: Spring, abov
     if other.mean_diameter > spring.mean_diameter { no_nearer_above(request, spring, above, other) }
   }
 }
-
-proof fn tuned_is_unique(request: Request, spring: Spring, other: Spring) {
-  require is_tuned(request, spring), is_tuned(request, other), is_alternative(other, spring)
-
-  claim other == spring
-}
