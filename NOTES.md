@@ -7,6 +7,9 @@
 - **What is the tolerance on?** It's taken to be on the rate, in percent, either way.
 - **Which units?** "Per thousandth" suggests inches, so everything is in inches, lbf and psi.
 - **What makes one design rank above another?** The spec doesn't say. The most margin comes first.
+- **May the mean diameter be moved off the rate to lower the stress?** The spec tunes it "to hit the
+  rate", so it isn't. A wire and coil count that's overstressed at its nearest diameter is refused,
+  even if a diameter elsewhere in the tolerance would pass.
 - **How few coils are too few?** The spec sets no minimum, so the search starts at a quarter turn.
   The rate formula is rough below three active coils, so such a design is marked.
 
@@ -21,8 +24,8 @@
 7. No stocked wire or coil count that passes is overlooked, and the best design comes first.
 
 ## Other rules
-- A mean diameter is a multiple of 0.0001 in. It's tuned for the rate alone, and isn't moved within
-  the tolerance to lower the stress. Of two that come equally near to the rate, the smaller is taken.
+- A mean diameter is a multiple of 0.0001 in. Of two that come equally near to the rate, the smaller
+  is taken.
 - If the target rate needs an index outside 4 to 12, the nearest allowed diameter is used, and the
   design passes if its rate is still within the tolerance.
 - Designs with the same margin are listed by thinner wire, and then by fewer coils. Margins are

@@ -38,21 +38,43 @@ is G d⁴ / (8 n D³). The stress under a force F is 8 K F D / (π d³), where
 K = (4C − 1) / (4C − 4) + 0.615 / C. Buckling, fatigue and the width of the pocket aren't checked.
 
 ## What's proved
-For every design that the search returns:
+These hold of every search that finishes. They're judged by the formulas above with no rounding,
+except that π is rounded down after 18 places. src/textbook.stet has them as the claims use them.
+
+For every design that's found:
 - Its wire is one of the stocked sizes, and its active coils are a whole number of quarter turns.
 - Its active coils plus two, times the wire diameter, are within the solid height limit, and leave
-  room for the working deflection. Its index is from 4 to 12. These hold exactly, with no rounding.
-- Its rate is within the tolerance, and its corrected stress is below the allowable stress, by the
-  formulas above as they're worked out in floating point. The search checks these two on every
-  candidate, and the proof is that none gets past that check.
+  room for the working deflection. Its index is from 4 to 12.
+- No other mean diameter, in steps of 0.0001 in and with such an index, comes nearer to the rate.
+- Its rate is within the tolerance, and its corrected stress is below the allowable stress. The
+  search checks these two on every candidate. The proof is that those checks are right, even exactly
+  on a limit, and that no design gets past them.
+- Its margin is what's left of the allowable stress or the tolerance, whichever is less, rounded
+  down to 18 places.
 
-Every stocked wire and coil count that fits, and that passes at its tuned diameter, is among the
-designs. They're in order of their margins.
+Of the list:
+- It has every stocked wire and coil count that fits and passes at its nearest diameter, just once.
+  To pass, the stress also has to be below the allowable stress as it's worked out in floats.
+- If any allowed diameter is within the rate's tolerance, the nearest one is. The same isn't true of
+  the stress: a spring that's overstressed at its nearest diameter is refused, even if another would
+  pass.
+- The most margin comes first. Ties go to the thinner wire, and then to fewer coils.
+
+Of the table:
+- It's made from the first `--top` designs of the search for the options and wires that were read.
+- Each design's row has its exact wire, mean and outside diameters, active and total coils, and
+  solid height, each under its own title. The proof stops where the rows go to the library that
+  lines them up.
 
 ## What's only tested
-- That tuning finds the diameter nearest to the rate, and that the margin is worked out correctly.
-  Both are compared with a plain model that tries every diameter.
-- The sensitivity, the stress at solid, the notes, and the reasons when no design passes.
-- Reading the options and the table, and printing. A script checks 430,000 printed designs against
-  the rules. That search, of 500 wires and a 100 in pocket, takes under a second and 50 MB. Memory
-  grows with the number of designs that pass.
+- Reading the options and the wire table. That includes turning the rate, the tolerance, the modulus
+  and the allowable stress into the exact fractions that the proofs start from.
+- That a search finishes without a panic, which is tried at the ends of the inputs' ranges.
+- The table's other columns: the rank, the index, the stress at solid, the sensitivity, the notes,
+  and the digits that are shown of the rate, the stress and the margin.
+- The reasons when no design passes, the exit codes, and lining up and printing the table.
+
+The whole search is also compared with a plain model that tries every diameter, and a script checks
+430,000 printed designs against the rules. That search, of 500 wires and a 100 in pocket, takes
+under a second and 50 MB, or two seconds and 570 MB if every design is listed. Memory grows with the
+number of designs that pass.

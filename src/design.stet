@@ -34,6 +34,8 @@ pub fn judge(trial: Trial, candidate: Spring) -> Verdict {
   request = trial.request
   rate = candidate.rate(request.shear_modulus.float)
   stress = candidate.stress(request.shear_modulus.float, F64(request.deflection))
+
+  // Both the figure that's reported and the exact stress have to be below the allowable stress.
   if not (stress < request.allowable_stress.float) { return :overstressed }
   stress_left = trial.stress_left(candidate) else return :overstressed
 
@@ -46,7 +48,8 @@ pub fn judge(trial: Trial, candidate: Spring) -> Verdict {
   })
 }
 
-// The claims use these textbook formulas. They share no code with what they check, on purpose.
+// The claims use the exact formulas of textbook.stet, and those below for the floats that are
+// reported. They share no code with what they check, on purpose.
 
 pub spec fn meets_rate_and_stress(request: Request, candidate: Spring) -> Bool {
   opaque

@@ -17,6 +17,7 @@ import ./units { Inches, Length, Share }
 // A mean diameter is a multiple of this, so the spring that's checked is the one that's printed.
 pub const diameter_step: Inches = 0.0001
 
+// This is pi rounded down, which can only overstate a stress.
 const pi_numerator = 3_141_592_653_589_793_238
 const pi_denominator = 1_000_000_000_000_000_000
 
@@ -103,6 +104,7 @@ pub spec fn Trial.covers(self, spring: Spring) -> Bool {
   spring.wire_diameter == @wire and is_allowed(spring)
 }
 
+// Returns whether the spring is at least as stiff as the target.
 pub fn Trial.reaches_target(self, spring: Spring) -> Bool { flex(spring) <= @most_at_target }
 
 // Returns whether the spring with the larger mean diameter comes nearer to the target rate.
