@@ -248,6 +248,14 @@ proof fn tolerance_by_flex(request: Request, spring: Spring) {
   mean_in_steps(spring)
   miss_by_flex(request, spring)
   on_rate_by_flex(request, spring)
+
+  // Without this step, the proof takes a long search.
+  multiply_both_sides(
+    rate_miss(request, spring).denominator,
+    8 * 10.power(30) * request.shear_modulus.denominator * request.rate.denominator
+      * flex_of(spring),
+    request.rate.numerator * request.tolerance.numerator,
+  )
   same_units_left(
     rate_miss(request, spring).over(textbook.allowed_miss(request)),
     used,
