@@ -11,6 +11,19 @@ test "a spreadsheet's file is read as it is" {
   expect parse("\u{feff}Part, Diameter \r\n\"MW, 80\", 0.08 \r\n,\r\n\r\n").keys() == [0.08]
 }
 
+test "a blank row is ignored, wherever it is and however many cells it has" {
+  blank = each(",", " ", ",,")
+  expect parse("{blank}\npart,diameter\na,0.08\n").keys() == [0.08]
+  expect parse("part,diameter\na,0.08\n{blank}\nb,0.1\n").keys() == [0.08, 0.1]
+}
+
+test "only the diameter's column needs a name of its own" {
+  header = each("price,diameter,price", "Price,diameter,price", " ,diameter, ")
+  expect parse("{header}\n1,0.08,2\n").keys() == [0.08]
+  expect problem("{each("diameter", " Diameter")},diameter\n2,0.08\n")
+    == "two columns have the same name, on line 1"
+}
+
 test "a table needs a header and a size" {
   expect problem("") == "the table has no wire sizes"
   expect problem("diameter\n") == "the table has no wire sizes"
