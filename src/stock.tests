@@ -46,3 +46,43 @@ test "every size that's written is read back" (first: Length, rest: List<Length>
   wires = [first].list() + rest
   expect parse("diameter\n" + wires.map(wire => "{wire}\n").join("")) == Set.of(wires)
 }
+
+// What else a supplier's list has, in its headings and its cells.
+table Clutter | cell: Str {
+  nothing     | ""
+  spaces      | "  "
+  word        | "price"
+  capitals    | "PRICE"
+  number      | "0.125"
+  quoted      | "\"1/16\"\", bright\""
+  two_lines   | "\"bright\nfinish\""
+}
+
+// Each blank row has this many commas, and may have spaces.
+data Line { blank_rows_above: List<(Few, Bool)>, cells: [Clutter; 4] }
+type Few = Int where 0 <= it <= 5
+
+// Writes a row with the first `others` cells of the line, and `cell` among them.
+fn Line.text(self, cell: Str, position: Int, others: Int) -> Text {
+  var text = ""
+  for (commas, has_spaces) in @blank_rows_above {
+    text.add(List.filled(commas + 1, if has_spaces { " " } else { "" }).join(",") + "\n")
+  }
+
+  var row: List<Text> = @cells.first_items(others).map(clutter => copy clutter.cell)
+  row.insert(position % (row.size + 1), cell)
+  text + row.join(",") + "\n"
+}
+
+test "the stock is the diameter's column, whatever else is in the table" (
+  header: Line,
+  first: (Length, Line),
+  rest: List<(Length, Line)>,
+  position: Few,
+  others: Few,
+) {
+  rows = [first].list() + rest
+  body = rows.map(((wire, line)) => line.text("{wire}", position, others)).join("")
+  expect parse(header.text("Diameter", position, others) + body)
+    == Set.of(rows.map(((wire, _)) => wire))
+}
