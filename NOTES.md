@@ -36,5 +36,6 @@
 - A rate that's exactly on the tolerance passes. For this the numbers are taken exactly as they were
   written, though one with more than 15 significant digits may be rounded after the 15th.
 - In the wire table, a repeated size counts once, and blank rows and other columns are ignored. One
-  bad size refuses the whole table.
+  bad size refuses the whole table. So does a second column named diameter, a row with more or fewer
+  cells than the header, or anything else that isn't CSV, such as an inch mark in an unquoted cell.
 - Lengths are printed exactly, and stresses are rounded down to a whole psi.

@@ -1,9 +1,9 @@
 // Reads the table of stocked wire sizes.
 import csv
-import ./units { Length }
+import error
+import ./units { Inches, Length }
 
-data Row { diameter: Length }
-Row is csv.Csv
+const heading = "diameter"
 
 pub type NoWires {}
 
@@ -11,18 +11,59 @@ pub NoWires is Shown {
   fn text(self) -> LogLine { "the table has no wire sizes" }
 }
 
-// Reads CSV with a column named diameter, in any case. Other columns are ignored, so a supplier's
-// list can be used as it is.
+// Reads CSV with a column named diameter, in any case. Blank rows and other columns are ignored, so
+// a supplier's list can be used as it is. csv.named_reader would refuse some of them.
 pub fn parse(table_text: Str) -> Set<Length> {
-  var rows = csv.named_reader(table_text, ',')
-  rows.rename_columns(name => name.trim().lower_ascii())
+  var rows = csv.reader(table_text, ',')
+  if not next_filled_row(edit rows) { fail NoWires {} }
+  column = diameter_column(rows.row, rows.line)
+  column_count = rows.row.size
+
   var wires = Set<Length>()
-  while rows.next() {
-    // A spreadsheet saves a blank row as just its commas.
-    if rows.row.all(cell => cell.is_blank()) { continue }
-    wires.add(rows.decode<Row>().diameter)
+  while next_filled_row(edit rows) {
+    // A stray comma would put another column's number in the diameter's place.
+    if rows.row.size != column_count {
+      fail csv.ParseError { line: rows.line, kind: :wrong_cell_count }
+    }
+
+    wires.add(read_size(rows.row[column], rows.line))
   }
 
   if wires.is_empty() { fail NoWires {} }
   wires
+}
+
+// A spreadsheet saves a blank row as just its commas.
+fn next_filled_row(edit rows: csv.Reader) -> Bool {
+  while rows.next() {
+    if not rows.row.all(cell => cell.is_blank()) { return true }
+  }
+
+  false
+}
+
+fn diameter_column(header: [Text], line: Size) -> Int {
+  names = header.map(name => name.trim().lower_ascii())
+  if names.count(name => name == heading) > 1 {
+    fail csv.ParseError { line, kind: :duplicate_column }
+  }
+
+  names.find(heading) else fail csv.RecordError {
+    ..bad_column(line, "there's no column with this name"),
+    hint: "the header is '{header.join(",").first_bytes(80)}'",
+  }
+}
+
+fn read_size(cell: Str, line: Size) -> Length {
+  if cell.is_blank() {
+    fail bad_column(line, "is empty, but must be a number with at most 6 decimal places")
+  }
+
+  size = Inches.read(cell.trim())
+    else fail bad_column(line, "must be a number with at most 6 decimal places")
+  Length.of(size) else fail bad_column(line, "has to be above 0 and at most 1000000")
+}
+
+fn bad_column(line: Size, take message: error.Sentence) -> csv.RecordError {
+  csv.RecordError { column: heading, line, message }
 }

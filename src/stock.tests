@@ -28,7 +28,7 @@ test "a table needs a header and a size" {
   expect problem("") == "the table has no wire sizes"
   expect problem("diameter\n") == "the table has no wire sizes"
   expect problem("0.08\n0.09\n")
-    == "diameter: there's no column with this name (no field matches '0.08'), on line 2"
+    == "diameter: there's no column with this name (the header is '0.08'), on line 1"
 }
 
 test "a bad size is refused with its line, and never skipped or rounded" {
@@ -40,6 +40,11 @@ test "a bad size is refused with its line, and never skipped or rounded" {
     == "a row has a different number of cells than the header, on line 2"
   expect problem("part,diameter\na,\n")
     == "diameter: is empty, but must be a number with at most 6 decimal places, on line 2"
+}
+
+test "a row with a comma too many or too few is refused, since its cells may have moved" {
+  expect problem(",\npart,diameter,price\n{each("MW,80,0.08,5", "0.08,5")}\n")
+    == "a row has a different number of cells than the header, on line 3"
 }
 
 test "every size that's written is read back" (first: Length, rest: List<Length>) {
