@@ -36,3 +36,26 @@ test "three active coils are enough" {
   expect cautions(stiff, Spring { ..sample, quarter_turns: 12 }) == []
   expect cautions(stiff, Spring { ..sample, quarter_turns: 11 }) == [:few_coils]
 }
+
+test "a design isn't fragile if a thousandth puts it exactly on the tolerance" {
+  // 1.01 to the fourth power is 1.04060401.
+  thousandth = Request { ..on_target, rate: Quantity(12.5), shear_modulus: Quantity(1e7) }
+  expect cautions(Request { ..thousandth, tolerance: Quantity(4.060401) }, sample) == []
+  expect cautions(Request { ..thousandth, tolerance: Quantity(4.06040099999999) }, sample)
+    == [:fragile]
+}
+
+test "wire that a thousandth would take all of is fragile" {
+  // Its rate is 0.216 lbf/in, and with thicker wire it's 17.5.
+  fine = Spring { wire_diameter: 0.0005, mean_diameter: 0.002, quarter_turns: 208 }
+  loose = Request { ..everyday, rate: Quantity(12.0), tolerance: Quantity(99.0), deflection: 0.001 }
+  expect cautions(loose, fine).has(:fragile)
+}
+
+test "a stress at solid that's very near the allowable stress is marked on the right side" {
+  // With 0.0001 in of travel, the stress is 4.190735332376545 psi.
+  short = Request { ..on_target, free_length: 1.2001, deflection: 0.00001 }
+  expect cautions(Request { ..short, allowable_stress: Quantity(4.1907353323765) }, sample)
+    == [:solid_overstress]
+  expect cautions(Request { ..short, allowable_stress: Quantity(4.1907353323766) }, sample) == []
+}
