@@ -2,6 +2,7 @@
 import ./design { Design }
 import ./request { Request }
 import ./spring { Spring, rate_formula }
+import ./textbook { is_below_allowable_when_solid, is_on_rate_off_size }
 
 pub table Caution  | mark: Str | meaning: Str {
   fragile          | "F"       | "fragile: wire that's 0.001 in off size can put the rate out of tolerance"
@@ -10,6 +11,14 @@ pub table Caution  | mark: Str | meaning: Str {
 }
 
 pub fn Caution.applies_to(self, request: Request, found: Design) -> Bool {
+  // A design goes without a mark just when it's safe from what the mark warns of.
+  claim result != match self {
+    :fragile => is_on_rate_off_size(request, found.spring, -1000)
+      and is_on_rate_off_size(request, found.spring, 1000)
+    :solid_overstress => is_below_allowable_when_solid(request, found.spring)
+    :few_coils => found.spring.quarter_turns >= 3 * 4
+  }
+
   match self {
     :fragile => [-0.001, 0.001].any(off_size => misses_rate(request, found.spring, off_size))
     :solid_overstress => stress_at_solid(request, found) >= request.allowable_stress.float

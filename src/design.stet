@@ -2,18 +2,20 @@
 import math { pi }
 import ./request { Request }
 import ./spring { Spring }
-import ./textbook { is_below_allowable, is_on_rate, margin_units }
+import ./textbook { is_allowed, is_below_allowable, is_on_rate, margin_units }
 import ./trial { Trial }
 import ./units { Share }
 
 // A spring that passed, with the figures that are reported for it.
-pub data Design {
-  spring: Spring,
-  rate: F64,
-  rate_per_thousandth: F64,
-  stress: F64,    // at the working deflection
-  margin: Share,  // what's left of the allowable stress or of the tolerance, if that's less
+pub type Design {
+  pub readonly spring: Spring,
+  pub readonly rate: F64,
+  pub readonly rate_per_thousandth: F64,
+  pub readonly stress: F64,  // at the working deflection
+  // what's left of the allowable stress or the tolerance, if that's less
+  pub readonly margin: Share,
 }
+  claim is_allowed(@spring)
 
 pub type Verdict = passed(Design) | too_stiff | too_soft | overstressed
 

@@ -3,7 +3,7 @@
 import ./fraction { Fraction, fraction, whole }
 import ./request { Request }
 import ./spring { Spring }
-import ./units { Inches, Quantity }
+import ./units { Inches, Length, Quantity }
 
 // The spring can be ordered: it has some active coils, an index from 4 to 12, and a mean diameter
 // that's a multiple of 0.0001 in.
@@ -49,6 +49,25 @@ pub spec fn is_below_allowable(request: Request, spring: Spring) -> Bool {
   opaque
 
   stress(request, spring).is_below(exact(request.allowable_stress))
+}
+
+// There's wire that's this many millionths of an inch off size, and it still gives the rate.
+pub spec fn is_on_rate_off_size(request: Request, spring: Spring, millionths: Int) -> Bool {
+  wire = spring.wire_diameter.units + millionths
+  1 <= wire <= 10.power(12)
+    and is_on_rate(request, Spring { ..spring, wire_diameter: Length.units(wire) })
+}
+
+// The stress grows in step with the deflection, until the spring is down to its solid height.
+pub spec fn is_below_allowable_when_solid(request: Request, spring: Spring) -> Bool {
+  opaque
+
+  solid_height =
+    fraction(spring.quarter_turns, 4).plus(whole(2)).times(inches(spring.wire_diameter))
+  travel = inches(request.free_length).minus(solid_height)
+  stress(request, spring)
+    .times(travel.over(inches(request.deflection)))
+    .is_below(exact(request.allowable_stress))
 }
 
 // What's left of the allowable stress or of the tolerance, whichever is less.
