@@ -30,7 +30,8 @@
   design passes if its rate is still within the tolerance.
 - Designs with the same margin are listed by thinner wire, and then by fewer coils. Margins are
   compared to 18 decimal places, which are rounded down from their exact values.
-- The sensitivity is taken at a fixed mean diameter.
+- The sensitivity and the F mark are taken at a fixed mean diameter. Wire of 0.001 in or less is
+  always marked F.
 - A length has at most six decimal places and is at most 1,000,000 in. The other numbers are from
   1e-15 to 1e15. Anything else is refused, as is a deflection that isn't less than the free length.
 - A rate that's exactly on the tolerance passes. For this the numbers are taken exactly as they were

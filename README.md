@@ -51,6 +51,8 @@ For every design that's found:
   on a limit, and that no design gets past them.
 - Its margin is what's left of the allowable stress or the tolerance, whichever is less, rounded
   down to 18 places.
+- It earns an F, an S or a C just when the rule above says so, even exactly on a limit. Putting
+  those marks in its row is only tested.
 
 Of the list:
 - It has every stocked wire and coil count that fits and passes at its nearest diameter, just once.

@@ -1,8 +1,12 @@
 // What a designer should know about a design, even though it passes.
 import ./design { Design }
 import ./request { Request }
-import ./spring { Spring, rate_formula }
-import ./textbook { is_below_allowable_when_solid, is_on_rate_off_size }
+import ./spring { Spring }
+import ./textbook { is_allowed, is_below_allowable_when_solid, is_on_rate_off_size }
+import ./trial { Trial }
+import ./units { Inches, Length }
+
+const thousandth: Inches = 0.001
 
 pub table Caution  | mark: Str | meaning: Str {
   fragile          | "F"       | "fragile: wire that's 0.001 in off size can put the rate out of tolerance"
@@ -20,25 +24,24 @@ pub fn Caution.applies_to(self, request: Request, found: Design) -> Bool {
   }
 
   match self {
-    :fragile => [-0.001, 0.001].any(off_size => misses_rate(request, found.spring, off_size))
-    :solid_overstress => stress_at_solid(request, found) >= request.allowable_stress.float
+    :fragile => misses_rate(request, found.spring, -thousandth)
+      or misses_rate(request, found.spring, thousandth)
+    :solid_overstress =>
+      Trial(request, found.spring.wire_diameter).is_overstressed_when_solid(found.spring)
     :few_coils => found.spring.active_coils() < 3
   }
 }
 
 pub fn stress_at_solid(request: Request, found: Design) -> F64 {
-  travel = F64(request.free_length) - F64(found.spring.solid_height())
-  found.spring.stress(request.shear_modulus.float, travel)
+  found.spring.stress(request.shear_modulus.float, F64(found.spring.travel(request.free_length)))
 }
 
 // This uses the rate itself and not its slope, which understates what thicker wire does.
-fn misses_rate(request: Request, nominal: Spring, off_size: F64) -> Bool {
-  wire = F64(nominal.wire_diameter) + off_size
-  rate = rate_formula(
-    wire,
-    F64(nominal.mean_diameter),
-    nominal.quarter_turns,
-    request.shear_modulus.float,
-  )
-  request.rate_error(rate).abs() > request.tolerance.float
+fn misses_rate(request: Request, nominal: Spring, off_size: Inches) -> Bool {
+  proved require is_allowed(nominal)
+
+  claim result != is_on_rate_off_size(request, nominal, off_size.units)
+
+  wire = Length.of(nominal.wire_diameter + off_size) else return true  // No wire is left.
+  Trial(request, wire).rate_fit(Spring { ..nominal, wire_diameter: wire }) != :on_rate
 }

@@ -10,6 +10,3 @@ pub data Request {
   shear_modulus: Quantity,
   allowable_stress: Quantity,
 } where deflection < free_length
-
-// Returns how far `rate` is above the target, in percent. It's negative for a softer spring.
-pub fn Request.rate_error(self, rate: F64) -> F64 { 100.0 * (rate - @rate.float) / @rate.float }

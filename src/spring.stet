@@ -34,6 +34,11 @@ pub fn Spring.solid_height(self) -> SolidHeight {
   SolidHeight.units(@total_coils().units * @wire_diameter.units)
 }
 
+// Returns how far the spring can be pressed before it's solid.
+pub fn Spring.travel(self, free_length: Length) -> SolidHeight {
+  SolidHeight.units(100 * free_length.units) - @solid_height()
+}
+
 pub fn Spring.outside_diameter(self) -> Inches { @mean_diameter + @wire_diameter }
 
 pub fn Spring.index(self) -> F64 { F64(@mean_diameter) / F64(@wire_diameter) }

@@ -5,12 +5,16 @@ import ./request { Request }
 import ./spring { Spring }
 import ./units { Inches, Length, Quantity }
 
-// The spring can be ordered: it has some active coils, an index from 4 to 12, and a mean diameter
-// that's a multiple of 0.0001 in.
+// The spring has some active coils, and a mean diameter that's a multiple of 0.0001 in.
+pub spec fn is_in_steps(spring: Spring) -> Bool {
+  mean = spring.mean_diameter.units
+  spring.quarter_turns >= 1 and mean > 0 and mean % 100 == 0
+}
+
+// The spring can be ordered: it also has an index from 4 to 12.
 pub spec fn is_allowed(spring: Spring) -> Bool {
   wire = spring.wire_diameter.units
-  mean = spring.mean_diameter.units
-  spring.quarter_turns >= 1 and 4 * wire <= mean <= 12 * wire and mean % 100 == 0
+  is_in_steps(spring) and 4 * wire <= spring.mean_diameter.units <= 12 * wire
 }
 
 // No other allowed mean diameter comes nearer to the target rate. A tie goes to the smaller.

@@ -10,7 +10,8 @@ import ./fraction { Fraction, fraction }
 import ./request { Request }
 import ./spring { Spring }
 import ./textbook {
-  is_allowed, is_alternative, is_below_allowable, is_nearer, is_on_rate, rate_miss,
+  is_allowed, is_alternative, is_below_allowable, is_below_allowable_when_solid, is_in_steps,
+  is_nearer, is_on_rate, rate_miss,
 }
 import ./units { Inches, Length, Share }
 
@@ -134,8 +135,9 @@ pub fn Trial.is_larger_nearer(self, smaller: Spring, larger: Spring) -> Bool {
 
 pub type RateFit = too_stiff | on_rate | too_soft
 
+// The index needn't be an allowed one, since wire that's off size can take it out of range.
 pub fn Trial.rate_fit(self, spring: Spring) -> RateFit {
-  proved require @covers(spring)
+  proved require spring.wire_diameter == @wire and is_in_steps(spring)
 
   claim (result == :on_rate) == is_on_rate(@request, spring)
 
@@ -173,13 +175,40 @@ pub fn Trial.stress_left(self, spring: Spring) -> Share? {
     left.units == textbook.stress_left_units(@request, spring) and 0 <= left <= 1
   }
 
-  wire = i128(@wire.units)
-  mean = i128(spring.mean_diameter.units)
-  used = times(@stress_scale.numerator, 200 * mean * mean + 73 * mean * wire - 123 * wire * wire)
-  limit = times(times(@stress_scale.denominator, flex(spring)), mean - wire)
+  Ratio { numerator: used, denominator: limit } = @stress_used(spring)
   proof stress_by_flex(@request, spring)
   if used.compare(limit) >= 0 { return none }
   share_left(used, limit)
+}
+
+pub fn Trial.is_overstressed_when_solid(self, spring: Spring) -> Bool {
+  proved require @covers(spring)
+
+  claim result != is_below_allowable_when_solid(@request, spring)
+
+  Ratio { numerator: used, denominator: limit } = @stress_used(spring)
+  travel = spring.travel(@request.free_length)
+  proof solid_stress_by_flex(@request, spring, travel.units)
+
+  // The travel has two more decimal places than the deflection.
+  used.mul_int(travel.units).compare(limit.mul_int(100 * @request.deflection.units)) >= 0
+}
+
+// Returns the stress at the working deflection, over the allowable stress.
+fn Trial.stress_used(self, spring: Spring) -> Ratio {
+  proved require @covers(spring)
+
+  claim result.holds(used_stress(@request, spring), stress_limit(@request, spring))
+
+  wire = i128(@wire.units)
+  mean = i128(spring.mean_diameter.units)
+  Ratio {
+    numerator: times(
+      @stress_scale.numerator,
+      200 * mean * mean + 73 * mean * wire - 123 * wire * wire,
+    ),
+    denominator: times(times(@stress_scale.denominator, flex(spring)), mean - wire),
+  }
 }
 
 fn share_left(used: Integer, limit: Integer) -> Share {

@@ -2,7 +2,7 @@
 part of trial
 
 proof fn mean_in_steps(spring: Spring) {
-  require is_allowed(spring)
+  require is_in_steps(spring)
 
   spec mean = spring.mean_diameter.units
   claim flex_of(spring) >= 1
@@ -11,7 +11,7 @@ proof fn mean_in_steps(spring: Spring) {
 
 // The rate misses its target by the distance from the flex to the target's flex, over the flex.
 proof fn miss_by_flex(request: Request, spring: Spring) {
-  require is_allowed(spring)
+  require is_in_steps(spring)
 
   claim rate_miss(request, spring).numerator == 4 * 10.power(18) * distance(request, spring)
   claim rate_miss(request, spring).denominator
@@ -23,7 +23,7 @@ proof fn miss_by_flex(request: Request, spring: Spring) {
 }
 
 proof fn on_rate_by_flex(request: Request, spring: Spring) {
-  require is_allowed(spring)
+  require is_in_steps(spring)
 
   claim is_on_rate(request, spring)
     == (distance(request, spring) * percent(request, 0)
@@ -38,7 +38,9 @@ proof fn on_rate_by_flex(request: Request, spring: Spring) {
 }
 
 proof fn on_rate_between_limits(trial: Trial, spring: Spring) {
-  require trial.covers(spring), flex_of(spring) <= i128.max_value()
+  require spring.wire_diameter == trial.wire,
+    is_in_steps(spring),
+    flex_of(spring) <= i128.max_value()
 
   claim is_on_rate(trial.request, spring)
     == (trial.most_too_stiff < flex_of(spring) <= trial.most_on_rate)
@@ -264,22 +266,70 @@ proof fn tolerance_by_flex(request: Request, spring: Spring) {
   )
 }
 
-// The textbook's fraction isn't reduced, so both of its parts are the code's times `factor`.
 proof fn stress_by_flex(request: Request, spring: Spring) {
   require is_allowed(spring)
 
-  spec wire = spring.wire_diameter.units
-  spec mean = spring.mean_diameter.units
-  spec used = stress_numerator(request, spring.wire_diameter) * curvature(wire, mean)
-  spec limit = stress_denominator(request) * flex_of(spring) * (mean - wire)
+  spec used = used_stress(request, spring)
+  spec limit = stress_limit(request, spring)
   claim used >= 0 and limit >= 1
   claim is_below_allowable(request, spring) == (used < limit)
   claim textbook.stress_left_units(request, spring) == textbook.units_left(fraction(used, limit))
 
+  share_by_flex(request, spring)
+  cancel(limit, used, unreduced_factor(spring))
+  same_units_left(stress_share(request, spring), used, limit, unreduced_factor(spring))
+}
+
+// The travel is in units of its eighth decimal place.
+proof fn solid_stress_by_flex(request: Request, spring: Spring, travel: Int) {
+  require is_allowed(spring)
+  require travel
+    == 100 * request.free_length.units
+      - 25 * (spring.quarter_turns + 8) * spring.wire_diameter.units
+
+  spec used = used_stress(request, spring)
+  spec limit = stress_limit(request, spring)
+  spec deflection = 100 * request.deflection.units
+  claim is_below_allowable_when_solid(request, spring) == (used * travel < limit * deflection)
+
+  share = stress_share(request, spring)
+  share_by_flex(request, spring)
+  solid_stress_by_share(request, spring, travel)
+  scaled_below(share, used, limit, unreduced_factor(spring), travel, deflection)
+}
+
+proof fn solid_stress_by_share(request: Request, spring: Spring, travel: Int) {
+  require travel
+    == 100 * request.free_length.units
+      - 25 * (spring.quarter_turns + 8) * spring.wire_diameter.units
+
+  spec share = stress_share(request, spring)
+  claim is_below_allowable_when_solid(request, spring)
+    == (share.numerator * travel < share.denominator * (100 * request.deflection.units))
+}
+
+proof fn scaled_below(share: Fraction, used: Int, limit: Int, factor: Int, above: Int, below: Int) {
+  require share.numerator == used * factor, share.denominator == limit * factor, factor >= 1
+
+  claim (share.numerator * above < share.denominator * below) == (used * above < limit * below)
+
+  cancel(limit * below, used * above, factor)
+}
+
+// The textbook's fraction isn't reduced, so both of its parts are the code's times one factor.
+proof fn share_by_flex(request: Request, spring: Spring) {
+  require is_allowed(spring)
+
+  spec wire = spring.wire_diameter.units
+  spec mean = spring.mean_diameter.units
+  spec share = stress_share(request, spring)
+  spec factor = unreduced_factor(spring)
+  claim used_stress(request, spring) >= 0 and stress_limit(request, spring) >= 1 and factor >= 1
+  claim share.numerator == used_stress(request, spring) * factor
+  claim share.denominator == stress_limit(request, spring) * factor
+
   mean_in_steps(spring)
   stress_in_units(request, spring)
-  share = textbook.stress(request, spring).over(textbook.exact(request.allowable_stress))
-  factor = 32 * 10.power(63) * wire * wire * wire * wire * mean
   multiply_equals(
     textbook.stress(request, spring).denominator,
     request.shear_modulus.denominator * pi_numerator * flex_of(spring) * (mean - wire) * factor,
@@ -288,10 +338,15 @@ proof fn stress_by_flex(request: Request, spring: Spring) {
     1,
     share.denominator,
   )
-  prove share.numerator == used * factor
-  prove share.denominator == limit * factor
-  cancel(limit, used, factor)
-  same_units_left(share, used, limit, factor)
+}
+
+spec fn stress_share(request: Request, spring: Spring) -> Fraction {
+  textbook.stress(request, spring).over(textbook.exact(request.allowable_stress))
+}
+
+spec fn unreduced_factor(spring: Spring) -> Int {
+  wire = spring.wire_diameter.units
+  32 * 10.power(63) * wire * wire * wire * wire * spring.mean_diameter.units
 }
 
 proof fn stress_in_units(request: Request, spring: Spring) {
@@ -354,7 +409,7 @@ proof fn wahl_in_units(wire: Int, mean: Int) {
 }
 
 proof fn rate_by_flex(request: Request, spring: Spring) {
-  require is_allowed(spring)
+  require is_in_steps(spring)
 
   spec wire = spring.wire_diameter.units
   claim textbook.rate(request, spring).numerator
@@ -387,6 +442,17 @@ spec fn curvature(wire: Int, mean: Int) -> Int {
 
 spec fn Ratio.holds(self, numerator: Int, denominator: Int) -> Bool {
   @numerator.value() == numerator and @denominator.value() == denominator
+}
+
+// The stress over the allowable stress is this, divided by `stress_limit`.
+spec fn used_stress(request: Request, spring: Spring) -> Int {
+  stress_numerator(request, spring.wire_diameter)
+    * curvature(spring.wire_diameter.units, spring.mean_diameter.units)
+}
+
+spec fn stress_limit(request: Request, spring: Spring) -> Int {
+  stress_denominator(request) * flex_of(spring)
+    * (spring.mean_diameter.units - spring.wire_diameter.units)
 }
 
 spec fn stress_numerator(request: Request, wire: Length) -> Int {
