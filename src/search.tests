@@ -77,6 +77,15 @@ test "each coil count that fits is refused for one reason" {
     == Refusals { too_fine: 4 }
 }
 
+const longest = Request { ..everyday, free_length: 1_000_000, max_solid_height: 999_999 }
+
+test "the longest pocket and the finest wire don't hold up the search" {
+  // 400 billion coil counts of the finer wire fit, and all of them are too soft.
+  expect springs(longest, [0.00001, 0.08])
+    == springs(Request { ..longest, max_solid_height: 10 }, [0.08])
+  expect count_refusals(longest, Set.of([0.00001])) == Refusals { too_soft: 399_999_599_992 }
+}
+
 // The whole numbers are at their longest here, and the floats at their least exact.
 test "a spring of any size is found again from its own rate" (
   size: Length,
