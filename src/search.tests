@@ -86,6 +86,62 @@ test "the longest pocket and the finest wire don't hold up the search" {
   expect count_refusals(longest, Set.of([0.00001])) == Refusals { too_soft: 399_999_599_992 }
 }
 
+// At most a few hundred coil counts can give these rates, though up to 4e12 may fit.
+test "a search of any pocket is quick, and accounts for every coil count" (
+  wire: Length,
+  pocket: Length,
+  turns: u8,
+) {
+  roomy = Request { ..longest, max_solid_height: pocket, deflection: 0.000001 }
+  softest = Spring {
+    wire_diameter: wire,
+    mean_diameter: wire * 12,
+    quarter_turns: Int(turns % 8) + 1,
+  }
+
+  request = each(
+    Request { ..roomy, rate: Quantity(softest.rate(roomy.shear_modulus.float)) },
+    Request { ..roomy, rate: Quantity(1e-15), shear_modulus: Quantity(1e15) },
+  )
+
+  Refusals { too_stiff, too_soft, overstressed, too_fine } = count_refusals(request, Set.of([wire]))
+  fitting = max(4 * min(pocket.units, 999_999_999_999) / wire.units - 8, 0)
+  expect springs(request, [wire]).size + too_stiff + too_soft + overstressed + too_fine == fitting
+}
+
+fn refusals_one_by_one(request: Request, wire: Length) -> Refusals {
+  trial = Trial(request, wire)
+  verdicts = List.filled_by(
+    max(most_quarter_turns(request, wire), 0),
+    i => tune(trial, i + 1).map(candidate => judge(trial, candidate)),
+  )
+
+  Refusals {
+    too_stiff: verdicts.count(verdict => verdict is some(:too_stiff)),
+    too_soft: verdicts.count(verdict => verdict is some(:too_soft)),
+    overstressed: verdicts.count(verdict => verdict is some(:overstressed)),
+    too_fine: verdicts.count(verdict => verdict is none),
+  }
+}
+
+test "the refusals are those of trying each coil count" (
+  size: u16,
+  pocket: u8,
+  rate: u8,
+  tolerance: u8,
+) {
+  wire = Length.units(Int(size) + 1)
+  request = Request {
+    ..longest,
+    rate: Quantity(F64(wire) * 1.05.powi(Int(rate))),
+    tolerance: Quantity(0.013 + F64(tolerance) / 2.0),
+    max_solid_height: wire * (Int(pocket % 64) + 1),
+    deflection: wire * 20,
+  }
+
+  expect count_refusals(request, Set.of([wire])) == refusals_one_by_one(request, wire)
+}
+
 // The whole numbers are at their longest here, and the floats at their least exact.
 test "a spring of any size is found again from its own rate" (
   size: Length,
