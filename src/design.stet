@@ -56,6 +56,8 @@ pub fn judge(trial: Trial, candidate: Spring) -> Verdict {
 pub spec fn meets_rate_and_stress(request: Request, candidate: Spring) -> Bool {
   opaque
 
+  claim if result { is_on_rate(request, candidate) }
+
   is_on_rate(request, candidate)
     and is_below_allowable(request, candidate)
     and textbook_stress(request, candidate) < request.allowable_stress.float

@@ -4,7 +4,7 @@ import ./request { Request }
 import ./spring { Spring, end_quarter_turns }
 import ./textbook { is_tuned }
 import ./trial { Trial }
-import ./tuning { tune }
+import ./tuning { reach, tune }
 import ./units { Inches, Length }
 
 // Returns the designs with the most margin first. Ties go to the thinner wire, then to fewer coils.
@@ -46,7 +46,8 @@ fn designs_with_wire(request: Request, wire: Length) -> List<Design> {
 
   trial = Trial(request, wire)
   var designs = List<Design>(), last_mean: Inches = 0
-  for quarter_turns in 1..most_quarter_turns(request, wire) + 1 {
+  turns = reach(trial, most_quarter_turns(request, wire)) else return designs
+  for quarter_turns in turns.first..turns.last + 1 {
     invariant every found in designs { found.spring.quarter_turns < quarter_turns }
     invariant every tuned: Spring {
       if tuned.wire_diameter == wire
@@ -77,13 +78,21 @@ pub fn count_refusals(request: Request, stock: Set<Length>) -> Refusals {
   var refusals = Refusals {}
   for wire in stock {
     trial = Trial(request, wire)
-    for quarter_turns in 1..=most_quarter_turns(request, wire) {
-      match tune(trial, quarter_turns).map(candidate => judge(trial, candidate)) {
-        some(:passed(_)) => {}
-        some(:too_stiff) => refusals.too_stiff += 1
-        some(:too_soft) => refusals.too_soft += 1
-        some(:overstressed) => refusals.overstressed += 1
-        none => refusals.too_fine += 1
+    most = most_quarter_turns(request, wire)
+    turns = reach(trial, most) else {
+      refusals.too_fine += most
+      continue
+    }
+
+    refusals.too_stiff += turns.first - 1
+    refusals.too_soft += most - turns.last
+    for quarter_turns in turns.first..=turns.last {
+      candidate = tune(trial, quarter_turns) else panic("a wire with a reach isn't too fine")
+      match judge(trial, candidate) {
+        :passed(_) => {}
+        :too_stiff => refusals.too_stiff += 1
+        :too_soft => refusals.too_soft += 1
+        :overstressed => refusals.overstressed += 1
       }
     }
   }
@@ -91,14 +100,16 @@ pub fn count_refusals(request: Request, stock: Set<Length>) -> Refusals {
   refusals
 }
 
-// Returns the most active quarter turns that fit, which is below 1 if the wire is too thick.
-fn most_quarter_turns(request: Request, wire: Length) -> Int {
+// Returns the most active quarter turns that fit, which is 0 if the wire is too thick.
+fn most_quarter_turns(request: Request, wire: Length) -> Size {
   claim every quarter_turns: Int {
-    fits(request, wire, quarter_turns) == (quarter_turns <= result)
+    if quarter_turns >= 1 {
+      fits(request, wire, quarter_turns) == (quarter_turns <= result)
+    }
   }
 
   room = min(request.max_solid_height, request.free_length - request.deflection)
-  4 * room.units / wire.units - end_quarter_turns
+  max(4 * room.units / wire.units - end_quarter_turns, 0)
 }
 
 // All that's promised of a design, apart from where its wire comes from.

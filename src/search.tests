@@ -112,7 +112,7 @@ test "a search of any pocket is quick, and accounts for every coil count" (
 fn refusals_one_by_one(request: Request, wire: Length) -> Refusals {
   trial = Trial(request, wire)
   verdicts = List.filled_by(
-    max(most_quarter_turns(request, wire), 0),
+    most_quarter_turns(request, wire),
     i => tune(trial, i + 1).map(candidate => judge(trial, candidate)),
   )
 

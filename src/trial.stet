@@ -152,6 +152,42 @@ pub fn Trial.rate_fit(self, spring: Spring) -> RateFit {
   }
 }
 
+// Returns the most quarter turns that are too stiff at this many steps of mean diameter, or fewer.
+pub fn Trial.most_turns_too_stiff(self, steps: Int) -> i128 {
+  require steps >= 1
+
+  claim result >= 0
+  claim every spring: Spring {
+    if @covers(spring)
+        and spring.mean_diameter.units <= 100 * steps
+        and is_on_rate(@request, spring) {
+      spring.quarter_turns > result
+    }
+  } by {
+    enough_turns(self, spring, steps)
+  }
+
+  @most_too_stiff / (i128(steps) * steps * steps)
+}
+
+// Returns a number of quarter turns above which all are too soft, at this many steps or more.
+pub fn Trial.most_turns_stiff_enough(self, steps: Int) -> i128 {
+  require steps >= 1
+
+  claim every spring: Spring {
+    if @covers(spring)
+        and spring.mean_diameter.units >= 100 * steps
+        and is_on_rate(@request, spring) {
+      spring.quarter_turns <= result
+    }
+  } by {
+    few_enough_turns(self, spring, steps)
+  }
+
+  if @most_on_rate == i128.max_value() { return i128.max_value() }  // There's no limit.
+  @most_on_rate / (i128(steps) * steps * steps)
+}
+
 // Returns the share of the tolerance that the spring's rate leaves.
 pub fn Trial.tolerance_left(self, spring: Spring) -> Share {
   proved require @covers(spring) and is_on_rate(@request, spring)

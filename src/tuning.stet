@@ -34,9 +34,7 @@ pub fn tune(trial: Trial, quarter_turns: Int, near: Inches = 0) -> Spring? {
     }
   }
 
-  fewest_steps = (trial.wire * min_index).units.ceil_div(diameter_step.units)
-  most_steps = (trial.wire * max_index).units / diameter_step.units
-  if fewest_steps > most_steps { return none }
+  (fewest_steps, most_steps) = try allowed_steps(trial.wire)
 
   // The guess is made in floats, so it only says where to start. Exact steps go on from there.
   var steps = guess_steps(trial, quarter_turns, fewest_steps, most_steps, near)
@@ -64,7 +62,36 @@ pub fn tune(trial: Trial, quarter_turns: Int, near: Inches = 0) -> Spring? {
   tuned
 }
 
-// Most coil counts put the target out of reach, and those need no solving.
+// The quarter turns that are worth tuning. Fewer are too stiff at every allowed diameter, and more
+// are too soft.
+pub data Reach { first: Int, last: Int }
+
+// Returns which of the quarter turns from 1 to `most` are in reach of the rate, or none if the wire
+// is too fine to tune.
+pub fn reach(trial: Trial, most: Size) -> Reach? {
+  claim if result is some(turns) { 1 <= turns.first and turns.last <= most }
+  claim every spring: Spring {
+    if trial.covers(spring) and spring.quarter_turns <= most and is_on_rate(trial.request, spring) {
+      result is some(turns) and turns.first <= spring.quarter_turns <= turns.last
+    }
+  }
+
+  (fewest_steps, most_steps) = try allowed_steps(trial.wire)
+  Reach {
+    first: Int(min(trial.most_turns_too_stiff(most_steps), most)) + 1,
+    last: Int(min(trial.most_turns_stiff_enough(fewest_steps), most)),
+  }
+}
+
+// Returns the fewest and the most steps of mean diameter that give an allowed index, if any do.
+fn allowed_steps(wire: Length) -> (Int, Int)? {
+  fewest = (wire * min_index).units.ceil_div(diameter_step.units)
+  most = (wire * max_index).units / diameter_step.units
+  if fewest > most { return none }
+  (fewest, most)
+}
+
+// A target that's beyond the allowed diameters needs no solving.
 fn guess_steps(trial: Trial, quarter_turns: Int, fewest: Int, most: Int, near: Inches) -> Int {
   require fewest <= most
 

@@ -65,6 +65,66 @@ proof fn on_rate_between_limits(trial: Trial, spring: Spring) {
   either_way(target, scale, flex_of(spring), hundred, request.tolerance.numerator)
 }
 
+// Unlike `on_rate_between_limits`, this is for a flex of any size.
+proof fn on_rate_within_limits(trial: Trial, spring: Spring) {
+  require trial.covers(spring), is_on_rate(trial.request, spring)
+
+  claim trial.most_too_stiff < flex_of(spring)
+  claim flex_of(spring) <= trial.most_on_rate or trial.most_on_rate == i128.max_value()
+
+  request = trial.request
+  target = target_numerator(request, trial.wire)
+  scale = target_denominator(request)
+  hundred = percent(request, 0)
+  if flex_of(spring) <= i128.max_value() { on_rate_between_limits(trial, spring) }
+  on_rate_by_flex(request, spring)
+  either_way(target, scale, flex_of(spring), hundred, request.tolerance.numerator)
+  at_most_quotient(
+    trial.most_on_rate,
+    target * hundred,
+    scale * percent(request, -1),
+    flex_of(spring),
+  )
+}
+
+proof fn at_most_quotient(times: Int, dividend: Int, divisor: Int, number: Int) {
+  require is_quotient(times, dividend, divisor), dividend >= 0, number * divisor <= dividend
+  claim number <= times or times == i128.max_value()
+}
+
+proof fn enough_turns(trial: Trial, spring: Spring, steps: Int) {
+  require trial.covers(spring), is_on_rate(trial.request, spring)
+  require spring.mean_diameter.units <= 100 * steps
+
+  claim trial.most_too_stiff < steps * steps * steps * spring.quarter_turns
+
+  on_rate_within_limits(trial, spring)
+  flex_by_steps(spring, steps)
+}
+
+proof fn few_enough_turns(trial: Trial, spring: Spring, steps: Int) {
+  require trial.covers(spring), is_on_rate(trial.request, spring)
+  require spring.mean_diameter.units >= 100 * steps, steps >= 1
+
+  claim steps * steps * steps * spring.quarter_turns <= trial.most_on_rate
+    or trial.most_on_rate == i128.max_value()
+
+  on_rate_within_limits(trial, spring)
+  flex_by_steps(spring, steps)
+}
+
+proof fn flex_by_steps(spring: Spring, steps: Int) {
+  require is_in_steps(spring), steps >= 1
+
+  spec mean = spring.mean_diameter.units
+  spec flex_at_steps = steps * steps * steps * spring.quarter_turns
+  claim if mean <= 100 * steps { flex_of(spring) <= flex_at_steps }
+  claim if mean >= 100 * steps { flex_of(spring) >= flex_at_steps }
+
+  if mean / 100 < steps { cube_grows(mean / 100, steps, spring.quarter_turns) }
+  if mean / 100 > steps { cube_grows(steps, mean / 100, spring.quarter_turns) }
+}
+
 proof fn either_way(target: Int, scale: Int, size: Int, hundred: Int, tolerance: Int) {
   require hundred >= 1
 
