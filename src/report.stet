@@ -64,14 +64,14 @@ fn legend(request: Request, designs: [Design]) -> Text {
 }
 
 fn columns(request: Request, designs: [Design]) -> List<Column> {
-  claim shows_dimensions(result, designs)
+  claim shows_dimensions(result, designs) and has_rows(result, designs.size)
 
   ranks = Column { title: "rank", cells: List.filled_by(designs.size, i => "{i + 1}") }
   [ranks].list() + dimension_columns(designs) + figure_columns(request, designs)
 }
 
 fn dimension_columns(designs: [Design]) -> List<Column> {
-  claim shows_dimensions(result, designs)
+  claim shows_dimensions(result, designs) and has_rows(result, designs.size)
 
   made: List<Column> = [
     length_column("wire", designs.map(each => each.spring.wire_diameter.text())),
@@ -92,7 +92,9 @@ fn dimension_columns(designs: [Design]) -> List<Column> {
 }
 
 fn figure_columns(request: Request, designs: [Design]) -> List<Column> {
-  // Rates get four significant digits or more, however soft the spring is.
+  claim has_rows(result, designs.size)
+
+  // Rates get the places that give the target four significant digits, and at least one.
   places = request.rate.float.log10().floor().to_int() else panic("a rate is positive and finite")
   rate_places = max(3 - places, 1)
 
@@ -159,10 +161,13 @@ fn psi(stress: F64) -> Text { stress.floor().to_fixed(0) }
 fn percent(share: F64) -> Text { "{(100.0 * share).to_fixed(1)}%" }
 
 fn format_columns(table_columns: [Column]) -> Text {
-  // Each cell goes in its own row, under its own title.
+  proved require table_columns.size > 0 and has_rows(table_columns, table_columns[0].cells.size)
+
+  // Each cell goes in its own row, under its own title, and none is left out.
   claim before unicode.format_table(laid_out, _) {
-    laid_out.size == 2 + table_columns[0].cells.size and every at, column in table_columns {
-      laid_out[0].get(at) == column.title
+    every at, column in table_columns {
+      laid_out.size == 2 + column.cells.size
+        and laid_out[0].get(at) == column.title
         and every row in 2..laid_out.size { laid_out[row].get(at) == column.cells.get(row - 2) }
     }
   }
@@ -181,6 +186,10 @@ fn format_columns(table_columns: [Column]) -> Text {
 
 // What a spring is ordered by. Each is named as its column is titled.
 type Dimension = wire | mean | outside | active | total | solid
+
+spec fn has_rows(shown: [Column], count: Int) -> Bool {
+  every column in shown { column.cells.size == count }
+}
 
 spec fn shows_dimensions(shown: [Column], designs: [Design]) -> Bool {
   every dimension: Dimension {
