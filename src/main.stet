@@ -72,6 +72,17 @@ fn main() -> u8 {
       }
   }
 
+  // Nobody is told that no design passes when one does.
+  claim before report.no_design(_) {
+    any cli.read<Options>(_, _, _, _, _) returned options {
+      any search.ranked_designs(searched, wires) returned found {
+        found.is_empty()
+          and asks_for(options, searched)
+          and any stock.parse(_) returned stocked { identical(stocked, wires) }
+      }
+    }
+  }
+
   options = cli.read<Options>("spring") catch e { return cli.report(e) }
   wires = stock.parse(read_table(options.wires.path())) catch e {
     return io.report(exit_bad_input, "spring: {system.unquoted_line("{e}")}")
