@@ -82,6 +82,8 @@ fn dimension_columns(designs: [Design]) -> List<Column> {
     coils_column("total", designs.map(each => each.spring.total_coils().text())),
     length_column("solid", designs.map(each => each.spring.solid_height().text())),
   ]
+
+  // These say which column holds each dimension.
   prove shows(made[0], :wire, designs)
   prove shows(made[1], :mean, designs)
   prove shows(made[2], :outside, designs)

@@ -41,6 +41,8 @@ pub fn tune(trial: Trial, quarter_turns: Int, near: Inches = 0) -> Spring? {
   while steps > fewest_steps and not is_next_nearer(trial, quarter_turns, steps - 1) { steps -= 1 }
 
   while steps < most_steps and is_next_nearer(trial, quarter_turns, steps) {
+    // The diameter so far beats the one below it, so the loop ends at one that beats both
+    // neighbors.
     invariant steps == fewest_steps
       or is_nearer(
         trial.request,

@@ -120,9 +120,6 @@ proof fn flex_by_steps(spring: Spring, steps: Int) {
   spec flex_at_steps = steps * steps * steps * spring.quarter_turns
   claim if mean <= 100 * steps { flex_of(spring) <= flex_at_steps }
   claim if mean >= 100 * steps { flex_of(spring) >= flex_at_steps }
-
-  if mean / 100 < steps { cube_grows(mean / 100, steps, spring.quarter_turns) }
-  if mean / 100 > steps { cube_grows(steps, mean / 100, spring.quarter_turns) }
 }
 
 proof fn either_way(target: Int, scale: Int, size: Int, hundred: Int, tolerance: Int) {
@@ -293,7 +290,6 @@ pub proof fn nearer_is_on_rate(request: Request, spring: Spring, other: Spring) 
 
   claim is_on_rate(request, spring)
 
-  mean_in_steps(other)
   on_rate_by_flex(request, spring)
   on_rate_by_flex(request, other)
   nearer_by_distance(request, other, spring)
@@ -307,7 +303,6 @@ proof fn tolerance_by_flex(request: Request, spring: Spring) {
   claim 0 <= used <= limit and limit >= 1
   claim textbook.tolerance_left_units(request, spring) == textbook.units_left(fraction(used, limit))
 
-  mean_in_steps(spring)
   miss_by_flex(request, spring)
   on_rate_by_flex(request, spring)
 
@@ -352,10 +347,8 @@ proof fn solid_stress_by_flex(request: Request, spring: Spring, travel: Int) {
   spec deflection = 100 * request.deflection.units
   claim is_below_allowable_when_solid(request, spring) == (used * travel < limit * deflection)
 
-  share = stress_share(request, spring)
   share_by_flex(request, spring)
   solid_stress_by_share(request, spring, travel)
-  scaled_below(share, used, limit, unreduced_factor(spring), travel, deflection)
 }
 
 proof fn solid_stress_by_share(request: Request, spring: Spring, travel: Int) {
@@ -366,14 +359,6 @@ proof fn solid_stress_by_share(request: Request, spring: Spring, travel: Int) {
   spec share = stress_share(request, spring)
   claim is_below_allowable_when_solid(request, spring)
     == (share.numerator * travel < share.denominator * (100 * request.deflection.units))
-}
-
-proof fn scaled_below(share: Fraction, used: Int, limit: Int, factor: Int, above: Int, below: Int) {
-  require share.numerator == used * factor, share.denominator == limit * factor, factor >= 1
-
-  claim (share.numerator * above < share.denominator * below) == (used * above < limit * below)
-
-  cancel(limit * below, used * above, factor)
 }
 
 // The textbook's fraction isn't reduced, so both of its parts are the code's times one factor.
