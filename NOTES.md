@@ -9,9 +9,20 @@
 - **What makes one design rank above another?** The spec doesn't say. The most margin comes first.
 - **May the mean diameter be moved off the rate to lower the stress?** The spec tunes it "to hit the
   rate", so it isn't. A wire and coil count that's overstressed at its nearest diameter is refused,
-  even if a diameter elsewhere in the tolerance would pass.
+  even if a diameter elsewhere in the tolerance would pass. So README.md's example finds no design
+  at 33,000 psi, though its best wire and coils, wound to 1.488 in, give 19.65 lbf/in at 32,784 psi.
+- **Should the solid height allow for wire that's off size, or for a gap between the coils?** The
+  spec uses the stocked diameter, so it doesn't. The example's best design is 0.899 in solid, and
+  with wire a thousandth over it would be 0.906 in, in a pocket of 0.9. A spring may also go solid
+  exactly at its working deflection. Neither is marked.
 - **How few coils are too few?** The spec sets no minimum, so the search starts at a quarter turn.
-  The rate formula is rough below three active coils, so such a design is marked.
+  The rate formula is rough below three active coils, so such a design is marked. It can still rank
+  first.
+- **Should a tight tolerance show more digits of the rate?** The places are those that give the
+  target four significant digits. So 100.04 lbf/in +/- 0.01% lists its designs as 100.0, which looks
+  out of tolerance though they're within it.
+- **Should a search be limited in size?** It isn't, and every design that passes is held in memory.
+  With a tolerance of 100% and a pocket of 10,000 in, the example's table has 31 million, in 3.4 GB.
 
 ## Rules that must always hold
 1. I'm only offered wire that's in my table.
@@ -36,7 +47,10 @@
   1e-15 to 1e15. Anything else is refused, as is a deflection that isn't less than the free length.
 - A rate that's exactly on the tolerance passes. For this the numbers are taken exactly as they were
   written, though one with more than 15 significant digits may be rounded after the 15th.
+- A stress within about one part in 1e15 of the allowable stress may be refused though it's below it.
 - In the wire table, a repeated size counts once, and blank rows and other columns are ignored. One
   bad size refuses the whole table. So does a second column named diameter, a row with more or fewer
   cells than the header, or anything else that isn't CSV, such as an inch mark in an unquoted cell.
+- A quoted cell may span lines. So two ditto marks (") in a table that's typed by hand join the rows
+  between them into one cell, and those sizes aren't read.
 - Lengths are printed exactly, and stresses are rounded down to a whole psi.

@@ -31,7 +31,8 @@ per thou: how far the rate moves for each 0.001 in of wire diameter
   stress when the spring is fully compressed, which doesn't have to be.
 - `notes` has F if wire that's a thousandth off size can put the rate out of tolerance, S if the
   stress at solid reaches the allowable stress, and C if there are fewer than three active coils.
-- It exits with 1 and says why if no design passes, and with 2 for a bad option or table.
+- It exits with 1 and says why if no design passes, with 2 for a bad option or table, and with 101
+  if its output can't be written.
 
 With wire diameter d, mean diameter D, index C = D / d, n active coils and shear modulus G, the rate
 is G d⁴ / (8 n D³). The stress under a force F is 8 K F D / (π d³), where
@@ -64,19 +65,20 @@ Of the list:
 
 Of the table:
 - It's made from the first `--top` designs of the search for the options and wires that were read.
-- Each design's row has its exact wire, mean and outside diameters, active and total coils, and
-  solid height, each under its own title. The proof stops where the rows go to the library that
-  lines them up.
+- Each of those designs has a row, with its exact wire, mean and outside diameters, active and total
+  coils, and solid height, each under its own title. The proof stops where the rows go to the
+  library that lines them up.
+- "No design passes" is only said in its place if that search found none.
 
 ## What's only tested
 - Reading the options and the wire table. That includes turning the rate, the tolerance, the modulus
   and the allowable stress into the exact fractions that the proofs start from.
 - That a search finishes without a panic, which is tried at the ends of the inputs' ranges.
-- The table's other columns: the rank, the index, the stress at solid, the sensitivity, the notes,
-  and the digits that are shown of the rate, the stress and the margin.
+- The table's other columns: the rank, the index, the stress at solid, the sensitivity, the notes'
+  text, and the digits that are shown of the rate, the stress and the margin.
 - The reasons when no design passes, the exit codes, and lining up and printing the table.
 
 The whole search is also compared with a plain model that tries every diameter, and a script checks
 430,000 printed designs against the rules. That search, of 500 wires and a 100 in pocket, takes
-under a second and 50 MB, or two seconds and 570 MB if every design is listed. Memory grows with the
-number of designs that pass.
+under a second and 50 MB, or two seconds and 570 MB if every design is listed. Time grows with the
+number of coil counts that can come near the rate, and memory with the number of designs that pass.
