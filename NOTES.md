@@ -41,13 +41,12 @@
   design passes if its rate is still within the tolerance.
 - Designs with the same margin are listed by thinner wire, and then by fewer coils. Margins are
   compared to 18 decimal places, which are rounded down from their exact values.
-- The sensitivity and the F mark are taken at a fixed mean diameter. Wire of 0.001 in or less is
-  always marked F.
+- The sensitivity and the F mark are taken at a fixed mean diameter.
 - A length has at most six decimal places and is at most 1,000,000 in. The other numbers are from
   1e-15 to 1e15. Anything else is refused, as is a deflection that isn't less than the free length.
 - A rate that's exactly on the tolerance passes. For this the numbers are taken exactly as they were
   written, though one with more than 15 significant digits may be rounded after the 15th.
-- A stress within about one part in 1e15 of the allowable stress may be refused though it's below it.
+- A stress that's below the allowable stress by about one part in 1e15 may still be refused.
 - In the wire table, a repeated size counts once, and blank rows and other columns are ignored. One
   bad size refuses the whole table. So does a second column named diameter, a row with more or fewer
   cells than the header, or anything else that isn't CSV, such as an inch mark in an unquoted cell.

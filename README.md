@@ -29,8 +29,9 @@ per thou: how far the rate moves for each 0.001 in of wire diameter
 - `--tolerance` is on the rate, in percent. `--top` is 10 unless you give it.
 - `stress` is at the working deflection, and has to be below the allowable stress. `at solid` is the
   stress when the spring is fully compressed, which doesn't have to be.
-- `notes` has F if wire that's a thousandth off size can put the rate out of tolerance, S if the
-  stress at solid reaches the allowable stress, and C if there are fewer than three active coils.
+- `notes` has F if wire that's a thousandth off size can put the rate out of tolerance, or would
+  have no size left. It has S if the stress at solid reaches the allowable stress, and C if there
+  are fewer than three active coils.
 - It exits with 1 and says why if no design passes, with 2 for a bad option or table, and with 101
   if its output can't be written.
 

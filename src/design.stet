@@ -11,9 +11,8 @@ pub type Design {
   pub readonly spring: Spring,
   pub readonly rate: F64,
   pub readonly rate_per_thousandth: F64,
-  pub readonly stress: F64,  // at the working deflection
-  // what's left of the allowable stress or the tolerance, if that's less
-  pub readonly margin: Share,
+  pub readonly stress: F64,    // at the working deflection
+  pub readonly margin: Share,  // the lesser of what's left of the stress and the tolerance
 }
   claim is_allowed(@spring)
 
