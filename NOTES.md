@@ -1,28 +1,7 @@
 # Notes
 
 ## Open questions about the spec
-- **Where is the stress checked?** The spec gives a working deflection, but also speaks of a spring
-  that is fully compressed. The limit is applied at the working deflection. The stress at solid
-  height is reported too, and a design that would be overstressed there is marked but still listed.
-- **What is the tolerance on?** It's taken to be on the rate, in percent, either way.
-- **Which units?** "Per thousandth" suggests inches, so everything is in inches, lbf and psi.
-- **What makes one design rank above another?** The spec doesn't say. The most margin comes first.
-- **May the mean diameter be moved off the rate to lower the stress?** The spec tunes it "to hit the
-  rate", so it isn't. A wire and coil count that's overstressed at its nearest diameter is refused,
-  even if a diameter elsewhere in the tolerance would pass. So README.md's example finds no design
-  at 33,000 psi, though its best wire and coils, wound to 1.488 in, give 19.65 lbf/in at 32,784 psi.
-- **Should the solid height allow for wire that's off size, or for a gap between the coils?** The
-  spec uses the stocked diameter, so it doesn't. The example's best design is 0.899 in solid, and
-  with wire a thousandth over it would be 0.906 in, in a pocket of 0.9. A spring may also go solid
-  exactly at its working deflection. Neither is marked.
-- **How few coils are too few?** The spec sets no minimum, so the search starts at a quarter turn.
-  The rate formula is rough below three active coils, so such a design is marked. It can still rank
-  first.
-- **Should a tight tolerance show more digits of the rate?** The places are those that give the
-  target four significant digits. So 100.04 lbf/in +/- 0.01% lists its designs as 100.0, which looks
-  out of tolerance though they're within it.
-- **Should a search be limited in size?** It isn't, and every design that passes is held in memory.
-  With a tolerance of 100% and a pocket of 10,000 in, the example's table has 31 million, in 3.4 GB.
+None. The owner has settled the earlier ones, which are under "Decided by the owner" below.
 
 ## Rules that must always hold
 1. I'm only offered wire that's in my table.
@@ -32,9 +11,45 @@
 4. The corrected stress is below my allowable stress.
 5. The spring that I'd order from the printed sizes has my rate, within my tolerance.
 6. The spring can travel my working deflection before its coils close up.
-7. No stocked wire or coil count that passes is overlooked, and the best design comes first.
+7. No stocked wire and coil count that passes at its nearest fitting diameter is overlooked, and the
+   best design comes first.
+8. Every spring that I'm offered clears my bore and my rod, by my clearance, from free length to
+   solid. It still keeps every other rule, at its printed sizes.
+9. If I'm told the smallest bore that works, that bore gives me a design, and a thousandth less
+   doesn't.
 
 ## Other rules
+### Decided by the owner
+- Everything is in inches, lbf and psi. The tolerance is on the rate, in percent, either way.
+- The stress limit applies at the working deflection. The stress at solid height is reported too,
+  and a design that would be overstressed there is marked but still listed.
+- The most margin comes first. A mark doesn't change a design's rank.
+- The mean diameter moves off the rate only to fit, and never just to lower the stress. A wire and
+  coil count that's overstressed at its nearest fitting diameter is refused, even if a diameter
+  elsewhere in the tolerance would pass. A rod may happen to rescue it, by forcing it wider.
+- The solid height uses the stocked diameter, with no allowance for wire that's off size or for a
+  gap between the coils. A spring may go solid exactly at its working deflection. Neither is marked.
+- The search starts at a quarter turn. A design with fewer than three active coils is marked.
+- Rates have the places that give the target four significant digits, however tight the tolerance.
+  So 100.04 lbf/in +/- 0.01% lists its designs as 100.0.
+- A search isn't limited in size, and every design that passes is held in memory.
+
+### The bore and the rod
+- A spring fits the bore if its swelled diameter plus the clearance is at most the bore. It fits the
+  rod if its inside diameter is at least the rod plus the clearance. Both use the stocked wire size.
+- Without `--clearance`, it's exactly 5% of the bore at the bore, and 5% of the rod at the rod.
+- The swelled diameter takes π rounded down after 18 places, which can only overstate it.
+- Each wire and coil count takes the allowed mean diameter that fits and comes nearest to the rate,
+  and all of its figures and marks come from that diameter.
+- A rod that isn't less than the bore is bad input, and so is a clearance with neither. A clearance
+  is a length that may be 0. One that leaves no room isn't bad input: no design passes.
+- When nothing passes, the reasons are counted as if there were no bore or rod, and the designs that
+  would then pass are the last reason.
+- The smallest bore that works is the least multiple of 0.001 in that gives a design with the same
+  rod and options. A default clearance is 5% of that bore. It's only given if there was a `--bore`,
+  and never above 1,000,000 in, which `--bore` would refuse.
+
+### The rest
 - A mean diameter is a multiple of 0.0001 in. Of two that come equally near to the rate, the smaller
   is taken.
 - If the target rate needs an index outside 4 to 12, the nearest allowed diameter is used, and the
