@@ -32,6 +32,8 @@ pub spec fn Fraction.over(self, other: Fraction) -> Fraction {
   fraction(@numerator * other.denominator, @denominator * other.numerator)
 }
 
+pub spec fn Fraction.squared(self) -> Fraction { @times(self) }
+
 pub spec fn Fraction.cubed(self) -> Fraction { @times(self).times(self) }
 
 pub spec fn Fraction.abs(self) -> Fraction { fraction(max(@numerator, -@numerator), @denominator) }

@@ -125,10 +125,11 @@ pub spec fn stress(request: Request, spring: Spring) -> Fraction {
   wire = inches(spring.wire_diameter)
   mean = inches(spring.mean_diameter)
   force = rate(request, spring).times(inches(request.deflection))
-
-  // This is a little less than pi, so the true stress is never more than the result.
-  pi = fraction(3_141_592_653_589_793_238, 10.power(18))
-  wahl_factor(mean.over(wire)).times(whole(8)).times(force).times(mean).over(pi.times(wire.cubed()))
+  wahl_factor(mean.over(wire))
+    .times(whole(8))
+    .times(force)
+    .times(mean)
+    .over(pi().times(wire.cubed()))
 }
 
 // K = (4C - 1) / (4C - 4) + 0.615 / C
@@ -138,6 +139,41 @@ pub spec fn wahl_factor(index: Fraction) -> Fraction {
   four_c = whole(4).times(index)
   four_c.minus(whole(1)).over(four_c.minus(whole(4))).plus(fraction(615, 1000).over(index))
 }
+
+// The swelled diameter is d + sqrt(D^2 + (p^2 - d^2) / pi^2), rounded up to a multiple of 0.0001
+// in.
+pub spec fn is_swelled_diameter(request: Request, spring: Spring, millionths: Int) -> Bool {
+  millionths % 100 == 0
+    and swells_within(request, spring, millionths)
+    and not swells_within(request, spring, millionths - 100)
+}
+
+// The outside diameter at solid, before any rounding, is at most this many millionths of an inch.
+pub spec fn swells_within(request: Request, spring: Spring, millionths: Int) -> Bool {
+  opaque
+
+  room = fraction(millionths - spring.wire_diameter.units, 1_000_000)
+  room.numerator >= 0
+    and pressed_mean_squared(request, spring, inches(spring.wire_diameter))
+      .is_at_most(room.squared())
+}
+
+// The square of the mean diameter, when the coils have been pressed to this pitch. A coil's wire
+// keeps its length, so it goes further around as it climbs less. At solid, the pitch is d.
+pub spec fn pressed_mean_squared(request: Request, spring: Spring, pitch: Fraction) -> Fraction {
+  inches(spring.mean_diameter)
+    .squared()
+    .plus(free_pitch(request, spring).squared().minus(pitch.squared()).over(pi().squared()))
+}
+
+// p = (L - 2d) / n
+pub spec fn free_pitch(request: Request, spring: Spring) -> Fraction {
+  fraction(request.free_length.units - 2 * spring.wire_diameter.units, 1_000_000)
+    .over(fraction(spring.quarter_turns, 4))
+}
+
+// This is a little less than pi, so a true stress or swelling is never more than the one here.
+spec fn pi() -> Fraction { fraction(3_141_592_653_589_793_238, 10.power(18)) }
 
 spec fn inches(length: Inches) -> Fraction { fraction(length.units, 1_000_000) }
 

@@ -18,9 +18,9 @@ import ./units { Inches, Length, Share }
 // A mean diameter is a multiple of this, so the spring that's checked is the one that's printed.
 pub const diameter_step: Inches = 0.0001
 
-// This is pi rounded down, which can only overstate a stress.
-const pi_numerator = 3_141_592_653_589_793_238
-const pi_denominator = 1_000_000_000_000_000_000
+// This is pi rounded down, which can only overstate a stress or a swelled diameter.
+pub const pi_numerator = 3_141_592_653_589_793_238
+pub const pi_denominator = 1_000_000_000_000_000_000
 
 // What a request asks of one wire.
 pub type Trial {
