@@ -1,4 +1,4 @@
-import ./units { Length, Quantity }
+import ./units { Clearance, Length, Quantity }
 
 // What the designer asks for, in inches, lbf and psi.
 pub data Request {
@@ -9,4 +9,9 @@ pub data Request {
   deflection: Length,
   shear_modulus: Quantity,
   allowable_stress: Quantity,
+  bore: Length? = none,
+  rod: Length? = none,
+  clearance: Clearance? = none,  // on the diameter; if none, 5% of the bore and 5% of the rod
 } where deflection < free_length
+
+pub fn Request.has_bore_or_rod(self) -> Bool { @bore is not none or @rod is not none }

@@ -2,7 +2,7 @@
 import ./design { Design, has_true_figures, judge, meets_rate_and_stress }
 import ./request { Request }
 import ./spring { Spring, end_quarter_turns }
-import ./textbook { is_tuned }
+import ./textbook { clears, is_tuned }
 import ./trial { Trial }
 import ./tuning { reach, tune }
 import ./units { Inches, Length }
@@ -74,7 +74,9 @@ pub data Refusals {
   too_fine: Int = 0,
 }
 
-pub fn count_refusals(request: Request, stock: Set<Length>) -> Refusals {
+// Counts as if there were no bore or rod.
+pub fn count_refusals(asked: Request, stock: Set<Length>) -> Refusals {
+  request = Request { ..asked, bore: none, rod: none, clearance: none }
   var refusals = Refusals {}
   for wire in stock {
     trial = Trial(request, wire)
@@ -118,6 +120,7 @@ spec fn is_sound(request: Request, found: Design) -> Bool {
   found.spring.quarter_turns >= 1
     and fits(request, wire, found.spring.quarter_turns)
     and 4 * wire.units <= found.spring.mean_diameter.units <= 12 * wire.units
+    and clears(request, found.spring)
     and is_tuned(request, found.spring)
     and meets_rate_and_stress(request, found.spring)
     and has_true_figures(request, found)

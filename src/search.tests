@@ -1,6 +1,6 @@
 import math { pi }
 import ./helpers { everyday, is_close }
-import ./units { Positive, Quantity }
+import ./units { Clearance, Positive, Quantity }
 
 fn springs(request: Request, wires: [Length]) -> List<Spring> {
   ranked_designs(request, Set.of(wires)).map(found => found.spring)
@@ -59,6 +59,13 @@ test "of two designs with the same rate, the one with thinner wire comes first" 
   }
 
   expect tied_with(48, request, [0.028, 0.020]) == ["0.020000 x 11.25", "0.028000 x 15.75"]
+}
+
+test "a rod can rescue an overstressed spring, but a bore or rod that it clears can't" {
+  weak = Request { ..everyday, allowable_stress: Quantity(33_000.0), clearance: 0 }
+  expect springs(Request { ..weak, rod: 1.364 }, [0.124])
+    == [Spring { wire_diameter: 0.124, mean_diameter: 1.488, quarter_turns: 21 }]
+  expect springs(Request { ..weak, bore: 2, rod: 1 }, [0.124]) == []
 }
 
 test "the order of the stock doesn't matter" {
@@ -194,9 +201,24 @@ test "the ends of every range give an answer" {
 // that springs with the same rate get the same float, and tie.
 data ModelDesign { wire: Int, quarter_turns: Int, mean: Int, rate: F64, stress: F64, margin: F64 }
 
+// This works in millionths of an inch, which floats hold exactly, and twentieths of those.
+fn model_clears(request: Request, wire: Int, quarter_turns: Int, mean: Int) -> Bool {
+  given = request.clearance.map(clearance => 20 * clearance.units)
+  if request.rod is some(rod) and 2000 * (mean - wire) < 20 * rod.units + (given else rod.units) {
+    return false
+  }
+
+  bore = request.bore else return true
+  d = F64(100 * wire)
+  pitch = (F64(request.free_length.units) - 2.0 * d) / (F64(quarter_turns) / 4.0)
+  swelled = d + (F64(100 * mean).powi(2) + (pitch * pitch - d * d) / (pi * pi)).sqrt()
+  2000.0 * (swelled / 100.0).ceil() + F64(given else bore.units) <= F64(20 * bore.units)
+}
+
 fn model_design(request: Request, wire: Int, quarter_turns: Int) -> ModelDesign? {
   var mean = 0, rate = F64.infinity()
   for other in 4 * wire..=12 * wire {
+    if not model_clears(request, wire, quarter_turns, other) { continue }
     shape = F64(wire.pow(4)) / F64(quarter_turns * other * other * other)
     other_rate = request.shear_modulus.float * shape / 20_000.0
     if (other_rate - request.rate.float).abs() < (rate - request.rate.float).abs() {
@@ -205,6 +227,7 @@ fn model_design(request: Request, wire: Int, quarter_turns: Int) -> ModelDesign?
     }
   }
 
+  if mean == 0 { return none }
   index = F64(mean) / F64(wire)
   wahl = 1.0 + 0.75 / (index - 1.0) + 0.615 / index
   coils_by_wire = F64(quarter_turns * wire) / 40_000.0
@@ -294,4 +317,41 @@ test "generated requests match the model" (
   }
 
   _ = expect_same_as_model(request, [300 + Int(wires[0]), 560 + Int(wires[1])])
+}
+
+test "an everyday request with a bore and a rod matches the model" {
+  fitted = each(
+    Request { ..everyday, bore: 0.875 },
+    Request { ..everyday, rod: 0.625 },
+    Request { ..everyday, bore: 0.8, rod: 0.591, clearance: 0.02 },
+  )
+
+  expect expect_same_as_model(fitted, [630, 710, 800, 900]) >= 8
+}
+
+test "generated bores and rods match the model" (
+  wire: u8,
+  rate: u8,
+  tolerance: u8,
+  stress: u8,
+  bore: u16?,
+  rod: u16?,
+  clearance: u8?,
+) {
+  // The bore and the rod are scaled to the wire, so that they often get in a spring's way.
+  size = 400 + Int(wire)
+  request = Request {
+    ..everyday,
+    rate: Quantity(8.1 + F64(rate) / 10.0),
+    tolerance: Quantity(2.013 + F64(tolerance) / 10.0),
+    free_length: 1,
+    max_solid_height: 0.5,
+    deflection: 0.25,
+    allowable_stress: Quantity(50_000.0 + 500.0 * F64(stress)),
+    bore: bore.map(part => Length.units(size * (1400 - Int(part % 800)))),
+    rod: rod.map(part => Length.units(size * (400 + Int(part % 500)))),
+    clearance: clearance.map(part => Clearance.units(100 * Int(part))),
+  }
+
+  _ = expect_same_as_model(request, [size, size + 60])
 }

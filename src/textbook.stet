@@ -17,14 +17,42 @@ pub spec fn is_allowed(spring: Spring) -> Bool {
   is_in_steps(spring) and 4 * wire <= spring.mean_diameter.units <= 12 * wire
 }
 
-// No other allowed mean diameter comes nearer to the target rate. A tie goes to the smaller.
+// The spring fits the bore and the rod, if there are any.
+pub spec fn clears(request: Request, spring: Spring) -> Bool {
+  opaque
+
+  (if request.bore is some(bore) { clears_bore(request, spring, bore) })
+    and if request.rod is some(rod) { clears_rod(request, spring, rod) }
+}
+
+// The swelled diameter is rounded up to 0.0001 in, so only whole steps of the room count.
+pub spec fn clears_bore(request: Request, spring: Spring, bore: Length) -> Bool {
+  steps = inches(bore).minus(clearance_at(request, bore)).times(whole(10_000)).floor()
+  swells_within(request, spring, 100 * steps)
+}
+
+pub spec fn clears_rod(request: Request, spring: Spring, rod: Length) -> Bool {
+  inside = inches(spring.mean_diameter).minus(inches(spring.wire_diameter))
+  inches(rod).plus(clearance_at(request, rod)).is_at_most(inside)
+}
+
+pub spec fn clearance_at(request: Request, diameter: Length) -> Fraction {
+  if request.clearance is some(given) {
+    inches(given)
+  } else {
+    inches(diameter).times(fraction(5, 100))
+  }
+}
+
+// Of the allowed mean diameters that clear the bore and the rod, this one comes nearest to the
+// target rate. A tie goes to the smaller.
 pub spec fn is_tuned(request: Request, spring: Spring) -> Bool {
   opaque
 
-  claim if result { is_allowed(spring) }
+  claim if result { is_allowed(spring) and clears(request, spring) }
 
-  is_allowed(spring) and every other: Spring {
-    if is_alternative(other, spring) {
+  is_allowed(spring) and clears(request, spring) and every other: Spring {
+    if is_alternative(other, spring) and clears(request, other) {
       not is_nearer(request, other, spring)
         and if other.mean_diameter < spring.mean_diameter { is_nearer(request, spring, other) }
     }

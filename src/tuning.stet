@@ -4,26 +4,31 @@ part proofs/tuning
 import extra/dual { Dual }
 import ./request { Request }
 import ./spring { Spring, rate_formula }
-import ./textbook { is_allowed, is_alternative, is_nearer, is_on_rate, is_tuned }
+import ./textbook { clears, is_allowed, is_alternative, is_nearer, is_on_rate, is_tuned }
 import ./trial { Trial, diameter_step, nearer_from_below, nearer_is_on_rate, no_nearer_above }
 import ./units { Inches, Length }
+import ./width { fewest_steps_over_rod, most_steps_in_bore }
 
 const min_index = 4
 const max_index = 12
 
 // Returns the spring of this wire and coil count whose rate is nearest to the target, among those
-// with an allowed index. Returns none if the wire is so fine that no diameter has such an index.
+// that have an allowed index and clear the bore and the rod. Returns none if no diameter does both.
 // A mean diameter that's `near` the answer only saves time.
 pub fn tune(trial: Trial, quarter_turns: Int, near: Inches = 0) -> Spring? {
   require quarter_turns >= 1
 
-  claim if trial.wire >= 0.00001 { result is not none }
+  claim if trial.wire >= 0.00001 and not trial.request.has_bore_or_rod() { result is not none }
   claim if result is some(tuned) {
     trial.covers(tuned) and tuned.quarter_turns == quarter_turns and is_tuned(trial.request, tuned)
   }
 
   claim every other: Spring {
-    if trial.covers(other) and other.quarter_turns == quarter_turns { result is not none }
+    if trial.covers(other)
+        and other.quarter_turns == quarter_turns
+        and clears(trial.request, other) {
+      result is not none
+    }
   }
 
   claim every other: Spring {
@@ -34,7 +39,7 @@ pub fn tune(trial: Trial, quarter_turns: Int, near: Inches = 0) -> Spring? {
     }
   }
 
-  (fewest_steps, most_steps) = try allowed_steps(trial.wire)
+  (fewest_steps, most_steps) = try fitting_steps(trial, quarter_turns)
 
   // The guess is made in floats, so it only says where to start. Exact steps go on from there.
   var steps = guess_steps(trial, quarter_turns, fewest_steps, most_steps, near)
@@ -59,6 +64,8 @@ pub fn tune(trial: Trial, quarter_turns: Int, near: Inches = 0) -> Spring? {
     tuned,
     wound(trial.wire, quarter_turns, steps - 1),
     wound(trial.wire, quarter_turns, steps + 1),
+    fewest_steps,
+    most_steps,
   )
 
   tuned
@@ -83,6 +90,36 @@ pub fn reach(trial: Trial, most: Size) -> Reach? {
     first: Int(min(trial.most_turns_too_stiff(most_steps), most)) + 1,
     last: Int(min(trial.most_turns_stiff_enough(fewest_steps), most)),
   }
+}
+
+// Returns the fewest and the most allowed steps that clear the bore and the rod, if any do.
+fn fitting_steps(trial: Trial, quarter_turns: Int) -> (Int, Int)? {
+  require quarter_turns >= 1
+
+  claim if result is some((fewest, most)) {
+    fewest <= most and 4 * trial.wire.units <= 100 * fewest and 100 * most <= 12 * trial.wire.units
+  }
+
+  claim every spring: Spring {
+    if trial.covers(spring) and spring.quarter_turns == quarter_turns {
+      clears(trial.request, spring)
+        == (result is some((fewest, most))
+          and 100 * fewest <= spring.mean_diameter.units <= 100 * most)
+    }
+  }
+
+  request = trial.request
+  var (fewest, most) = try allowed_steps(trial.wire)
+  if request.rod is some(rod) {
+    fewest = max(fewest, fewest_steps_over_rod(request, rod, trial.wire))
+  }
+
+  if request.bore is some(bore) {
+    most = min(most, most_steps_in_bore(request, bore, trial.wire, quarter_turns))
+  }
+
+  if fewest > most { return none }
+  (fewest, most)
 }
 
 // Returns the fewest and the most steps of mean diameter that give an allowed index, if any do.
@@ -126,9 +163,12 @@ fn wound(wire: Length, quarter_turns: Int, steps: Int) -> Spring {
   Spring { wire_diameter: wire, mean_diameter: diameter_step * steps, quarter_turns }
 }
 
-// If any diameter would give the rate, the tuned one does.
+// If any diameter that clears the bore and the rod would give the rate, the tuned one does.
 pub proof fn tuning_never_loses_the_rate(request: Request, tuned: Spring, other: Spring) {
-  require is_tuned(request, tuned), is_alternative(other, tuned), is_on_rate(request, other)
+  require is_tuned(request, tuned),
+    is_alternative(other, tuned),
+    clears(request, other),
+    is_on_rate(request, other)
 
   claim is_on_rate(request, tuned)
 

@@ -26,6 +26,46 @@ test "of two diameters that are equally near, the smaller is taken" {
   expect tune(Trial(softer, 0.00002), 4)?.mean_diameter == 0.0002
 }
 
+fn fitted_diameter(request: Request) -> Inches? { tune(Trial(request, 0.1), 40)?.mean_diameter }
+
+test "the diameter only moves as far as it has to" {
+  // The nearest is 0.8958 in, which is 0.7958 in inside and swells to 0.9971 in.
+  snug = Request { ..everyday, bore: 0.9971, rod: 0.7958, clearance: 0 }
+  expect fitted_diameter(snug) == 0.8958
+  expect fitted_diameter(Request { ..snug, bore: 0.997099, rod: none }) == 0.8957
+  expect fitted_diameter(Request { ..snug, bore: none, rod: 0.795801 }) == 0.8959
+  expect fitted_diameter(Request { ..snug, bore: 0.997099 }) is none
+}
+
+test "a given clearance is left at the bore and again at the rod" {
+  snug = Request { ..everyday, bore: 1.0171, rod: 0.7758, clearance: 0.02 }
+  expect fitted_diameter(snug) == 0.8958
+  expect fitted_diameter(Request { ..snug, bore: 1.017099 }) is none
+  expect fitted_diameter(Request { ..snug, rod: 0.775801 }) is none
+  expect fitted_diameter(Request { ..snug, clearance: 1_000_000, rod: none }) is none
+}
+
+test "the default clearance is 5% of each, and isn't rounded" {
+  // These leave 0.95 in, 0.94999905 in, 0.99710005 in and 0.9970991 in of the bore.
+  expect fitted_diameter(Request { ..everyday, bore: 1 }) == 0.8486
+  expect fitted_diameter(Request { ..everyday, bore: 0.999999 }) == 0.8485
+  expect fitted_diameter(Request { ..everyday, bore: 1.049579 }) == 0.8958
+  expect fitted_diameter(Request { ..everyday, bore: 1.049578 }) == 0.8957
+
+  // These need 0.84 in, 0.84000105 in and 0.80010105 in inside.
+  expect fitted_diameter(Request { ..everyday, rod: 0.8 }) == 0.94
+  expect fitted_diameter(Request { ..everyday, rod: 0.800001 }) == 0.9401
+  expect fitted_diameter(Request { ..everyday, rod: 0.762001 }) == 0.9002
+}
+
+test "fitting doesn't take the index out of its range" {
+  tight = Request { ..everyday, clearance: 0 }
+  expect fitted_diameter(Request { ..tight, rod: 1.1 }) == 1.2
+  expect fitted_diameter(Request { ..tight, rod: 1.100001 }) is none
+  expect fitted_diameter(Request { ..tight, bore: 0.5029 }) == 0.4
+  expect fitted_diameter(Request { ..tight, bore: 0.502899 }) is none
+}
+
 test "the finest and the thickest wire" {
   expect tuned_diameter(20.0, 0.000008) is none
   expect tuned_diameter(20.0, 0.000009) == 0.0001

@@ -8,6 +8,7 @@ pub type Share = Decimal(18)
 
 // These ranges are far wider than any spring. They only keep the arithmetic from overflowing.
 pub type Length = Inches where 0 < it <= 1_000_000, "has to be above 0 and at most 1000000"
+pub type Clearance = Inches where 0 <= it <= 1_000_000, "has to be from 0 to 1000000"
 pub type Positive = F64 where 1e-15 <= it <= 1e15, "has to be from 1e-15 to 1e15"
 
 // A number as the designer wrote it. A float can't hold 1.43, so decisions that may fall exactly on

@@ -1,10 +1,16 @@
-// Works out how wide a spring gets as it's pressed solid, in whole millionths of an inch.
+// Works out how wide a spring gets as it's pressed solid, and which mean diameters clear a bore or
+// a rod. It counts in whole numbers, since a spring that's exactly on a limit fits.
 import big { Integer }
 import ./request { Request }
 import ./spring { Spring }
-import ./textbook { is_allowed, is_swelled_diameter }
+import ./textbook { clears_bore, clears_rod, is_allowed, is_in_steps, is_swelled_diameter }
 import ./trial { diameter_step, pi_denominator, pi_numerator }
 import ./units { Inches, Length }
+
+// Five percent of a length needs two more places to be exact.
+type FineInches = Decimal(8)
+
+const default_clearance_percent = 5
 
 // Returns the outside diameter at solid, rounded up to a multiple of 0.0001 in.
 pub fn swelled_diameter(request: Request, spring: Spring) -> Inches {
@@ -18,10 +24,50 @@ pub fn swelled_diameter(request: Request, spring: Spring) -> Inches {
   Inches.units((spring.wire_diameter.units + solid_mean).round_up(diameter_step.units))
 }
 
+// Returns the most steps of mean diameter that clear the bore, which is 0 if none do.
+pub fn most_steps_in_bore(request: Request, bore: Length, wire: Length, quarter_turns: Int) -> Int {
+  require quarter_turns >= 1
+
+  claim every spring: Spring {
+    if spring.wire_diameter == wire
+        and spring.quarter_turns == quarter_turns
+        and is_in_steps(spring) {
+      clears_bore(request, spring, bore) == (spring.mean_diameter.units <= 100 * result)
+    }
+  }
+
+  swelled_steps = (fine(bore) - clearance(request, bore)).units.floor_div(fine(diameter_step).units)
+  solid_mean = i128(swelled_steps * diameter_step.units - wire.units)
+  if solid_mean < 0 { return 0 }
+  square = solid_mean * solid_mean - swelling(request, wire, quarter_turns)
+  if square < 0 { return 0 }
+  square_root(square) / diameter_step.units
+}
+
+// Returns the fewest steps of mean diameter that clear the rod.
+pub fn fewest_steps_over_rod(request: Request, rod: Length, wire: Length) -> Int {
+  claim every spring: Spring {
+    if spring.wire_diameter == wire and is_in_steps(spring) {
+      clears_rod(request, spring, rod) == (spring.mean_diameter.units >= 100 * result)
+    }
+  }
+
+  (fine(rod + wire) + clearance(request, rod)).units.ceil_div(fine(diameter_step).units)
+}
+
+// Returns the room to leave at a bore or a rod of this diameter.
+fn clearance(request: Request, diameter: Length) -> FineInches {
+  given = request.clearance else return FineInches.units(default_clearance_percent * diameter.units)
+  fine(given)
+}
+
+fn fine(length: Inches) -> FineInches { FineInches.units(100 * length.units) }
+
 // Returns (p^2 - d^2) / pi^2, which is what going solid adds to the square of the mean diameter.
 // It's only compared with whole numbers, so rounding it up changes no answer.
 fn swelling(request: Request, wire: Length, quarter_turns: Int) -> i128 {
-  // These are the pitches when it's free and when it's solid, each times the quarter turns.
+  // These are the pitches when it's free and when it's solid, each times the quarter turns. For
+  // a spring that's at most 1,000,000 in solid, their squares are below 1e26.
   free = 4 * i128(request.free_length.units - 2 * wire.units)
   solid = i128(wire.units) * quarter_turns
 

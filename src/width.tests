@@ -47,3 +47,23 @@ test "a square root is exact where a float's isn't" (seed: u64) {
   square = i128(root) * root
   expect square_root(square) == root and square_root(square - 1) == root - 1
 }
+
+test "the widest spring in a bore fits it, and one step more doesn't" (
+  bore: Length,
+  free_length: Length,
+  share: u8,
+  turns: u32,
+) {
+  wire = Length.units(max(bore.units / (5 + Int(share % 8)), 1))
+  request = Request { ..everyday, free_length: max(free_length, 1), clearance: 0 }
+
+  // The search never tries coils that are longer than the longest pocket.
+  quarter_turns = Int(turns) % (4_000_000_000_000 / wire.units) + 1
+  steps = most_steps_in_bore(request, bore, wire, quarter_turns)
+  for tried in steps..=steps + 1 {
+    mean = diameter_step * tried
+    if mean < wire * 4 { continue }
+    spring = Spring { wire_diameter: wire, mean_diameter: mean, quarter_turns }
+    expect (swelled_diameter(request, spring) <= bore) == (tried == steps)
+  }
+}
