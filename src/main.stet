@@ -5,7 +5,7 @@ import ./report
 import ./request { Request }
 import ./search
 import ./stock
-import ./units { Length, Positive, Quantity }
+import ./units { Clearance, Length, Positive, Quantity }
 
 // Designs a compression spring from stocked wire, in inches, lbf and psi.
 data Options {
@@ -17,8 +17,20 @@ data Options {
   deflection: Length,          // the working deflection, from the free length
   shear_modulus: Positive,     // the material's shear modulus
   allowable_stress: Positive,  // the material's allowable shear stress
+  bore: Length?,               // the diameter of the pocket
+  rod: Length?,                // the diameter of the guide rod
+  clearance: Clearance?,       // the room to leave at each, on the diameter, in place of 5% of it
   top: Count = 10,             // how many designs to list
-} where deflection < free_length, "--deflection has to be less than --free-length"
+}
+  where deflection < free_length, "--deflection has to be less than --free-length",
+    is_narrower(rod, bore), "--rod has to be less than --bore",
+    clearance is none or bore is not none or rod is not none, "--clearance needs --bore or --rod"
+
+fn is_narrower(rod: Length?, bore: Length?) -> Bool {
+  inner = rod else return true
+  outer = bore else return true
+  inner < outer
+}
 
 type Count = Int where it >= 1
 
@@ -31,6 +43,9 @@ Options is cli.Cli {
   deflection as "--deflection INCHES",
   shear_modulus as "--shear-modulus PSI",
   allowable_stress as "--allowable-stress PSI",
+  bore as "--bore INCHES",
+  rod as "--rod INCHES",
+  clearance as "--clearance INCHES",
   top as "--top N"
 }
 
@@ -43,6 +58,9 @@ fn Options.request(self) -> Request {
     deflection: @deflection,
     shear_modulus: Quantity(@shear_modulus),
     allowable_stress: Quantity(@allowable_stress),
+    bore: @bore,
+    rod: @rod,
+    clearance: @clearance,
   }
 }
 
@@ -54,6 +72,9 @@ spec fn asks_for(options: Options, request: Request) -> Bool {
     and request.deflection == options.deflection
     and request.shear_modulus.float == options.shear_modulus
     and request.allowable_stress.float == options.allowable_stress
+    and request.bore == options.bore
+    and request.rod == options.rod
+    and request.clearance == options.clearance
 }
 
 const exit_no_design: u8 = 1

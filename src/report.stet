@@ -5,6 +5,7 @@ import ./design { Design }
 import ./request { Request }
 import ./search { Refusals }
 import ./spring { Spring }
+import ./width { swelled_diameter }
 
 data Column { title: Text, unit: Text = "", cells: List<Text> }
 
@@ -13,7 +14,7 @@ pub fn ranking(request: Request, designs: [Design], top: Int) -> Text {
   require top >= 1
 
   claim before format_columns(shown_columns) {
-    shows_dimensions(shown_columns, designs[..min(top, designs.size)])
+    shows_dimensions(request, shown_columns, designs[..min(top, designs.size)])
   }
 
   shown = designs[..min(top, designs.size)]
@@ -54,6 +55,10 @@ fn legend(request: Request, designs: [Design]) -> Text {
   var text =
     "margin: what's left of the allowable stress or the rate tolerance, whichever is less\n"
   text.add("per thou: how far the rate moves for each 0.001 in of wire diameter\n")
+  if request.has_bore_or_rod() {
+    text.add("swelled: the outside diameter when it's pressed solid\n")
+  }
+
   for each in Caution.all {
     if designs.any(found => each.applies_to(request, found)) {
       text.add("{each.mark}: {each.meaning}\n")
@@ -64,16 +69,16 @@ fn legend(request: Request, designs: [Design]) -> Text {
 }
 
 fn columns(request: Request, designs: [Design]) -> List<Column> {
-  claim shows_dimensions(result, designs) and has_rows(result, designs.size)
+  claim shows_dimensions(request, result, designs) and has_rows(result, designs.size)
 
   ranks = Column { title: "rank", cells: List.filled_by(designs.size, i => "{i + 1}") }
-  [ranks].list() + dimension_columns(designs) + figure_columns(request, designs)
+  [ranks].list() + dimension_columns(request, designs) + figure_columns(request, designs)
 }
 
-fn dimension_columns(designs: [Design]) -> List<Column> {
-  claim shows_dimensions(result, designs) and has_rows(result, designs.size)
+fn dimension_columns(request: Request, designs: [Design]) -> List<Column> {
+  claim shows_dimensions(request, result, designs) and has_rows(result, designs.size)
 
-  made: List<Column> = [
+  var made: List<Column> = [
     length_column("wire", designs.map(each => each.spring.wire_diameter.text())),
     length_column("mean", designs.map(each => each.spring.mean_diameter.text())),
     length_column("outside", designs.map(each => each.spring.outside_diameter().text())),
@@ -84,12 +89,21 @@ fn dimension_columns(designs: [Design]) -> List<Column> {
   ]
 
   // These say which column holds each dimension.
-  prove shows(made[0], :wire, designs)
-  prove shows(made[1], :mean, designs)
-  prove shows(made[2], :outside, designs)
-  prove shows(made[4], :active, designs)
-  prove shows(made[5], :total, designs)
-  prove shows(made[6], :solid, designs)
+  prove shows(request, made[0], :wire, designs)
+  prove shows(request, made[1], :mean, designs)
+  prove shows(request, made[2], :outside, designs)
+  prove shows(request, made[4], :active, designs)
+  prove shows(request, made[5], :total, designs)
+  prove shows(request, made[6], :solid, designs)
+  if request.has_bore_or_rod() {
+    swelled = designs.map(each => swelled_diameter(request, each.spring).text())
+    inside = designs.map(each => each.spring.inside_diameter().text())
+    made.insert(3, length_column("swelled", swelled))
+    made.insert(4, length_column("inside", inside))
+    prove shows(request, made[3], :swelled, designs)
+    prove shows(request, made[4], :inside, designs)
+  }
+
   made
 }
 
@@ -187,30 +201,34 @@ fn format_columns(table_columns: [Column]) -> Text {
 }
 
 // What a spring is ordered by. Each is named as its column is titled.
-type Dimension = wire | mean | outside | active | total | solid
+type Dimension = wire | mean | outside | swelled | inside | active | total | solid
 
 spec fn has_rows(shown: [Column], count: Int) -> Bool {
   every column in shown { column.cells.size == count }
 }
 
-spec fn shows_dimensions(shown: [Column], designs: [Design]) -> Bool {
+spec fn shows_dimensions(request: Request, shown: [Column], designs: [Design]) -> Bool {
   every dimension: Dimension {
-    any column in shown { shows(column, dimension, designs) }
+    if request.bore is not none or request.rod is not none or dimension is not :swelled | :inside {
+      any column in shown { shows(request, column, dimension, designs) }
+    }
   }
 }
 
-spec fn shows(column: Column, dimension: Dimension, designs: [Design]) -> Bool {
+spec fn shows(request: Request, column: Column, dimension: Dimension, designs: [Design]) -> Bool {
   opaque
 
   column.title == dimension.name
     and column.cells.size == designs.size
     and every row in 0..designs.size {
-      is_same_number(column.cells[row], in_full(dimension, designs[row].spring))
+      is_same_number(column.cells[row], in_full(request, dimension, designs[row]))
     }
 }
 
-// Writes out a dimension by the spec's rules, with none of the spring's own methods.
-spec fn in_full(dimension: Dimension, spring: Spring) -> List<u8> {
+// Writes out a dimension by the spec's rules, with none of the spring's own methods. The swelled
+// diameter has its own claim.
+spec fn in_full(request: Request, dimension: Dimension, found: Design) -> List<u8> {
+  spring = found.spring
   wire = spring.wire_diameter.units
   mean = spring.mean_diameter.units
   active_hundredths = spring.quarter_turns * 100 / 4
@@ -219,6 +237,8 @@ spec fn in_full(dimension: Dimension, spring: Spring) -> List<u8> {
     :wire => fixed_point_text(wire, 6)
     :mean => fixed_point_text(mean, 6)
     :outside => fixed_point_text(mean + wire, 6)
+    :swelled => fixed_point_text(swelled_diameter(request, spring).units, 6)
+    :inside => fixed_point_text(mean - wire, 6)
     :active => fixed_point_text(active_hundredths, 2)
     :total => fixed_point_text(total_hundredths, 2)
     :solid => fixed_point_text(total_hundredths * wire, 8)

@@ -20,6 +20,13 @@ test "sizes that need every decimal place keep them" {
   expect cells(loose, odd)[1..8].join(" ") == "0.039371 0.3001 0.339471 7.62 3.25 5.25 0.20669775"
 }
 
+test "a bore or a rod adds the swelled and inside diameters, and the inside isn't rounded" {
+  odd = Spring { wire_diameter: 0.039371, mean_diameter: 0.3001, quarter_turns: 13 }
+  loose = Request { ..everyday, tolerance: Quantity(1000.0), allowable_stress: Quantity(1e7) }
+  fitted = each(Request { ..loose, bore: 1 }, Request { ..loose, rod: 0.1 })
+  expect cells(fitted, odd)[3..7].join(" ") == "0.339471 0.3934 0.260729 7.62"
+}
+
 test "every mark in the table is explained below it" {
   risky = Request { ..everyday, rate: Quantity(70.0), allowable_stress: Quantity(200_000.0) }
   found = passing(risky, Spring { ..sample, quarter_turns: 8 })

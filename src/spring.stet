@@ -41,6 +41,8 @@ pub fn Spring.travel(self, free_length: Length) -> SolidHeight {
 
 pub fn Spring.outside_diameter(self) -> Inches { @mean_diameter + @wire_diameter }
 
+pub fn Spring.inside_diameter(self) -> Inches { @mean_diameter - @wire_diameter }
+
 pub fn Spring.index(self) -> F64 { F64(@mean_diameter) / F64(@wire_diameter) }
 
 pub fn Spring.rate(self, shear_modulus: F64) -> F64 {
