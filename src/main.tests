@@ -220,3 +220,14 @@ test "a rod may rescue an overstressed spring" with scenarios {
       == CommandResult { stdout }
   })
 }
+
+const nothing_fits = "spring: no design passes. Of the wires and coil counts that fit:\n"
+  + "  80 are too stiff at the nearest allowed diameter\n"
+  + "  17 are on rate, but overstressed\n"
+  + "  112 would pass but for the bore or rod\n"
+
+test "the reasons are counted as if there were no bore or rod" with scenarios {
+  with_tool(() => {
+    expect run_fitted("--rod 1.5") == CommandResult { exit_code: 1, stderr: nothing_fits }
+  })
+}

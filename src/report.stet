@@ -47,6 +47,10 @@ pub fn no_design(refusals: Refusals) -> Text {
     }
   }
 
+  if refusals.would_pass > 0 {
+    text.add("\n  {refusals.would_pass} would pass but for the bore or rod")
+  }
+
   text
 }
 

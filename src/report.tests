@@ -48,11 +48,13 @@ test "lengths line up without being rounded" {
 expect psi(99_999.9) == "99999"
 
 test "each reason for having no design has its own count" {
-  expect no_design(Refusals { too_stiff: 1, too_soft: 2, overstressed: 3, too_fine: 4 }) == """
+  refusals = Refusals { too_stiff: 1, too_soft: 2, overstressed: 3, too_fine: 4, would_pass: 5 }
+  expect no_design(refusals) == """
     no design passes. Of the wires and coil counts that fit:
       1 is too stiff at the nearest allowed diameter
       2 are too soft at the nearest allowed diameter
       3 are on rate, but overstressed
       4 are too fine for a mean diameter in steps of 0.0001 in
+      5 would pass but for the bore or rod
     """
 }

@@ -72,9 +72,10 @@ pub data Refusals {
   too_soft: Int = 0,
   overstressed: Int = 0,
   too_fine: Int = 0,
+  would_pass: Int = 0,  // but for the bore or rod
 }
 
-// Counts as if there were no bore or rod.
+// Counts why a search found nothing, as if there were no bore or rod.
 pub fn count_refusals(asked: Request, stock: Set<Length>) -> Refusals {
   request = Request { ..asked, bore: none, rod: none, clearance: none }
   var refusals = Refusals {}
@@ -91,7 +92,7 @@ pub fn count_refusals(asked: Request, stock: Set<Length>) -> Refusals {
     for quarter_turns in turns.first..=turns.last {
       candidate = tune(trial, quarter_turns) else panic("a wire with a reach isn't too fine")
       match judge(trial, candidate) {
-        :passed(_) => {}
+        :passed(_) => refusals.would_pass += 1
         :too_stiff => refusals.too_stiff += 1
         :too_soft => refusals.too_soft += 1
         :overstressed => refusals.overstressed += 1
