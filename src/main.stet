@@ -4,6 +4,7 @@ import system
 import ./report
 import ./request { Request }
 import ./search
+import ./smallest_bore
 import ./stock
 import ./units { Clearance, Length, Positive, Quantity }
 
@@ -93,12 +94,18 @@ fn main() -> u8 {
       }
   }
 
-  // Nobody is told that no design passes when one does.
-  claim before report.no_design(_) {
+  // Nobody is told that no design passes when one does. Whoever gave a bore is told the smallest
+  // that works, if there is one.
+  claim before report.no_design(_, bore) {
     any cli.read<Options>(_, _, _, _, _) returned options {
       any search.ranked_designs(searched, wires) returned found {
         found.is_empty()
           and asks_for(options, searched)
+          and (if options.bore is none {
+            bore is none
+          } else {
+            smallest_bore.is_smallest(searched, wires, bore)
+          })
           and any stock.parse(_) returned stocked { identical(stocked, wires) }
       }
     }
@@ -112,7 +119,8 @@ fn main() -> u8 {
   request = options.request()
   designs = search.ranked_designs(request, wires)
   if designs.is_empty() {
-    io.print_error("spring: {report.no_design(search.count_refusals(request, wires))}")
+    bore = if request.bore is none { none } else { smallest_bore.find(request, wires) }
+    io.print_error("spring: {report.no_design(search.count_refusals(request, wires), bore)}")
     return exit_no_design
   }
 

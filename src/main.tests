@@ -231,3 +231,33 @@ test "the reasons are counted as if there were no bore or rod" with scenarios {
     expect run_fitted("--rod 1.5") == CommandResult { exit_code: 1, stderr: nothing_fits }
   })
 }
+
+test "no bore is suggested if none would help" with scenarios {
+  with_tool(() => {
+    expect run_fitted("--bore 1.6 --rod 1.5")
+      == CommandResult { exit_code: 1, stderr: nothing_fits }
+  })
+}
+
+test "the smallest bore that works gives a design, and a thousandth less doesn't" with scenarios {
+  stdout = """
+    1 design passes for 20 lbf/in +/- 5%. Showing the best first.
+
+    rank   wire    mean  outside  swelled  inside  index  active  total    solid    rate  stress  at solid  margin      per thou  notes
+             in      in       in       in      in          coils  coils       in  lbf/in     psi       psi                lbf/in
+       1  0.063  0.4458   0.5088   0.5111  0.3828   7.08   12.25  14.25  0.89775   20.86   85988    126374   13.5%  1.325 (6.3%)     FS
+
+    margin: what's left of the allowable stress or the rate tolerance, whichever is less
+    per thou: how far the rate moves for each 0.001 in of wire diameter
+    swelled: the outside diameter when it's pressed solid
+    F: fragile: wire that's 0.001 in off size can put the rate out of tolerance
+    S: reaches the allowable stress if it's pressed solid
+
+    """
+
+  stderr = nothing_fits + "The smallest bore that works is 0.538 in.\n"
+  with_tool(() => {
+    expect run_fitted("--bore 0.537") == CommandResult { exit_code: 1, stderr }
+    expect run_fitted("--bore 0.538") == CommandResult { stdout }
+  })
+}

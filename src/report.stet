@@ -4,6 +4,7 @@ import ./caution { Caution, stress_at_solid }
 import ./design { Design }
 import ./request { Request }
 import ./search { Refusals }
+import ./smallest_bore { Bore }
 import ./spring { Spring }
 import ./width { swelled_diameter }
 
@@ -27,7 +28,7 @@ pub fn ranking(request: Request, designs: [Design], top: Int) -> Text {
 }
 
 // Says why nothing passed, so that the designer knows what to change.
-pub fn no_design(refusals: Refusals) -> Text {
+pub fn no_design(refusals: Refusals, smallest_bore: Bore?) -> Text {
   if refusals == Refusals {} {
     return "no design passes: every wire is too thick for the solid height limit, or for the "
       + "free length less the deflection"
@@ -50,6 +51,8 @@ pub fn no_design(refusals: Refusals) -> Text {
   if refusals.would_pass > 0 {
     text.add("\n  {refusals.would_pass} would pass but for the bore or rod")
   }
+
+  if smallest_bore is some(bore) { text.add("\nThe smallest bore that works is {bore} in.") }
 
   text
 }

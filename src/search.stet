@@ -15,6 +15,7 @@ pub fn ranked_designs(request: Request, stock: Set<Length>) -> List<Design> {
 
   // Nothing that passes is overlooked.
   claim every wire in stock { covers_every_coil_count(request, wire, result) }
+  claim result.is_empty() != has_design(request, stock)
 
   // No design has more margin than one that's listed above it.
   claim every i in 1..result.size { result[i - 1].margin >= result[i].margin }
@@ -36,7 +37,8 @@ pub fn ranked_designs(request: Request, stock: Set<Length>) -> List<Design> {
   designs
 }
 
-fn designs_with_wire(request: Request, wire: Length) -> List<Design> {
+// Returns the designs with the fewest coils first.
+pub fn designs_with_wire(request: Request, wire: Length) -> List<Design> {
   claim every found in result {
     found.spring.wire_diameter == wire and is_sound(request, found)
   }
@@ -115,6 +117,15 @@ fn most_quarter_turns(request: Request, wire: Length) -> Size {
   max(4 * room.units / wire.units - end_quarter_turns, 0)
 }
 
+pub spec fn has_design(request: Request, stock: Set<Length>) -> Bool {
+  any tuned: Spring {
+    stock.has(tuned.wire_diameter)
+      and fits(request, tuned.wire_diameter, tuned.quarter_turns)
+      and is_tuned(request, tuned)
+      and meets_rate_and_stress(request, tuned)
+  }
+}
+
 // All that's promised of a design, apart from where its wire comes from.
 spec fn is_sound(request: Request, found: Design) -> Bool {
   wire = found.spring.wire_diameter
@@ -147,7 +158,7 @@ spec fn has_no_repeats(designs: [Design]) -> Bool {
 }
 
 // The solid height is within its limit, and the coils don't close up before the working deflection.
-spec fn fits(request: Request, wire: Length, quarter_turns: Int) -> Bool {
+pub spec fn fits(request: Request, wire: Length, quarter_turns: Int) -> Bool {
   four_solid_heights = (quarter_turns + 4 * 2) * wire.units
   four_solid_heights <= 4 * request.max_solid_height.units
     and four_solid_heights + 4 * request.deflection.units <= 4 * request.free_length.units

@@ -1,0 +1,105 @@
+// Finds the smallest bore that would give a design.
+import ./design { judge, meets_rate_and_stress }
+import ./request { Request }
+import ./search { designs_with_wire, fits, has_design }
+import ./spring { Spring }
+import ./textbook { is_tuned }
+import ./trial { Trial }
+import ./tuning { tune }
+import ./units { Length }
+
+pub type Bore = Decimal(3)
+
+// A bore is counted in thousandths of an inch here. The largest is the largest length.
+type Thousandths = Int where 1 <= it <= max_thousandths
+const max_thousandths = 1_000_000_000
+
+// Returns the least multiple of 0.001 in that gives a design in place of the request's bore, or
+// none if no bore does.
+pub fn find(request: Request, stock: Set<Length>) -> Bore? {
+  claim is_smallest(request, stock, result)
+
+  // The first bore is the answer, since a larger bore never loses a design. The loop doesn't rely
+  // on that, and only stops once it has seen a thousandth less fail.
+  var bore = try least_up_to(request, stock, max_thousandths)
+  while bore > 1 {
+    invariant has_design(in_bore(request, bore), stock)
+
+    bore = least_up_to(request, stock, bore - 1) else break
+  }
+
+  Bore.units(bore)
+}
+
+// Returns a bore of at most `most` that gives a design, or none if `most` gives none.
+fn least_up_to(request: Request, stock: Set<Length>, most: Thousandths) -> Thousandths? {
+  claim if result is some(bore) {
+    bore <= most and has_design(in_bore(request, bore), stock)
+  } else {
+    not has_design(in_bore(request, most), stock)
+  }
+
+  var least: Thousandths? = none
+  for wire in stock {
+    // The design with the most coils is the softest at any diameter, the least stressed and the
+    // least swelled. So it passes in any bore that another of this wire does.
+    designs = designs_with_wire(in_bore(request, most), wire)
+    softest = designs.last() else continue
+    bore = bisect(request, softest.spring, most)
+    least = min(bore, least else bore)
+  }
+
+  least
+}
+
+// Returns the least bore for the wire and coil count of a spring that passes in `most`.
+fn bisect(request: Request, spring: Spring, most: Thousandths) -> Thousandths {
+  proved require passes_like(in_bore(request, most), spring)
+
+  claim result <= most and passes_like(in_bore(request, result), spring)
+
+  var too_small = 0, enough = most
+  while enough - too_small > 1 {
+    invariant 0 <= too_small < enough <= most and passes_like(in_bore(request, enough), spring)
+
+    middle = (too_small + enough) / 2
+    trial = Trial(in_bore(request, middle), spring.wire_diameter)
+    if tune(trial, spring.quarter_turns) is some(tuned) and judge(trial, tuned) is :passed(_) {
+      enough = middle
+    } else {
+      too_small = middle
+    }
+  }
+
+  enough
+}
+
+// A default clearance follows the new bore.
+fn in_bore(request: Request, bore: Thousandths) -> Request {
+  Request { ..request, bore: Length.units(1000 * bore) }
+}
+
+// This bore gives a design, and a thousandth less doesn't. If there's none, the largest doesn't.
+pub spec fn is_smallest(request: Request, stock: Set<Length>, answer: Bore?) -> Bool {
+  if answer is some(bore) {
+    works(request, stock, 1000 * bore.units) and not works(request, stock, 1000 * bore.units - 1000)
+  } else {
+    not works(request, stock, 10.power(12))
+  }
+}
+
+// The same command, with a bore of this many millionths of an inch, is accepted and finds a design.
+spec fn works(request: Request, stock: Set<Length>, millionths: Int) -> Bool {
+  1 <= millionths <= 10.power(12)
+    and has_design(Request { ..request, bore: Length.units(millionths) }, stock)
+}
+
+// A spring with the same wire and coil count passes.
+spec fn passes_like(request: Request, spring: Spring) -> Bool {
+  any tuned: Spring {
+    tuned.wire_diameter == spring.wire_diameter
+      and tuned.quarter_turns == spring.quarter_turns
+      and is_tuned(request, tuned)
+      and meets_rate_and_stress(request, tuned)
+  }
+}
