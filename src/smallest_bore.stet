@@ -41,6 +41,15 @@ fn least_up_to(request: Request, stock: Set<Length>, most: Thousandths) -> Thous
 
   var least: Thousandths? = none
   for wire in stock {
+    invariant if least is some(bore) { bore <= most and has_design(in_bore(request, bore), stock) }
+    invariant every tuned: Spring {
+      if least is none and stock.has(tuned.wire_diameter) and not _rest.has(tuned.wire_diameter) {
+        not (fits(in_bore(request, most), tuned.wire_diameter, tuned.quarter_turns)
+          and is_tuned(in_bore(request, most), tuned)
+          and meets_rate_and_stress(in_bore(request, most), tuned))
+      }
+    }
+
     // The design with the most coils is the softest at any diameter, the least stressed and the
     // least swelled. So it passes in any bore that another of this wire does.
     designs = designs_with_wire(in_bore(request, most), wire)

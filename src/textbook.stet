@@ -189,6 +189,8 @@ pub spec fn swells_within(request: Request, spring: Spring, millionths: Int) -> 
 // The square of the mean diameter, when the coils have been pressed to this pitch. A coil's wire
 // keeps its length, so it goes further around as it climbs less. At solid, the pitch is d.
 pub spec fn pressed_mean_squared(request: Request, spring: Spring, pitch: Fraction) -> Fraction {
+  opaque
+
   inches(spring.mean_diameter)
     .squared()
     .plus(free_pitch(request, spring).squared().minus(pitch.squared()).over(pi().squared()))

@@ -1,9 +1,14 @@
 // Works out how wide a spring gets as it's pressed solid, and which mean diameters clear a bore or
 // a rod. It counts in whole numbers, since a spring that's exactly on a limit fits.
+part proofs/width
+
 import big { Integer }
+import ./fraction { Fraction, fraction }
 import ./request { Request }
 import ./spring { Spring }
-import ./textbook { clears_bore, clears_rod, is_allowed, is_in_steps, is_swelled_diameter }
+import ./textbook {
+  clears_bore, clears_rod, is_allowed, is_in_steps, is_swelled_diameter, swells_within,
+}
 import ./trial { diameter_step, pi_denominator, pi_numerator }
 import ./units { Inches, Length }
 
@@ -19,9 +24,13 @@ pub fn swelled_diameter(request: Request, spring: Spring) -> Inches {
   claim is_swelled_diameter(request, spring, result.units)
 
   mean = i128(spring.mean_diameter.units)
-  square = mean * mean + swelling(request, spring.wire_diameter, spring.quarter_turns)
+  gain = swelling(request, spring.wire_diameter, spring.quarter_turns)
+  square = mean * mean + gain
   solid_mean = square_root(square - 1) + 1  // This rounds the root up.
-  Inches.units((spring.wire_diameter.units + solid_mean).round_up(diameter_step.units))
+  swelled = (spring.wire_diameter.units + solid_mean).round_up(diameter_step.units)
+  proof least_within(request, spring, gain, solid_mean - 1, swelled)
+  proof least_within(request, spring, gain, solid_mean - 1, swelled - 100)
+  Inches.units(swelled)
 }
 
 // Returns the most steps of mean diameter that clear the bore, which is 0 if none do.
@@ -38,10 +47,24 @@ pub fn most_steps_in_bore(request: Request, bore: Length, wire: Length, quarter_
 
   swelled_steps = (fine(bore) - clearance(request, bore)).units.floor_div(fine(diameter_step).units)
   solid_mean = i128(swelled_steps * diameter_step.units - wire.units)
-  if solid_mean < 0 { return 0 }
-  square = solid_mean * solid_mean - swelling(request, wire, quarter_turns)
-  if square < 0 { return 0 }
-  square_root(square) / diameter_step.units
+  gain = swelling(request, wire, quarter_turns)
+  square = solid_mean * solid_mean - gain
+  widest = if solid_mean < 0 or square < 0 { 0 } else { square_root(square) }
+  prove every spring: Spring {
+    if spring.wire_diameter == wire
+        and spring.quarter_turns == quarter_turns
+        and is_in_steps(spring) {
+      clears_bore(request, spring, bore) == (spring.mean_diameter.units <= widest)
+    }
+  } by {
+    whole_steps_of_bore(request, spring, bore, swelled_steps)
+    within_by_swelling(request, spring, gain, 100 * swelled_steps)
+    if solid_mean >= 0 and square >= 0 {
+      compare_with_root(widest, square, spring.mean_diameter.units)
+    }
+  }
+
+  widest / diameter_step.units
 }
 
 // Returns the fewest steps of mean diameter that clear the rod.
@@ -66,6 +89,8 @@ fn fine(length: Inches) -> FineInches { FineInches.units(100 * length.units) }
 // Returns (p^2 - d^2) / pi^2, which is what going solid adds to the square of the mean diameter.
 // It's only compared with whole numbers, so rounding it up changes no answer.
 fn swelling(request: Request, wire: Length, quarter_turns: Int) -> i128 {
+  claim is_swelling(request, wire, quarter_turns, result)
+
   // These are the pitches when it's free and when it's solid, each times the quarter turns. For
   // a spring that's at most 1,000,000 in solid, their squares are below 1e26.
   free = 4 * i128(request.free_length.units - 2 * wire.units)
