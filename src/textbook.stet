@@ -168,6 +168,24 @@ pub spec fn wahl_factor(index: Fraction) -> Fraction {
   four_c.minus(whole(1)).over(four_c.minus(whole(4))).plus(fraction(615, 1000).over(index))
 }
 
+// When the coils are pressed to this pitch, the spring is clear of the bore by the clearance.
+pub spec fn is_inside_bore(
+  request: Request,
+  spring: Spring,
+  pitch: Fraction,
+  bore: Length,
+) -> Bool {
+  widest_mean = inches(bore).minus(clearance_at(request, bore)).minus(inches(spring.wire_diameter))
+  widest_mean.numerator >= 0
+    and pressed_mean_squared(request, spring, pitch).is_at_most(widest_mean.squared())
+}
+
+// When the coils are pressed to this pitch, the spring is clear of the rod by the clearance.
+pub spec fn is_outside_rod(request: Request, spring: Spring, pitch: Fraction, rod: Length) -> Bool {
+  narrowest_mean = inches(rod).plus(clearance_at(request, rod)).plus(inches(spring.wire_diameter))
+  narrowest_mean.squared().is_at_most(pressed_mean_squared(request, spring, pitch))
+}
+
 // The swelled diameter is d + sqrt(D^2 + (p^2 - d^2) / pi^2), rounded up to a multiple of 0.0001
 // in.
 pub spec fn is_swelled_diameter(request: Request, spring: Spring, millionths: Int) -> Bool {
@@ -203,9 +221,9 @@ pub spec fn free_pitch(request: Request, spring: Spring) -> Fraction {
 }
 
 // This is a little less than pi, so a true stress or swelling is never more than the one here.
-spec fn pi() -> Fraction { fraction(3_141_592_653_589_793_238, 10.power(18)) }
+pub spec fn pi() -> Fraction { fraction(3_141_592_653_589_793_238, 10.power(18)) }
 
-spec fn inches(length: Inches) -> Fraction { fraction(length.units, 1_000_000) }
+pub spec fn inches(length: Inches) -> Fraction { fraction(length.units, 1_000_000) }
 
 pub spec fn exact(quantity: Quantity) -> Fraction {
   fraction(quantity.numerator, quantity.denominator)

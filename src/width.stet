@@ -7,7 +7,8 @@ import ./fraction { Fraction, fraction }
 import ./request { Request }
 import ./spring { Spring }
 import ./textbook {
-  clears_bore, clears_rod, is_allowed, is_in_steps, is_swelled_diameter, swells_within,
+  clearance_at, clears, clears_bore, clears_rod, free_pitch, inches, is_inside_bore, is_outside_rod,
+  pressed_mean_squared, is_allowed, is_in_steps, is_swelled_diameter, swells_within,
 }
 import ./trial { diameter_step, pi_denominator, pi_numerator }
 import ./units { Inches, Length }
@@ -76,6 +77,34 @@ pub fn fewest_steps_over_rod(request: Request, rod: Length, wire: Length) -> Int
   }
 
   (fine(rod + wire) + clearance(request, rod)).units.ceil_div(fine(diameter_step).units)
+}
+
+// A spring that clears touches neither the bore nor the rod, anywhere from free length to solid.
+pub proof fn clears_all_the_way(request: Request, spring: Spring, pitch: Fraction) {
+  require is_allowed(spring), clears(request, spring), pitch.denominator >= 1
+  require inches(spring.wire_diameter).is_at_most(pitch),
+    pitch.is_at_most(free_pitch(request, spring))
+
+  claim if request.bore is some(bore) { is_inside_bore(request, spring, pitch, bore) }
+  claim if request.rod is some(rod) { is_outside_rod(request, spring, pitch, rod) }
+
+  between_free_and_solid(request, spring, pitch)
+  if request.bore is some(bore) { inside_bore(request, spring, pitch, bore) }
+  if request.rod is some(rod) { outside_rod(request, spring, pitch, rod) }
+}
+
+// A spring clears a bore just when the swelled diameter that's shown, plus the clearance, is within
+// it.
+pub proof fn clears_as_shown(request: Request, spring: Spring, bore: Length, swelled: Inches) {
+  require is_allowed(spring), is_swelled_diameter(request, spring, swelled.units)
+
+  claim clears_bore(request, spring, bore)
+    == inches(swelled).plus(clearance_at(request, bore)).is_at_most(inches(bore))
+
+  steps = (100 * bore.units - clearance(request, bore).units).floor_div(10_000)
+  whole_steps_of_bore(request, spring, bore, steps)
+  more_room(request, spring, spring, swelled.units, 100 * steps)
+  more_room(request, spring, spring, 100 * steps, swelled.units - 100)
 }
 
 // Returns the room to leave at a bore or a rod of this diameter.
