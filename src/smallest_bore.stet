@@ -1,12 +1,18 @@
 // Finds the smallest bore that would give a design.
+part proofs/smallest_bore
+
 import ./design { judge, meets_rate_and_stress }
 import ./request { Request }
 import ./search { designs_with_wire, fits, has_design }
 import ./spring { Spring }
-import ./textbook { is_tuned }
-import ./trial { Trial }
+import ./textbook {
+  clears, is_allowed, is_alternative, is_below_allowable, is_nearer, is_on_rate, is_tuned,
+  rate_miss,
+}
+import ./trial { Trial, nearer_is_on_rate, wider_is_less_stressed }
 import ./tuning { tune }
 import ./units { Length }
+import ./width { clears_larger_bore, rod_is_narrower }
 
 pub type Bore = Decimal(3)
 
@@ -26,6 +32,14 @@ pub fn find(request: Request, stock: Set<Length>) -> Bore? {
     invariant has_design(in_bore(request, bore), stock)
 
     bore = least_up_to(request, stock, bore - 1) else break
+  }
+
+  prove every tuned: Spring {
+    if is_tuned(in_bore(request, bore), tuned) and request.rod is some(rod) {
+      rod.units < 1000 * bore
+    }
+  } by {
+    rod_is_narrower(in_bore(request, bore), tuned)
   }
 
   Bore.units(bore)
@@ -88,6 +102,39 @@ fn in_bore(request: Request, bore: Thousandths) -> Request {
   Request { ..request, bore: Length.units(1000 * bore) }
 }
 
+// A wire and coil count that passes in one bore still passes, by the exact formulas, when it's
+// tuned for a larger one. So if a thousandth less doesn't work, nor does any bore that's smaller
+// still.
+pub proof fn larger_bore_loses_nothing(
+  request: Request,
+  smaller: Length,
+  larger: Length,
+  before: Spring,
+  after: Spring,
+) {
+  spec tight = Request { ..request, bore: smaller }
+  spec roomy = Request { ..request, bore: larger }
+
+  require smaller <= larger,
+    is_tuned(tight, before),
+    is_on_rate(tight, before),
+    is_below_allowable(tight, before)
+
+  claim clears(roomy, before)
+  claim if is_alternative(after, before) and is_tuned(roomy, after) {
+    is_on_rate(roomy, after) and is_below_allowable(roomy, after)
+  }
+
+  clears_larger_bore(request, smaller, larger, before, after)
+  if is_alternative(after, before) and is_tuned(roomy, after) {
+    same_mechanics(request, smaller, larger, before)
+    same_mechanics(request, smaller, larger, after)
+    nearer_is_on_rate(roomy, after, before)
+    prove after.mean_diameter >= before.mean_diameter
+    wider_is_less_stressed(roomy, before, after)
+  }
+}
+
 // This bore gives a design, and a thousandth less doesn't. If there's none, the largest doesn't.
 pub spec fn is_smallest(request: Request, stock: Set<Length>, answer: Bore?) -> Bool {
   if answer is some(bore) {
@@ -100,6 +147,7 @@ pub spec fn is_smallest(request: Request, stock: Set<Length>, answer: Bore?) -> 
 // The same command, with a bore of this many millionths of an inch, is accepted and finds a design.
 spec fn works(request: Request, stock: Set<Length>, millionths: Int) -> Bool {
   1 <= millionths <= 10.power(12)
+    and (if request.rod is some(rod) { rod.units < millionths })
     and has_design(Request { ..request, bore: Length.units(millionths) }, stock)
 }
 

@@ -335,6 +335,90 @@ proof fn stress_by_flex(request: Request, spring: Spring) {
   same_units_left(stress_share(request, spring), used, limit, unreduced_factor(spring))
 }
 
+// At the same deflection, a spring that's wound wider is softer, and so it's less stressed.
+pub proof fn wider_is_less_stressed(request: Request, spring: Spring, wider: Spring) {
+  require is_allowed(spring),
+    is_alternative(wider, spring),
+    spring.mean_diameter <= wider.mean_diameter
+  require is_below_allowable(request, spring)
+
+  claim is_below_allowable(request, wider)
+
+  wire = spring.wire_diameter.units
+  mean = spring.mean_diameter.units
+  wider_mean = wider.mean_diameter.units
+  stress_by_flex(request, spring)
+  stress_by_flex(request, wider)
+  limit_by_mean(request, spring)
+  limit_by_mean(request, wider)
+  curvature_falls(wire, mean, wider_mean)
+  still_below(
+    1_000_000 * stress_numerator(request, spring.wire_diameter),
+    stress_denominator(request) * spring.quarter_turns,
+    fraction(curvature(wire, mean), spread(wire, mean)),
+    fraction(curvature(wire, wider_mean), spread(wire, wider_mean)),
+  )
+}
+
+// For one wire and coil count, the stress goes as the curvature over this.
+spec fn spread(wire: Int, mean: Int) -> Int {
+  opaque
+
+  mean * mean * mean * (mean - wire)
+}
+
+proof fn limit_by_mean(request: Request, spring: Spring) {
+  require is_allowed(spring)
+
+  claim 1_000_000 * stress_limit(request, spring)
+    == stress_denominator(request) * spring.quarter_turns
+      * spread(spring.wire_diameter.units, spring.mean_diameter.units)
+
+  mean_in_steps(spring)
+}
+
+proof fn curvature_falls(wire: Int, mean: Int, wider: Int) {
+  require wire >= 1, 4 * wire <= mean <= wider
+
+  claim spread(wire, mean) >= 1 and spread(wire, wider) >= 1
+  claim curvature(wire, wider) * spread(wire, mean) <= curvature(wire, mean) * spread(wire, wider)
+
+  prove curvature(wire, wider) * (mean * (mean - wire))
+      <= curvature(wire, mean) * (wider * (wider - wire)) by {
+    factor_falls(wire, mean, wider)
+  }
+
+  products_in_order(
+    curvature(wire, wider) * (mean * (mean - wire)),
+    curvature(wire, mean) * (wider * (wider - wire)),
+    mean * mean,
+    wider * wider,
+  )
+}
+
+// Wahl's factor falls as the diameter grows.
+proof fn factor_falls(wire: Int, mean: Int, wider: Int) {
+  require wire >= 1, 4 * wire <= mean <= wider
+
+  spec slope = 150 * mean * wider + 123 * (mean - wire) * (wider - wire)
+  claim curvature(wire, mean) * (wider * (wider - wire))
+      - curvature(wire, wider) * (mean * (mean - wire))
+    == (wider - mean) * wire * slope
+  claim (wider - mean) * wire * slope >= 0
+}
+
+proof fn products_in_order(a: Int, more_a: Int, b: Int, more_b: Int) {
+  require 0 <= a <= more_a, 0 <= b <= more_b
+  claim a * b <= more_a * more_b
+}
+
+proof fn still_below(scale: Int, limit: Int, more: Fraction, less: Fraction) {
+  require scale >= 0, more.denominator >= 1, less.denominator >= 1, less.is_at_most(more)
+  require scale * more.numerator < limit * more.denominator
+
+  claim scale * less.numerator < limit * less.denominator
+}
+
 // The travel is in units of its eighth decimal place.
 proof fn solid_stress_by_flex(request: Request, spring: Spring, travel: Int) {
   require is_allowed(spring)

@@ -221,3 +221,67 @@ proof fn more_added(to: Fraction, less: Fraction, more: Fraction) {
   claim lower.denominator >= 1 and higher.denominator >= 1
   claim to.is_at_most(lower) and lower.is_at_most(higher)
 }
+
+pub proof fn rod_is_narrower(request: Request, spring: Spring) {
+  require is_allowed(spring), clears(request, spring)
+
+  claim if request.rod is some(rod) and request.bore is some(bore) { rod < bore }
+
+  if request.bore is some(bore) {
+    steps = (100 * bore.units - clearance(request, bore).units).floor_div(10_000)
+    whole_steps_of_bore(request, spring, bore, steps)
+    within_in_units(request, spring, 100 * steps)
+    wider_than_inside(request, spring, 100 * steps - spring.wire_diameter.units)
+  }
+}
+
+// This holds even of coils that have no room to move, which the formula would shrink a little.
+proof fn wider_than_inside(request: Request, spring: Spring, room: Int) {
+  spec mean = spring.mean_diameter.units
+
+  require is_allowed(spring), room >= 0
+  require swelling_numerator(request, spring.wire_diameter, spring.quarter_turns)
+    <= (room * room - mean * mean) * swelling_denominator(spring.quarter_turns)
+
+  claim room >= mean - spring.wire_diameter.units
+
+  wire = spring.wire_diameter.units
+  denominator = swelling_denominator(spring.quarter_turns)
+  prove swelling_numerator(request, spring.wire_diameter, spring.quarter_turns)
+    >= -wire * wire * denominator
+  prove denominator >= 1
+  prove room * room - mean * mean >= -wire * wire
+}
+
+// A spring clears any larger bore. If a narrower one clears that too, it clears the smaller bore.
+pub proof fn clears_larger_bore(
+  request: Request,
+  smaller: Length,
+  larger: Length,
+  spring: Spring,
+  other: Spring,
+) {
+  spec tight = Request { ..request, bore: smaller }
+  spec roomy = Request { ..request, bore: larger }
+
+  require smaller <= larger, is_allowed(spring), clears(tight, spring)
+
+  claim clears(roomy, spring)
+  claim if textbook.is_alternative(other, spring)
+      and other.mean_diameter <= spring.mean_diameter
+      and clears(roomy, other) {
+    clears(tight, other)
+  }
+
+  less = (100 * smaller.units - clearance(tight, smaller).units).floor_div(10_000)
+  more = (100 * larger.units - clearance(roomy, larger).units).floor_div(10_000)
+  whole_steps_of_bore(tight, spring, smaller, less)
+  whole_steps_of_bore(roomy, spring, larger, more)
+  within_in_units(tight, spring, 100 * less)
+  within_in_units(roomy, spring, 100 * less)
+  more_room(roomy, spring, spring, 100 * less, 100 * more)
+  if textbook.is_alternative(other, spring) and other.mean_diameter <= spring.mean_diameter {
+    whole_steps_of_bore(tight, other, smaller, less)
+    more_room(tight, spring, other, 100 * less, 100 * less)
+  }
+}
