@@ -6,8 +6,7 @@ import ./request { Request }
 import ./search { designs_with_wire, fits, has_design }
 import ./spring { Spring }
 import ./textbook {
-  clears, is_allowed, is_alternative, is_below_allowable, is_nearer, is_on_rate, is_tuned,
-  rate_miss,
+  clears, is_allowed, is_alternative, is_below_allowable, is_on_rate, is_tuned, rate_miss,
 }
 import ./trial { Trial, nearer_is_on_rate, wider_is_less_stressed }
 import ./tuning { tune }
@@ -28,11 +27,7 @@ pub fn find(request: Request, stock: Set<Length>) -> Bore? {
   // The first bore is the answer, since a larger bore never loses a design. The loop doesn't rely
   // on that, and only stops once it has seen a thousandth less fail.
   var bore = try least_up_to(request, stock, max_thousandths)
-  while bore > 1 {
-    invariant has_design(in_bore(request, bore), stock)
-
-    bore = least_up_to(request, stock, bore - 1) else break
-  }
+  while bore > 1 { bore = least_up_to(request, stock, bore - 1) else break }
 
   prove every tuned: Spring {
     if is_tuned(in_bore(request, bore), tuned) and request.rod is some(rod) {
@@ -129,7 +124,11 @@ pub proof fn larger_bore_loses_nothing(
   if is_alternative(after, before) and is_tuned(roomy, after) {
     same_mechanics(request, smaller, larger, before)
     same_mechanics(request, smaller, larger, after)
+
+    // More room only lets the diameter grow, and only toward the rate.
     nearer_is_on_rate(roomy, after, before)
+
+    // A narrower diameter would have fitted the smaller bore too, where it lost.
     prove after.mean_diameter >= before.mean_diameter
     wider_is_less_stressed(roomy, before, after)
   }

@@ -60,9 +60,6 @@ pub fn most_steps_in_bore(request: Request, bore: Length, wire: Length, quarter_
   } by {
     whole_steps_of_bore(request, spring, bore, swelled_steps)
     within_by_swelling(request, spring, gain, 100 * swelled_steps)
-    if solid_mean >= 0 and square >= 0 {
-      compare_with_root(widest, square, spring.mean_diameter.units)
-    }
   }
 
   widest / diameter_step.units
@@ -102,9 +99,7 @@ pub proof fn clears_as_shown(request: Request, spring: Spring, bore: Length, swe
     == inches(swelled).plus(clearance_at(request, bore)).is_at_most(inches(bore))
 
   steps = (100 * bore.units - clearance(request, bore).units).floor_div(10_000)
-  whole_steps_of_bore(request, spring, bore, steps)
   more_room(request, spring, spring, swelled.units, 100 * steps)
-  more_room(request, spring, spring, 100 * steps, swelled.units - 100)
 }
 
 // Returns the room to leave at a bore or a rod of this diameter.

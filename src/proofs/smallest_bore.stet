@@ -7,7 +7,4 @@ proof fn same_mechanics(request: Request, one: Length, other: Length, spring: Sp
   claim rate_miss(first, spring) == rate_miss(second, spring)
   claim is_on_rate(first, spring) == is_on_rate(second, spring)
   claim is_below_allowable(first, spring) == is_below_allowable(second, spring)
-
-  prove textbook.rate(first, spring) == textbook.rate(second, spring)
-  prove textbook.stress(first, spring) == textbook.stress(second, spring)
 }

@@ -349,7 +349,6 @@ pub proof fn wider_is_less_stressed(request: Request, spring: Spring, wider: Spr
   wider_mean = wider.mean_diameter.units
   stress_by_flex(request, spring)
   stress_by_flex(request, wider)
-  limit_by_mean(request, spring)
   limit_by_mean(request, wider)
   curvature_falls(wire, mean, wider_mean)
   still_below(
@@ -373,8 +372,6 @@ proof fn limit_by_mean(request: Request, spring: Spring) {
   claim 1_000_000 * stress_limit(request, spring)
     == stress_denominator(request) * spring.quarter_turns
       * spread(spring.wire_diameter.units, spring.mean_diameter.units)
-
-  mean_in_steps(spring)
 }
 
 proof fn curvature_falls(wire: Int, mean: Int, wider: Int) {

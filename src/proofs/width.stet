@@ -35,12 +35,6 @@ proof fn within_by_swelling(request: Request, spring: Spring, swelling: Int, mil
     == (room >= 0 and mean * mean + swelling <= room * room)
 
   within_in_units(request, spring, millionths)
-  compare_with_ceiling(
-    swelling,
-    swelling_numerator(request, spring.wire_diameter, spring.quarter_turns),
-    swelling_denominator(spring.quarter_turns),
-    room * room - mean * mean,
-  )
 }
 
 proof fn within_in_units(request: Request, spring: Spring, millionths: Int) {
@@ -79,16 +73,6 @@ proof fn at_most_square(square: Fraction, mean: Int, numerator: Int, denominator
     == (numerator <= (room * room - mean * mean) * denominator)
 }
 
-proof fn compare_with_ceiling(ceiling: Int, numerator: Int, denominator: Int, number: Int) {
-  require denominator >= 1, (ceiling - 1) * denominator < numerator <= ceiling * denominator
-  claim (ceiling <= number) == (numerator <= number * denominator)
-}
-
-proof fn compare_with_root(root: Int, square: Int, number: Int) {
-  require root >= 0, number >= 0, root * root <= square < (root + 1) * (root + 1)
-  claim (number * number <= square) == (number <= root)
-}
-
 proof fn least_within(request: Request, spring: Spring, swelling: Int, root: Int, millionths: Int) {
   spec mean = spring.mean_diameter.units
 
@@ -100,7 +84,6 @@ proof fn least_within(request: Request, spring: Spring, swelling: Int, root: Int
   claim swells_within(request, spring, millionths) == (room > root)
 
   within_by_swelling(request, spring, swelling, millionths)
-  if room >= 0 { compare_with_root(root, mean * mean + swelling - 1, room) }
 }
 
 proof fn whole_steps_of_bore(request: Request, spring: Spring, bore: Length, steps: Int) {
@@ -147,7 +130,6 @@ proof fn between_free_and_solid(request: Request, spring: Spring, pitch: Fractio
   solid = inches(spring.wire_diameter)
   mean = inches(spring.mean_diameter)
   squares_in_order(solid, pitch)
-  squares_in_order(pitch, free)
   less_taken(free.squared(), solid.squared(), pitch.squared())
   more_added(
     mean.squared(),
@@ -176,7 +158,6 @@ proof fn inside_bore(request: Request, spring: Spring, pitch: Fraction, bore: Le
   square = pressed_mean_squared(request, spring, pitch)
   squares_in_order(room, widest)
   in_order(square, solid_mean_squared(request, spring), room.squared())
-  in_order(square, room.squared(), widest.squared())
 }
 
 proof fn outside_rod(request: Request, spring: Spring, pitch: Fraction, rod: Length) {
@@ -188,6 +169,8 @@ proof fn outside_rod(request: Request, spring: Spring, pitch: Fraction, rod: Len
   narrowest = inches(rod).plus(clearance_at(request, rod)).plus(inches(spring.wire_diameter))
   mean = inches(spring.mean_diameter)
   squares_in_order(narrowest, mean)
+
+  // Pressing a spring only widens it, so the rod is nearest at the free length.
   in_order(narrowest.squared(), mean.squared(), pressed_mean_squared(request, spring, pitch))
 }
 
@@ -249,8 +232,6 @@ proof fn wider_than_inside(request: Request, spring: Spring, room: Int) {
   denominator = swelling_denominator(spring.quarter_turns)
   prove swelling_numerator(request, spring.wire_diameter, spring.quarter_turns)
     >= -wire * wire * denominator
-  prove denominator >= 1
-  prove room * room - mean * mean >= -wire * wire
 }
 
 // A spring clears any larger bore. If a narrower one clears that too, it clears the smaller bore.
@@ -276,12 +257,5 @@ pub proof fn clears_larger_bore(
   less = (100 * smaller.units - clearance(tight, smaller).units).floor_div(10_000)
   more = (100 * larger.units - clearance(roomy, larger).units).floor_div(10_000)
   whole_steps_of_bore(tight, spring, smaller, less)
-  whole_steps_of_bore(roomy, spring, larger, more)
-  within_in_units(tight, spring, 100 * less)
-  within_in_units(roomy, spring, 100 * less)
   more_room(roomy, spring, spring, 100 * less, 100 * more)
-  if textbook.is_alternative(other, spring) and other.mean_diameter <= spring.mean_diameter {
-    whole_steps_of_bore(tight, other, smaller, less)
-    more_room(tight, spring, other, 100 * less, 100 * less)
-  }
 }
