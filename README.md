@@ -2,8 +2,8 @@
 
 Chooses the wire, coil count and mean diameter of a compression spring with closed, ground ends. It
 tries each stocked wire with each coil count that fits, tunes the mean diameter to the target rate,
-checks the stress with Wahl's curvature correction, and ranks the designs that pass. Everything is
-in inches, lbf and psi.
+checks the stress with Wahl's curvature correction, and ranks the designs that pass. It can also fit
+the spring to a bore and a guide rod. Everything is in inches, lbf and psi.
 
 ## Running it
 Build it with `stet build`, and then:
@@ -37,7 +37,26 @@ per thou: how far the rate moves for each 0.001 in of wire diameter
 
 With wire diameter d, mean diameter D, index C = D / d, n active coils and shear modulus G, the rate
 is G d⁴ / (8 n D³). The stress under a force F is 8 K F D / (π d³), where
-K = (4C − 1) / (4C − 4) + 0.615 / C. Buckling, fatigue and the width of the pocket aren't checked.
+K = (4C − 1) / (4C − 4) + 0.615 / C. Buckling and fatigue aren't checked.
+
+## Fitting a bore and a rod
+Add `--bore`, `--rod` or both. `--clearance` is the room to leave, on the diameter, at the bore and
+again at the rod. Without it, that's 5% of the bore at the bore, and 5% of the rod at the rod.
+
+- A spring grows wider as it's compressed. With free length L, its pitch is p = (L − 2d) / n, and
+  its *swelled* diameter is d + √(D² + (p² − d²) / π²), rounded up to a multiple of 0.0001 in.
+- It fits the bore if that, plus the clearance, is at most the bore. It fits the rod if its inside
+  diameter, D − d, is at least the rod plus the clearance.
+- A spring that's too wide or too narrow is wound to the diameter that fits and comes nearest to the
+  rate, and is judged there. The table gains the columns `swelled` and `inside`.
+
+If nothing passes, the reasons are counted as if there were no bore or rod. If you gave a bore and a
+larger one would do, you're told the smallest. With `--bore 0.4`, the example above ends:
+
+```
+  239 would pass but for the bore or rod
+The smallest bore that works is 0.483 in.
+```
 
 ## What's proved
 These hold of every search that finishes. They're judged by the formulas above with no rounding,
@@ -47,7 +66,10 @@ For every design that's found:
 - Its wire is one of the stocked sizes, and its active coils are a whole number of quarter turns.
 - Its active coils plus two, times the wire diameter, are within the solid height limit, and leave
   room for the working deflection. Its index is from 4 to 12.
-- No other mean diameter, in steps of 0.0001 in and with such an index, comes nearer to the rate.
+- It fits the bore and the rod, and leaves the clearance at both all the way from free length to
+  solid.
+- No other mean diameter that fits them, in steps of 0.0001 in and with such an index, comes nearer
+  to the rate. A tie goes to the smaller.
 - Its rate is within the tolerance, and its corrected stress is below the allowable stress. The
   search checks these two on every candidate. The proof is that those checks are right, even exactly
   on a limit, and that no design gets past them.
@@ -57,19 +79,26 @@ For every design that's found:
   those marks in its row is only tested.
 
 Of the list:
-- It has every stocked wire and coil count that fits and passes at its nearest diameter, just once.
+- It has every stocked wire and coil count that passes at its nearest fitting diameter, just once.
   To pass, the stress also has to be below the allowable stress as it's worked out in floats.
-- If any allowed diameter is within the rate's tolerance, the nearest one is. The same isn't true of
-  the stress: a spring that's overstressed at its nearest diameter is refused, even if another would
-  pass.
+- If any allowed diameter fits and is within the rate's tolerance, the nearest that fits is. The same
+  isn't true of the stress: a spring that's overstressed at its nearest fitting diameter is refused,
+  even if another would pass.
 - The most margin comes first. Ties go to the thinner wire, and then to fewer coils.
 
 Of the table:
 - It's made from the first `--top` designs of the search for the options and wires that were read.
 - Each of those designs has a row, with its exact wire, mean and outside diameters, active and total
-  coils, and solid height, each under its own title. The proof stops where the rows go to the
-  library that lines them up.
+  coils, and solid height, each under its own title. With a bore or a rod, it has its swelled and
+  inside diameters too. The proof stops where the rows go to the library that lines them up.
 - "No design passes" is only said in its place if that search found none.
+
+Of the smallest bore, up to where it's put into the message:
+- It's above the rod and gives a design with the other options unchanged, and a thousandth less
+  doesn't. If you gave a bore and there's no suggestion, a bore of 1,000,000 in gives no design.
+- By the exact formulas, a wire and coil count that passes in one bore passes in every larger one.
+  That leaves out the check of the stress in floats, so it's only tested that no bore works that's
+  smaller still, or that none works if the largest doesn't.
 
 ## What's only tested
 - Reading the options and the wire table. That includes turning the rate, the tolerance, the modulus
@@ -77,9 +106,12 @@ Of the table:
 - That a search finishes without a panic, which is tried at the ends of the inputs' ranges.
 - The table's other columns: the rank, the index, the stress at solid, the sensitivity, the notes'
   text, and the digits that are shown of the rate, the stress and the margin.
-- The reasons when no design passes, the exit codes, and lining up and printing the table.
+- The reasons when no design passes, the wording of the smallest bore, the exit codes, the order of
+  the columns, and lining up and printing the table.
 
-The whole search is also compared with a plain model that tries every diameter, and a script checks
-430,000 printed designs against the rules. That search, of 500 wires and a 100 in pocket, takes
-under a second and 50 MB, or two seconds and 570 MB if every design is listed. Time grows with the
-number of coil counts that can come near the rate, and memory with the number of designs that pass.
+The whole search is also compared with a plain model that tries every diameter, and the smallest
+bore with trying each thousandth in turn. Scripts check 430,000 printed designs against the rules,
+and 157,000 against a bore and a rod. That search, of 500 wires and a 100 in pocket, takes under a
+second and 50 MB, even if it has to find the smallest bore. Listing every design takes two or three
+seconds and up to 650 MB. Time grows with the number of coil counts that can come near the rate, and
+memory with the number of designs that pass.

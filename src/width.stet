@@ -7,8 +7,8 @@ import ./fraction { Fraction, fraction }
 import ./request { Request }
 import ./spring { Spring }
 import ./textbook {
-  clearance_at, clears, clears_bore, clears_rod, free_pitch, inches, is_inside_bore, is_outside_rod,
-  pressed_mean_squared, is_allowed, is_in_steps, is_swelled_diameter, swells_within,
+  clearance_at, clears, clears_bore, clears_rod, free_pitch, inches, is_allowed, is_in_steps,
+  is_inside_bore, is_outside_rod, is_swelled_diameter, pressed_mean_squared, swells_within,
 }
 import ./trial { diameter_step, pi_denominator, pi_numerator }
 import ./units { Inches, Length }
