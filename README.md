@@ -81,9 +81,9 @@ For every design that's found:
 Of the list:
 - It has every stocked wire and coil count that passes at its nearest fitting diameter, just once.
   To pass, the stress also has to be below the allowable stress as it's worked out in floats.
-- If any allowed diameter fits and is within the rate's tolerance, the nearest that fits is. The same
-  isn't true of the stress: a spring that's overstressed at its nearest fitting diameter is refused,
-  even if another would pass.
+- If any allowed diameter fits and is within the rate's tolerance, the nearest that fits is. The
+  same isn't true of the stress: a spring that's overstressed at its nearest fitting diameter is
+  refused, even if another would pass.
 - The most margin comes first. Ties go to the thinner wire, and then to fewer coils.
 
 Of the table:
