@@ -1,7 +1,13 @@
 # Notes
 
 ## Open questions about the spec
-None. The owner has settled the earlier ones, which are under "Decided by the owner" below.
+1. What should an order say when rounding its outside diameter would spoil the spring? The ticket
+   asks for the nearest 0.001 in, but that's a different spring from the table's, and it can break
+   rule 3, 4, 5 or 8. In the ticket's job with `--bore 0.875 --rod 0.625`, it would take six of the
+   eight designs inside the clearance. The rules win for now, as "The order" below says, so an order
+   may have more than three places. Would you rather have that order refused?
+
+The owner has settled the earlier ones, which are under "Decided by the owner" below.
 
 ## Rules that must always hold
 1. I'm only offered wire that's in my table.
@@ -17,6 +23,8 @@ None. The owner has settled the earlier ones, which are under "Decided by the ow
    solid. It still keeps every other rule, at its printed sizes.
 9. If I'm told the smallest bore that works, that bore gives me a design, and a thousandth less
    doesn't.
+10. An order has the wire and the coils of the design with that rank in the table.
+11. Without `--order`, no answer is affected by the rules for orders.
 
 ## Other rules
 ### Decided by the owner
@@ -49,9 +57,18 @@ None. The owner has settled the earlier ones, which are under "Decided by the ow
   rod and options. A default clearance is 5% of that bore. It's only given if there was a `--bore`,
   and never above 1,000,000 in, which `--bore` would refuse.
 
+### The order
+- The spring that's ordered has a mean diameter of the order's outside diameter less the wire, which
+  needn't be a multiple of 0.0001 in. Rules 1 to 6 and 8 hold of that spring.
+- The outside diameter is the design's, rounded to the nearest 0.001 in, and a half goes up. If that
+  spring would break a rule, it's rounded the other way. If that would too, it's given in full, as
+  in the table. Either way, a line on standard error says so, and the exit code is still 0.
+- A rank counts down the whole list, whatever `--top` is. One that's past the end is bad input,
+  unless no design passes, which is answered as it is without `--order`.
+
 ### The rest
-- A mean diameter is a multiple of 0.0001 in. Of two that come equally near to the rate, the smaller
-  is taken.
+- A design's mean diameter is a multiple of 0.0001 in. Of two that come equally near to the rate,
+  the smaller is taken.
 - If the target rate needs an index outside 4 to 12, the nearest allowed diameter is used, and the
   design passes if its rate is still within the tolerance.
 - Designs with the same margin are listed by thinner wire, and then by fewer coils. Margins are
@@ -67,4 +84,4 @@ None. The owner has settled the earlier ones, which are under "Decided by the ow
   cells than the header, or anything else that isn't CSV, such as an inch mark in an unquoted cell.
 - A quoted cell may span lines. So two ditto marks (") in a table that's typed by hand join the rows
   between them into one cell, and those sizes aren't read.
-- Lengths are printed exactly, and stresses are rounded down to a whole psi.
+- The table's lengths are printed exactly, and its stresses are rounded down to a whole psi.
