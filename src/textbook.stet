@@ -11,10 +11,16 @@ pub spec fn is_in_steps(spring: Spring) -> Bool {
   spring.quarter_turns >= 1 and mean > 0 and mean % 100 == 0
 }
 
-// The spring can be ordered: it also has an index from 4 to 12.
+// The spring can be a design: it also has an index from 4 to 12.
 pub spec fn is_allowed(spring: Spring) -> Bool {
   wire = spring.wire_diameter.units
   is_in_steps(spring) and 4 * wire <= spring.mean_diameter.units <= 12 * wire
+}
+
+// The spring has some active coils and an index from 4 to 12, at a mean diameter of any size.
+pub spec fn has_allowed_index(spring: Spring) -> Bool {
+  wire = spring.wire_diameter.units
+  spring.quarter_turns >= 1 and 4 * wire <= spring.mean_diameter.units <= 12 * wire
 }
 
 // The spring fits the bore and the rod, if there are any.

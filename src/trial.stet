@@ -10,12 +10,12 @@ import ./fraction { Fraction, fraction }
 import ./request { Request }
 import ./spring { Spring }
 import ./textbook {
-  is_allowed, is_alternative, is_below_allowable, is_below_allowable_when_solid, is_in_steps,
-  is_nearer, is_on_rate, rate_miss,
+  has_allowed_index, is_allowed, is_alternative, is_below_allowable, is_below_allowable_when_solid,
+  is_in_steps, is_nearer, is_on_rate, rate_miss,
 }
 import ./units { Inches, Length, Share }
 
-// A mean diameter is a multiple of this, so the spring that's checked is the one that's printed.
+// A design's mean diameter is a multiple of this, so the table shows the spring that was checked.
 pub const diameter_step: Inches = 0.0001
 
 // This is pi rounded down, which can only overstate a stress or a swelled diameter.
@@ -230,6 +230,30 @@ pub fn Trial.is_overstressed_when_solid(self, spring: Spring) -> Bool {
   used.mul_int(travel.units).compare(limit.mul_int(100 * @request.deflection.units)) >= 0
 }
 
+// Returns whether the spring is on the rate and below the allowable stress. This is slower than the
+// checks above, but its mean diameter needn't be a whole number of steps.
+pub fn Trial.accepts(self, spring: Spring) -> Bool {
+  proved require spring.wire_diameter == @wire and has_allowed_index(spring)
+
+  claim result == (is_on_rate(@request, spring) and is_below_allowable(@request, spring))
+
+  wire = i128(@wire.units)
+  mean = i128(spring.mean_diameter.units)
+
+  // This is the flex with the diameter in millionths of an inch, so it's a million times as large.
+  fine_flex = times(long(mean * mean), mean * spring.quarter_turns)
+  scaled_flex = @target_flex.denominator.mul(fine_flex)
+  miss = @target_flex.numerator.mul_int(1_000_000).sub(scaled_flex).abs()
+  tolerance = @request.tolerance
+  if times(miss, 100 * tolerance.denominator).compare(scaled_flex.mul_int(tolerance.numerator))
+      > 0 {
+    return false
+  }
+
+  used = times(@stress_scale.numerator, wahl_numerator(wire, mean)).mul_int(1_000_000)
+  used.compare(times(@stress_scale.denominator.mul(fine_flex), mean - wire)) < 0
+}
+
 // Returns the stress at the working deflection, over the allowable stress.
 fn Trial.stress_used(self, spring: Spring) -> Ratio {
   proved require @covers(spring)
@@ -239,12 +263,14 @@ fn Trial.stress_used(self, spring: Spring) -> Ratio {
   wire = i128(@wire.units)
   mean = i128(spring.mean_diameter.units)
   Ratio {
-    numerator: times(
-      @stress_scale.numerator,
-      200 * mean * mean + 73 * mean * wire - 123 * wire * wire,
-    ),
+    numerator: times(@stress_scale.numerator, wahl_numerator(wire, mean)),
     denominator: times(times(@stress_scale.denominator, flex(spring)), mean - wire),
   }
+}
+
+// Wahl's factor is this, over 200 D (D - d).
+fn wahl_numerator(wire: i128, mean: i128) -> i128 {
+  200 * mean * mean + 73 * mean * wire - 123 * wire * wire
 }
 
 fn share_left(used: Integer, limit: Integer) -> Share {

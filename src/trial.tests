@@ -32,3 +32,44 @@ test rate_fit {
   1e15, 1e15, 1e-15               => :on_rate
   1e-15, 1e15, 1e15               => :too_stiff
 }
+
+fn accepts(mean_diameter: Inches, rate: F64, tolerance: F64, allowable_stress: F64) -> Bool {
+  request = Request {
+    ..everyday,
+    rate: Quantity(rate),
+    tolerance: Quantity(tolerance),
+    shear_modulus: Quantity(8e6),
+    allowable_stress: Quantity(allowable_stress),
+  }
+
+  Trial(request, sample.wire_diameter).accepts(Spring { ..sample, mean_diameter })
+}
+
+test accepts {
+  // The sample is exactly on either end of the tolerance, and a millionth takes it outside.
+  1, 8.0, 25.0, 1e5              => true
+  0.999999, 8.0, 25.0, 1e5       => false
+  1, 12.5, 20.0, 1e5             => true
+  1.000001, 12.5, 20.0, 1e5      => false
+
+  // Its stress is 21,864.70 psi, and a millionth less diameter adds 0.05 psi.
+  1, 10.0, 5.0, 21_864.72        => true
+  0.999999, 10.0, 5.0, 21_864.72 => false
+}
+
+test "a spring in whole steps is accepted just when the search's checks pass it" (
+  steps: u16,
+  tolerance: u8,
+  stress: u8,
+) {
+  spring = Spring { ..sample, mean_diameter: diameter_step * (4000 + Int(steps % 8001)) }
+  request = Request {
+    ..everyday,
+    tolerance: Quantity(0.5 + F64(tolerance) / 2.0),
+    allowable_stress: Quantity(20_000.0 + 300.0 * F64(stress)),
+  }
+
+  trial = Trial(request, spring.wire_diameter)
+  expect trial.accepts(spring)
+    == (trial.rate_fit(spring) == :on_rate and trial.stress_left(spring) is not none)
+}
