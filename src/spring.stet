@@ -6,6 +6,9 @@ import ./units { Inches, Length }
 // Each closed, ground end adds one coil that doesn't flex.
 pub const end_quarter_turns = 8
 
+pub const min_index = 4
+pub const max_index = 12
+
 pub type Coils = Decimal(2)
 
 // A quarter of a length needs two more places to be exact.

@@ -3,14 +3,11 @@ part proofs/tuning
 
 import extra/dual { Dual }
 import ./request { Request }
-import ./spring { Spring, rate_formula }
+import ./spring { Spring, max_index, min_index, rate_formula }
 import ./textbook { clears, is_allowed, is_alternative, is_nearer, is_on_rate, is_tuned }
 import ./trial { Trial, diameter_step, nearer_from_below, nearer_is_on_rate, no_nearer_above }
 import ./units { Inches, Length }
 import ./width { fewest_steps_over_rod, most_steps_in_bore }
-
-const min_index = 4
-const max_index = 12
 
 // Returns the spring of this wire and coil count whose rate is nearest to the target, among those
 // that have an allowed index and clear the bore and the rod. Returns none if no diameter does both.

@@ -7,8 +7,9 @@ import ./fraction { Fraction, fraction }
 import ./request { Request }
 import ./spring { Spring }
 import ./textbook {
-  clearance_at, clears, clears_bore, clears_rod, free_pitch, inches, is_allowed, is_in_steps,
-  is_inside_bore, is_outside_rod, is_swelled_diameter, pressed_mean_squared, swells_within,
+  clearance_at, clears, clears_bore, clears_rod, free_pitch, has_allowed_index, inches, is_allowed,
+  is_in_steps, is_inside_bore, is_outside_rod, is_swelled_diameter, pressed_mean_squared,
+  swells_within,
 }
 import ./trial { diameter_step, pi_denominator, pi_numerator }
 import ./units { Inches, Length }
@@ -20,7 +21,7 @@ const default_clearance_percent = 5
 
 // Returns the outside diameter at solid, rounded up to a multiple of 0.0001 in.
 pub fn swelled_diameter(request: Request, spring: Spring) -> Inches {
-  proved require is_allowed(spring)
+  proved require has_allowed_index(spring)
 
   claim is_swelled_diameter(request, spring, result.units)
 
@@ -32,6 +33,22 @@ pub fn swelled_diameter(request: Request, spring: Spring) -> Inches {
   proof least_within(request, spring, gain, solid_mean - 1, swelled)
   proof least_within(request, spring, gain, solid_mean - 1, swelled - 100)
   Inches.units(swelled)
+}
+
+// The mean diameter needn't be a whole number of steps.
+pub fn clears_bore_and_rod(request: Request, spring: Spring) -> Bool {
+  proved require has_allowed_index(spring)
+
+  claim result == clears(request, spring)
+
+  if request.bore is some(bore) {
+    swelled = swelled_diameter(request, spring)
+    proof clears_as_shown(request, spring, bore, swelled)
+    if fine(swelled) + clearance(request, bore) > fine(bore) { return false }
+  }
+
+  rod = request.rod else return true
+  fine(spring.inside_diameter()) >= fine(rod) + clearance(request, rod)
 }
 
 // Returns the most steps of mean diameter that clear the bore, which is 0 if none do.
@@ -78,7 +95,7 @@ pub fn fewest_steps_over_rod(request: Request, rod: Length, wire: Length) -> Int
 
 // A spring that clears touches neither the bore nor the rod, anywhere from free length to solid.
 pub proof fn clears_all_the_way(request: Request, spring: Spring, pitch: Fraction) {
-  require is_allowed(spring), clears(request, spring), pitch.denominator >= 1
+  require has_allowed_index(spring), clears(request, spring), pitch.denominator >= 1
   require inches(spring.wire_diameter).is_at_most(pitch),
     pitch.is_at_most(free_pitch(request, spring))
 
@@ -93,7 +110,7 @@ pub proof fn clears_all_the_way(request: Request, spring: Spring, pitch: Fractio
 // A spring clears a bore just when the swelled diameter that's shown, plus the clearance, is within
 // it.
 pub proof fn clears_as_shown(request: Request, spring: Spring, bore: Length, swelled: Inches) {
-  require is_allowed(spring), is_swelled_diameter(request, spring, swelled.units)
+  require has_allowed_index(spring), is_swelled_diameter(request, spring, swelled.units)
 
   claim clears_bore(request, spring, bore)
     == inches(swelled).plus(clearance_at(request, bore)).is_at_most(inches(bore))
