@@ -1,6 +1,8 @@
 import cli
 import io
 import system
+import ./design { Design }
+import ./order
 import ./report
 import ./request { Request }
 import ./search
@@ -22,6 +24,7 @@ data Options {
   rod: Length?,                // the diameter of the guide rod
   clearance: Clearance?,       // the room to leave at each, on the diameter, in place of 5% of it
   top: Count = 10,             // how many designs to list
+  order: Count?,               // write out the order for the design of this rank, and no table
 }
   where deflection < free_length, "--deflection has to be less than --free-length",
     is_narrower(rod, bore), "--rod has to be less than --bore",
@@ -47,7 +50,8 @@ Options is cli.Cli {
   bore as "--bore INCHES",
   rod as "--rod INCHES",
   clearance as "--clearance INCHES",
-  top as "--top N"
+  top as "--top N",
+  order as "--order RANK"
 }
 
 fn Options.request(self) -> Request {
@@ -85,7 +89,7 @@ fn main() -> u8 {
   // The table is of just what the search found, for the options and the wires that were read.
   claim before report.ranking(request, designs, top) {
     (any cli.read<Options>(_, _, _, _, _) returned options {
-      asks_for(options, request) and top == options.top
+      asks_for(options, request) and top == options.top and options.order is none
     })
       and any search.ranked_designs(searched, wires) returned found {
         identical(searched, request)
@@ -93,6 +97,22 @@ fn main() -> u8 {
           and any stock.parse(_) returned stocked { identical(stocked, wires) }
       }
   }
+
+  // An order is only written when it's asked for, and its rank counts down that same list.
+  claim before print_order(request, designs, rank) {
+    (any cli.read<Options>(_, _, _, _, _) returned options {
+      asks_for(options, request) and options.order == rank
+    })
+      and not designs.is_empty()
+      and any search.ranked_designs(searched, wires) returned found {
+        identical(searched, request)
+          and identical(found, designs)
+          and any stock.parse(_) returned stocked { identical(stocked, wires) }
+      }
+  }
+
+  // The spring on an order keeps the rules at the sizes that are written there.
+  claim before report.order_form(request, spring) { order.keeps_rules(request, spring) }
 
   // Nobody is told that no design passes when one does. Whoever gave a bore is told the smallest
   // that works, if there is one.
@@ -124,7 +144,32 @@ fn main() -> u8 {
     return exit_no_design
   }
 
+  if options.order is some(rank) { return print_order(request, designs, rank) }
   Console.print(report.ranking(request, designs, options.top).trim_end())
+  0
+}
+
+fn print_order(request: Request, designs: [Design], rank: Count) -> u8 {
+  claim before report.order_form(asked, spring) {
+    identical(asked, request)
+      and rank <= designs.size
+      and order.is_order_for(request, designs[rank - 1].spring, spring)
+  }
+
+  claim if rank <= designs.size { report.order_form called }
+
+  chosen = designs.get(rank - 1) else {
+    message = report.no_such_rank(rank, designs.size)
+    return io.report(exit_bad_input, "spring: {system.unquoted_line(message)}")
+  }
+
+  ordered = order.spring_to_order(request, chosen.spring)
+  nearest = order.to_nearest_thousandth(chosen.spring)
+  if ordered != nearest {
+    io.print_error("spring: {report.rounding_note(nearest, ordered)}")
+  }
+
+  Console.print(report.order_form(request, ordered))
   0
 }
 

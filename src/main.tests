@@ -261,3 +261,83 @@ test "the smallest bore that works gives a design, and a thousandth less doesn't
     expect run_fitted("--bore 0.538") == CommandResult { stdout }
   })
 }
+
+// Returns the order for a spring of the everyday request.
+fn everyday_order(wire: Str, outside: Str, coils: Str) -> Text {
+  "Compression spring, closed and ground ends\nwire diameter: {wire} in\n"
+    + "outside diameter: {outside} in\nfree length: 2.000 in\ntotal coils: {coils}\n"
+    + "rate: 20 lbf/in +/- 5%\n"
+}
+
+table Order    | options: Str                         | wire: Str | outside: Str | coils: Str {
+  best         | "--order 1"                          | "0.124"   | "1.603"      | "7.25"
+  half_goes_up | "--bore 1 --order 1"                 | "0.090"   | "0.929"      | "10.00"
+  fitted       | "--bore 0.875 --rod 0.625 --order 2" | "0.080"   | "0.821"      | "9.25"
+  below_top    | "--top 3 --order 12"                 | "0.100"   | "1.269"      | "6.50"
+  below_ten    | "--order 12"                         | "0.100"   | "1.269"      | "6.50"
+}
+
+test "an order is for the design of that rank, whatever --top is" with scenarios {
+  wanted = each(Order.all)
+  with_tool(() => {
+    expect run_fitted(wanted.options)
+      == CommandResult { stdout: everyday_order(wanted.wire, wanted.outside, wanted.coils) }
+  })
+}
+
+test "an order has the wire and the free length in full, and the rate as asked" with scenarios {
+  stdout = """
+    Compression spring, closed and ground ends
+    wire diameter: 0.0625 in
+    outside diameter: 0.654 in
+    free length: 1.4375 in
+    total coils: 10.50
+    rate: 12.5 lbf/in +/- 2.5%
+
+    """
+
+  with_tool(() => {
+    expect run_command(
+      "- --rate 12.5 --tolerance 2.5 --free-length 1.4375 --max-solid-height 0.7 --deflection 0.5 "
+        + "--shear-modulus 11.5e6 --allowable-stress 100000 --order 3",
+      input: "diameter\n0.0475\n0.054\n0.0625\n",
+    ) == CommandResult { stdout }
+  })
+}
+
+// These are rows of the table for a 0.875 in bore and a 0.625 in rod.
+table Spoiled | rank: Int | nearest: Str | outside: Str | coils: Str {
+  at_the_rod  | 1         | "0.816"      | "0.817"      | "9.50"
+  at_the_bore | 3         | "0.827"      | "0.826"      | "9.00"
+  either_way  | 7         | "0.827"      | "0.8266"     | "8.75"
+  last_listed | 8         | "0.816"      | "0.8163"     | "9.75"
+}
+
+test "an order says so if the nearest thousandth would spoil the spring" with scenarios {
+  row = each(Spoiled.all)
+  with_tool(() => {
+    expect run_fitted("--bore 0.875 --rod 0.625 --order {row.rank}") == CommandResult {
+      stdout: everyday_order("0.080", row.outside, row.coils),
+      stderr: "spring: the outside diameter is given as {row.outside} in, since the spring "
+        + "wouldn't pass at {row.nearest} in\n",
+    }
+  })
+}
+
+test "a rank that isn't in the list is refused" with scenarios {
+  with_tool(() => {
+    expect run_fitted("--bore 0.538 --order 2")
+      == refusal("--order 2 is past the end of the list: only 1 design passes")
+    expect run_fitted("--order 113")
+      == refusal("--order 113 is past the end of the list: only 112 designs pass")
+    expect run_fitted("--order 0") == refusal("--order must be at least 1 (see --help)")
+    expect run_fitted("--order 1.5") == refusal("--order has to be an integer (see --help)")
+  })
+}
+
+test "if no design passes, asking for an order changes nothing" with scenarios {
+  stderr = nothing_fits + "The smallest bore that works is 0.538 in.\n"
+  with_tool(() => {
+    expect run_fitted("--bore 0.537 --order 1") == CommandResult { exit_code: 1, stderr }
+  })
+}

@@ -1,4 +1,4 @@
-// Lays out designs as a table, or says why there are none.
+// Lays out designs as a table or an order, or says why there are none.
 import unicode
 import ./caution { Caution, stress_at_solid }
 import ./design { Design }
@@ -6,6 +6,7 @@ import ./request { Request }
 import ./search { Refusals }
 import ./smallest_bore { Bore }
 import ./spring { Spring }
+import ./units { Inches }
 import ./width { swelled_diameter }
 
 data Column { title: Text, unit: Text = "", cells: List<Text> }
@@ -19,12 +20,40 @@ pub fn ranking(request: Request, designs: [Design], top: Int) -> Text {
   }
 
   shown = designs[..min(top, designs.size)]
-  count = if designs.size == 1 { "1 design passes" } else { "{designs.size} designs pass" }
   extent = if shown.size < designs.size { "the best {shown.size}" } else { "the best first" }
-  "{count} for {request.rate.float} lbf/in +/- {request.tolerance.float}%. Showing {extent}.\n\n"
+  "{how_many_pass(designs.size)} for {target_rate(request)}. Showing {extent}.\n\n"
     + format_columns(columns(request, shown))
     + "\n"
     + legend(request, shown)
+}
+
+// Returns what to send to the spring maker.
+pub fn order_form(request: Request, spring: Spring) -> Text {
+  """
+    Compression spring, closed and ground ends
+    wire diameter: {length_text(spring.wire_diameter)} in
+    outside diameter: {length_text(spring.outside_diameter())} in
+    free length: {length_text(request.free_length)} in
+    total coils: {spring.total_coils()}
+    rate: {target_rate(request)}
+    """
+}
+
+pub fn rounding_note(nearest: Spring, ordered: Spring) -> Text {
+  "the outside diameter is given as {length_text(ordered.outside_diameter())} in, since the "
+    + "spring wouldn't pass at {length_text(nearest.outside_diameter())} in"
+}
+
+pub fn no_such_rank(rank: Int, count: Int) -> Text {
+  "--order {rank} is past the end of the list: only {how_many_pass(count)}"
+}
+
+fn how_many_pass(count: Int) -> Text {
+  if count == 1 { "1 design passes" } else { "{count} designs pass" }
+}
+
+fn target_rate(request: Request) -> Text {
+  "{request.rate.float} lbf/in +/- {request.tolerance.float}%"
 }
 
 // Says why nothing passed, so that the designer knows what to change.
@@ -166,6 +195,15 @@ fn length_column(title: Str, lengths: [Text]) -> Column {
   }
 
   Column { title, unit: "in", cells }
+}
+
+// Writes a length in full, with at least three places and no spare zeros after those.
+fn length_text(length: Inches) -> Text {
+  claim is_same_number(result, fixed_point_text(length.units, 6)) and not has_spare_zero(result)
+
+  var text = length.text()
+  while has_spare_zero(text) { text = without_last_zero(text) }
+  text
 }
 
 fn without_last_zero(length: Str) -> Text {
