@@ -242,16 +242,23 @@ pub fn Trial.accepts(self, spring: Spring) -> Bool {
 
   // This is the flex with the diameter in millionths of an inch, so it's a million times as large.
   fine_flex = times(long(mean * mean), mean * spring.quarter_turns)
+  prove fine_flex.value() == fine_flex_of(spring)
+  proof on_rate_by_fine_flex(@request, spring)
   scaled_flex = @target_flex.denominator.mul(fine_flex)
   miss = @target_flex.numerator.mul_int(1_000_000).sub(scaled_flex).abs()
+  prove miss.value() == fine_distance(@request, spring)
   tolerance = @request.tolerance
   if times(miss, 100 * tolerance.denominator).compare(scaled_flex.mul_int(tolerance.numerator))
       > 0 {
     return false
   }
 
+  proof stress_by_fine_flex(@request, spring)
   used = times(@stress_scale.numerator, wahl_numerator(wire, mean)).mul_int(1_000_000)
-  used.compare(times(@stress_scale.denominator.mul(fine_flex), mean - wire)) < 0
+  limit = times(@stress_scale.denominator.mul(fine_flex), mean - wire)
+  prove used.value() == 1_000_000 * used_stress(@request, spring)
+  prove limit.value() == fine_stress_limit(@request, spring)
+  used.compare(limit) < 0
 }
 
 // Returns the stress at the working deflection, over the allowable stress.
@@ -270,6 +277,8 @@ fn Trial.stress_used(self, spring: Spring) -> Ratio {
 
 // Wahl's factor is this, over 200 D (D - d).
 fn wahl_numerator(wire: i128, mean: i128) -> i128 {
+  claim result == curvature(wire, mean)
+
   200 * mean * mean + 73 * mean * wire - 123 * wire * wire
 }
 

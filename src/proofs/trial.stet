@@ -544,6 +544,106 @@ proof fn rate_by_flex(request: Request, spring: Spring) {
     == 8 * 10.power(30) * request.shear_modulus.denominator * flex_of(spring)
 }
 
+// The lemmas by fine flex are for a mean diameter that needn't be a whole number of steps.
+proof fn rate_by_fine_flex(request: Request, spring: Spring) {
+  spec wire = spring.wire_diameter.units
+  claim textbook.rate(request, spring).numerator
+    == 4 * 10.power(18) * request.shear_modulus.numerator * wire * wire * wire * wire
+  claim textbook.rate(request, spring).denominator
+    == 8 * 10.power(24) * request.shear_modulus.denominator * fine_flex_of(spring)
+}
+
+proof fn miss_by_fine_flex(request: Request, spring: Spring) {
+  claim rate_miss(request, spring).numerator == 4 * 10.power(12) * fine_distance(request, spring)
+  claim rate_miss(request, spring).denominator
+    == 8 * 10.power(24) * request.shear_modulus.denominator * request.rate.denominator
+      * fine_flex_of(spring)
+
+  rate_by_fine_flex(request, spring)
+}
+
+proof fn on_rate_by_fine_flex(request: Request, spring: Spring) {
+  claim is_on_rate(request, spring)
+    == (fine_distance(request, spring) * percent(request, 0)
+      <= request.tolerance.numerator * target_denominator(request) * fine_flex_of(spring))
+
+  miss_by_fine_flex(request, spring)
+  cancel(
+    fine_distance(request, spring) * percent(request, 0),
+    request.tolerance.numerator * target_denominator(request) * fine_flex_of(spring),
+    4 * 10.power(12) * request.rate.denominator,
+  )
+}
+
+spec fn fine_distance(request: Request, spring: Spring) -> Int {
+  excess = 1_000_000 * target_numerator(request, spring.wire_diameter)
+    - target_denominator(request) * fine_flex_of(spring)
+  max(excess, -excess)
+}
+
+proof fn stress_in_fine_units(request: Request, spring: Spring) {
+  spec wire = spring.wire_diameter.units
+  spec mean = spring.mean_diameter.units
+  spec factor = 32 * 10.power(57) * wire * wire * wire * wire * mean
+  claim textbook.stress(request, spring).numerator
+    == 2 * 10.power(16) * request.shear_modulus.numerator * wire * request.deflection.units
+      * curvature(wire, mean) * factor
+  claim textbook.stress(request, spring).denominator
+    == request.shear_modulus.denominator * pi_numerator * fine_flex_of(spring) * (mean - wire)
+      * factor
+
+  rate = textbook.rate(request, spring)
+  wahl = textbook.wahl_factor(fraction(mean * 1_000_000, 1_000_000 * wire))
+  rate_by_fine_flex(request, spring)
+  wahl_in_units(wire, mean)
+  stress_from_parts(request, spring, rate, wahl)
+  multiply_equals(
+    rate.numerator,
+    4 * 10.power(18) * request.shear_modulus.numerator * wire * wire * wire * wire,
+    wahl.numerator,
+    20 * 10.power(18) * wire * curvature(wire, mean),
+    8 * 10.power(36) * request.deflection.units * mean,
+    textbook.stress(request, spring).numerator,
+  )
+  multiply_equals(
+    rate.denominator,
+    8 * 10.power(24) * request.shear_modulus.denominator * fine_flex_of(spring),
+    wahl.denominator,
+    4000 * 10.power(18) * wire * mean * (mean - wire),
+    10.power(12) * pi_numerator * wire * wire * wire,
+    textbook.stress(request, spring).denominator,
+  )
+}
+
+proof fn stress_by_fine_flex(request: Request, spring: Spring) {
+  require has_allowed_index(spring)
+
+  claim is_below_allowable(request, spring)
+    == (1_000_000 * used_stress(request, spring) < fine_stress_limit(request, spring))
+
+  wire = spring.wire_diameter.units
+  mean = spring.mean_diameter.units
+  over = 2 * 10.power(16) * request.shear_modulus.numerator * wire * request.deflection.units
+    * curvature(wire, mean)
+  under = request.shear_modulus.denominator * pi_numerator * fine_flex_of(spring) * (mean - wire)
+  prove over * request.allowable_stress.denominator == 1_000_000 * used_stress(request, spring)
+  prove request.allowable_stress.numerator * under == fine_stress_limit(request, spring)
+  stress_in_fine_units(request, spring)
+  compare_reduced(
+    textbook.stress(request, spring),
+    over,
+    under,
+    32 * 10.power(57) * wire * wire * wire * wire * mean,
+    textbook.exact(request.allowable_stress),
+  )
+}
+
+proof fn compare_reduced(whole: Fraction, over: Int, under: Int, factor: Int, other: Fraction) {
+  require whole.numerator == over * factor, whole.denominator == under * factor, factor >= 1
+
+  claim whole.is_below(other) == fraction(over, under).is_below(other)
+}
+
 proof fn same_units_left(share: Fraction, used: Int, limit: Int, factor: Int) {
   require share.numerator == used * factor, share.denominator == limit * factor
   require limit >= 1, factor >= 1
@@ -581,6 +681,11 @@ spec fn stress_limit(request: Request, spring: Spring) -> Int {
     * (spring.mean_diameter.units - spring.wire_diameter.units)
 }
 
+spec fn fine_stress_limit(request: Request, spring: Spring) -> Int {
+  stress_denominator(request) * fine_flex_of(spring)
+    * (spring.mean_diameter.units - spring.wire_diameter.units)
+}
+
 spec fn stress_numerator(request: Request, wire: Length) -> Int {
   request.allowable_stress.denominator * request.shear_modulus.numerator * wire.units
     * request.deflection.units * 20_000_000_000
@@ -601,6 +706,13 @@ spec fn flex_of(spring: Spring) -> Int {
 
   steps = spring.mean_diameter.units / 100
   steps * steps * steps * spring.quarter_turns
+}
+
+spec fn fine_flex_of(spring: Spring) -> Int {
+  opaque
+
+  mean = spring.mean_diameter.units
+  mean * mean * mean * spring.quarter_turns
 }
 
 // The flex that gives exactly the target rate is this, divided by `target_denominator`.
