@@ -122,7 +122,10 @@ pub proof fn larger_bore_loses_nothing(
 
   clears_larger_bore(request, smaller, larger, before, after)
   if is_alternative(after, before) and is_tuned(roomy, after) {
+    // The bore has no effect on the first spring's rate or stress.
     same_mechanics(request, smaller, larger, before)
+
+    // Nor does it on the second's.
     same_mechanics(request, smaller, larger, after)
 
     // More room only lets the diameter grow, and only toward the rate.

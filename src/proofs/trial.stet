@@ -627,7 +627,6 @@ proof fn stress_by_fine_flex(request: Request, spring: Spring) {
     * curvature(wire, mean)
   under = request.shear_modulus.denominator * pi_numerator * fine_flex_of(spring) * (mean - wire)
   prove over * request.allowable_stress.denominator == 1_000_000 * used_stress(request, spring)
-  prove request.allowable_stress.numerator * under == fine_stress_limit(request, spring)
   stress_in_fine_units(request, spring)
   compare_reduced(
     textbook.stress(request, spring),
