@@ -24,7 +24,6 @@ The owner has settled the earlier ones, which are under "Decided by the owner" b
 9. If I'm told the smallest bore that works, that bore gives me a design, and a thousandth less
    doesn't.
 10. An order has the wire and the coils of the design with that rank in the table.
-11. Without `--order`, no answer is affected by the rules for orders.
 
 ## Other rules
 ### Decided by the owner
