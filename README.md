@@ -3,7 +3,8 @@
 Chooses the wire, coil count and mean diameter of a compression spring with closed, ground ends. It
 tries each stocked wire with each coil count that fits, tunes the mean diameter to the target rate,
 checks the stress with Wahl's curvature correction, and ranks the designs that pass. It can also fit
-the spring to a bore and a guide rod. Everything is in inches, lbf and psi.
+the spring to a bore and a guide rod, and write out the order for one design. Everything is in
+inches, lbf and psi.
 
 ## Running it
 Build it with `stet build`, and then:
@@ -58,6 +59,30 @@ larger one would do, you're told the smallest. With `--bore 0.4`, the example ab
 The smallest bore that works is 0.483 in.
 ```
 
+## Writing out an order
+Add `--order RANK` to get the order for one design in place of the table. With `--order 1`, the
+example at the top prints:
+
+```
+Compression spring, closed and ground ends
+wire diameter: 0.124 in
+outside diameter: 1.603 in
+free length: 2.000 in
+total coils: 7.25
+rate: 20 lbf/in +/- 5%
+```
+
+- The rank counts down the same list as the table does, whatever `--top` is. One that's past the end
+  exits with 2, and says how many designs pass.
+- The outside diameter is rounded to the nearest 0.001 in, and a half goes up.
+- Rounding changes the spring a little, so it's checked again at the order's sizes. If it would miss
+  the rate, be overstressed, have an index outside 4 to 12 or not fit the bore or rod, the diameter
+  is rounded the other way. If that fails too, it's given in full. You're told on standard error:
+
+```
+spring: the outside diameter is given as 0.4566 in, since the spring wouldn't pass at 0.457 in
+```
+
 ## What's proved
 These hold of every search that finishes. They're judged by the formulas above with no rounding,
 except that π is rounded down after 18 places. src/textbook.stet has them as the claims use them.
@@ -87,11 +112,23 @@ Of the list:
 - The most margin comes first. Ties go to the thinner wire, and then to fewer coils.
 
 Of the table:
-- It's made from the first `--top` designs of the search for the options and wires that were read.
+- It's made from the first `--top` designs of the search for the options and wires that were read,
+  and only if there's no `--order`.
 - Each of those designs has a row, with its exact wire, mean and outside diameters, active and total
   coils, and solid height, each under its own title. With a bore or a rod, it has its swelled and
   inside diameters too. The proof stops where the rows go to the library that lines them up.
 - "No design passes" is only said in its place if that search found none.
+
+Of an order, up to where its sizes are put into their lines:
+- It has the wire and the coils of the design with that rank, in the search for the options and
+  wires that were read.
+- The spring that's wound to its sizes has an index from 4 to 12, is within the rate's tolerance, is
+  below the allowable stress, and clears the bore and the rod from free length to solid. A rounded
+  spring is checked for these each time. The proof is that the check is right, even exactly on a
+  limit, and that the design's own diameter passes if no rounded one does.
+- Its outside diameter is the nearest thousandth whenever that spring passes. Otherwise it's the
+  thousandth on the other side if that passes, and the design's own if not.
+- Writing a length out never changes its value.
 
 Of the smallest bore, up to where it's put into the message:
 - It's above the rod and gives a design with the other options unchanged, and a thousandth less
@@ -108,10 +145,12 @@ Of the smallest bore, up to where it's put into the message:
   text, and the digits that are shown of the rate, the stress and the margin.
 - The reasons when no design passes, the wording of the smallest bore, the exit codes, the order of
   the columns, and lining up and printing the table.
+- The order's wording, which figure goes on which line and with how many places, the note on its
+  rounding, and the refusal of a rank that's past the end.
 
 The whole search is also compared with a plain model that tries every diameter, and the smallest
-bore with trying each thousandth in turn. Scripts check 430,000 printed designs against the rules,
-and 157,000 against a bore and a rod. That search, of 500 wires and a 100 in pocket, takes under a
-second and 50 MB, even if it has to find the smallest bore. Listing every design takes two or three
-seconds and up to 650 MB. Time grows with the number of coil counts that can come near the rate, and
-memory with the number of designs that pass.
+bore and an order's diameter with trying each thousandth in turn. Scripts check 430,000 printed
+designs against the rules, and 157,000 against a bore and a rod. That search, of 500 wires and a 100
+in pocket, takes under a second and 50 MB, even if it has to find the smallest bore. Listing every
+design takes two or three seconds and up to 650 MB. Time grows with the number of coil counts that
+can come near the rate, and memory with the number of designs that pass.
