@@ -30,9 +30,9 @@ per thou: how far the rate moves for each 0.001 in of wire diameter
 - `--tolerance` is on the rate, in percent. `--top` is 10 unless you give it.
 - `stress` is at the working deflection, and has to be below the allowable stress. `at solid` is the
   stress when the spring is fully compressed, which doesn't have to be.
-- `notes` has F if wire that's a thousandth off size can put the rate out of tolerance, or would
-  have no size left. It has S if the stress at solid reaches the allowable stress, and C if there
-  are fewer than three active coils.
+- `notes` has F if wire that's a thousandth off size, wound to the same mean diameter, can put the
+  rate out of tolerance, or would have no size left. It has S if the stress at solid reaches the
+  allowable stress, and C if there are fewer than three active coils.
 - It exits with 1 and says why if no design passes, with 2 for a bad option or table, and with 101
   if its output can't be written.
 
@@ -83,9 +83,14 @@ rate: 20 lbf/in +/- 5%
 spring: the outside diameter is given as 0.4566 in, since the spring wouldn't pass at 0.457 in
 ```
 
+An order shows no marks, and they aren't worked out again for it. A spring with no S can reach the
+allowable stress at solid once it's rounded. One with no F can miss the rate if off-size wire is
+wound to the order's outside diameter, since that changes the mean diameter too.
+
 ## What's proved
-These hold of every search that finishes. They're judged by the formulas above with no rounding,
-except that π is rounded down after 18 places. src/textbook.stet has them as the claims use them.
+These hold of every search that finishes, for the options and wire sizes as they were read. They use
+the formulas above with no rounding, except that π is rounded down after 18 places. The formulas are
+in src/textbook.stet. Apart from the F mark, they take the wire to be exactly its stocked size.
 
 For every design that's found:
 - Its wire is one of the stocked sizes, and its active coils are a whole number of quarter turns.
@@ -95,54 +100,53 @@ For every design that's found:
   solid.
 - No other mean diameter that fits them, in steps of 0.0001 in and with such an index, comes nearer
   to the rate. A tie goes to the smaller.
-- Its rate is within the tolerance, and its corrected stress is below the allowable stress. The
-  search checks these two on every candidate. The proof is that those checks are right, even exactly
-  on a limit, and that no design gets past them.
+- Its rate is within the tolerance, and its corrected stress at the working deflection is below the
+  allowable stress. The search checks these two on every candidate. The proof is that no spring that
+  breaks either gets past those checks, even exactly on a limit.
 - Its margin is what's left of the allowable stress or the tolerance, whichever is less, rounded
   down to 18 places.
-- It earns an F, an S or a C just when the rule above says so, even exactly on a limit. Putting
-  those marks in its row is only tested.
+- It earns an F, an S or a C just when the rule for `notes` says so, even exactly on a limit. That's
+  at the table's sizes, and not an order's.
 
 Of the list:
 - It has every stocked wire and coil count that passes at its nearest fitting diameter, just once.
-  To pass, the stress also has to be below the allowable stress as it's worked out in floats.
-- If any allowed diameter fits and is within the rate's tolerance, the nearest that fits is. The
-  same isn't true of the stress: a spring that's overstressed at its nearest fitting diameter is
-  refused, even if another would pass.
+  The stress gets a second check, in floating point, which can refuse a spring that's below the
+  allowable stress by only a rounding error.
+- A wire and coil count is never refused for its rate if some allowed diameter fits and is within
+  the tolerance. But one that's overstressed at its nearest fitting diameter is refused, even if
+  another diameter would pass.
 - The most margin comes first. Ties go to the thinner wire, and then to fewer coils.
 
 Of the table:
-- It's made from the first `--top` designs of the search for the options and wires that were read,
-  and only if there's no `--order`.
+- It's made from the first `--top` designs of that list, and only if there's no `--order`.
 - Each of those designs has a row, with its exact wire, mean and outside diameters, active and total
   coils, and solid height, each under its own title. With a bore or a rod, it has its swelled and
   inside diameters too. The proof stops where the rows go to the library that lines them up.
-- "No design passes" is only said in its place if that search found none.
+- "No design passes" is only said if the list is empty.
 
 Of an order, up to where its sizes are put into their lines:
-- It has the wire and the coils of the design with that rank, in the search for the options and
-  wires that were read.
+- It has the wire and the coils of the design with that rank in the list.
 - The spring that's wound to its sizes has an index from 4 to 12, is within the rate's tolerance, is
-  below the allowable stress, and clears the bore and the rod from free length to solid. A rounded
-  spring is checked for these each time. The proof is that the check is right, even exactly on a
-  limit, and that the design's own diameter passes if no rounded one does.
+  below the allowable stress at the working deflection, and clears the bore and the rod from free
+  length to solid. A rounded spring is checked for these each time. The proof is that the check is
+  right, even exactly on a limit, and that the design's own diameter always passes.
 - Its outside diameter is the nearest thousandth whenever that spring passes. Otherwise it's the
   thousandth on the other side if that passes, and the design's own if not.
-- Writing a length out never changes its value.
+- Dropping a length's spare zeros never changes its value.
 
 Of the smallest bore, up to where it's put into the message:
 - It's above the rod and gives a design with the other options unchanged, and a thousandth less
   doesn't. If you gave a bore and there's no suggestion, a bore of 1,000,000 in gives no design.
-- By the exact formulas, a wire and coil count that passes in one bore passes in every larger one.
-  That leaves out the check of the stress in floats, so it's only tested that no bore works that's
-  smaller still, or that none works if the largest doesn't.
+- A wire and coil count that passes in one bore passes in every larger one, so no bore works that's
+  smaller still. This proof leaves out the second check of the stress, so with that check it's only
+  tested.
 
 ## What's only tested
 - Reading the options and the wire table. That includes turning the rate, the tolerance, the modulus
   and the allowable stress into the exact fractions that the proofs start from.
 - That a search finishes without a panic, which is tried at the ends of the inputs' ranges.
-- The table's other columns: the rank, the index, the stress at solid, the sensitivity, the notes'
-  text, and the digits that are shown of the rate, the stress and the margin.
+- The table's other columns: the rank, the index, the stress at solid, the sensitivity, putting the
+  marks in `notes`, and the digits that are shown of the rate, the stress and the margin.
 - The reasons when no design passes, the wording of the smallest bore, the exit codes, the order of
   the columns, and lining up and printing the table.
 - The order's wording, which figure goes on which line and with how many places, the note on its
