@@ -49,3 +49,37 @@ Two gaps that the owner has already accepted in NOTES.md are still there:
 
 NOTES.md's open question, on an order whose outside diameter can't be rounded to the nearest
 thousandth, still stands. It came up in 1,172 of the 4,955 orders, many with very tight tolerances.
+
+## 2027-01-07, a second look at the same program
+**No bug was found.**
+
+### What was tried
+- 4,000 jobs that were built around a known spring, to put it on or just beside several limits at
+  once: the tolerance, the index, the solid height, the travel, the stress, the bore and the rod.
+  The tolerances went up to 150%. A separate model in exact fractions gave the same sizes, stresses,
+  marks and ranks for 43,766 rows, and the same 5,396 orders and 315 smallest bores.
+- 20,000 tables in three encodings, most of them with a stray or missing byte. Each was refused, or
+  gave the same wires as Python's CSV reader does. No undamaged table was refused.
+- A table from a slow pipe, a broken or looping link, or a file with an odd name. Closed standard
+  streams, and options that are empty, repeated or huge. The last of a repeated option wins.
+- 400 jobs with 1,000 wires, a bore, and free lengths of up to 60 in. The slowest took 3 s. A table
+  of 2 million rows and 200,000 sizes took 2 s for an order, and 10 s for the smallest bore.
+
+### For the owner to decide
+The four questions above are still open. As there, the options go with README.md's first example.
+
+5. **Rounding an order can use up nearly all of the tolerance, with no note.** With `--rate 10
+   --tolerance 2 --free-length 0.75 --max-solid-height 0.5 --deflection 0.1 --bore 0.1`, rank 1
+   shows 10.02 lbf/in and a margin of 41.4%. Its order rounds 0.0845 in up to 0.085 in, which gives
+   9.804 lbf/in against a limit of 9.800. That passes, but leaves the maker almost no room. Should
+   a small spring's order keep its fourth place, or say how far the rate moved?
+6. **Off-size wire can bind on the rod.** The fit uses the stocked size, as NOTES.md says. With
+   `--rod 1.364 --clearance 0`, rank 1 has no mark, and its order is 0.124 in wire and 1.612 in
+   outside. Wound to that from 0.125 in wire, it's 1.362 in inside, and won't go over the rod. Any
+   clearance below 0.002 in allows this. Should such a design be marked?
+
+One more gap that the owner has accepted is still there. With `--deflection 1.101`, rank 1 goes
+solid exactly at its working deflection, and has no mark.
+
+One slip in NOTES.md does no harm. It gives rates four significant digits, but they always have at
+least one decimal place, so `--rate 2000 --deflection 0.01` lists 1999.8.
