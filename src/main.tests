@@ -117,12 +117,19 @@ test "a bad bore, rod or clearance is refused" with scenarios {
   })
 }
 
-// Runs the everyday request on six sizes of wire, with these options added.
-fn run_fitted(options: Str, allowable_stress: Int = 100_000) -> CommandResult {
+const six_wires = "diameter\n0.063\n0.071\n0.080\n0.090\n0.100\n0.124\n"
+const three_wires = "diameter\n0.080\n0.085\n0.090\n"
+
+// Runs the everyday request, with these options added.
+fn run_fitted(
+  options: Str,
+  allowable_stress: Int = 100_000,
+  wires: Str = six_wires,
+) -> CommandResult {
   run_command(
     "- --rate 20 --tolerance 5 --free-length 2 --max-solid-height 0.9 --deflection 0.75 "
       + "--shear-modulus 11.5e6 --allowable-stress {allowable_stress} {options}",
-    input: "diameter\n0.063\n0.071\n0.080\n0.090\n0.100\n0.124\n",
+    input: wires,
   )
 }
 
@@ -219,6 +226,46 @@ test "a rod may rescue an overstressed spring" with scenarios {
     expect run_fitted("--rod 1.364 --clearance 0", allowable_stress: 33_000)
       == CommandResult { stdout }
   })
+}
+
+test "F and per thou allow for the maker holding the outside diameter" with scenarios {
+  // Wound to 0.8464 in from 0.086 in wire, the first of these gives 21.04 lbf/in.
+  stdout = """
+    16 designs pass for 20 lbf/in +/- 5%. Showing the best 2.
+
+    rank   wire    mean  outside  swelled  inside  index  active  total    solid    rate  stress  at solid  margin      per thou  notes
+             in      in       in       in      in          coils  coils       in  lbf/in     psi       psi                lbf/in
+       1  0.085  0.7614   0.8464    0.849  0.6764   8.96    8.50  10.50  0.89250   20.00   55071     81322   44.9%  1.020 (5.1%)      F
+       2  0.085  0.7672   0.8522    0.855  0.6822   9.03    8.25  10.25  0.87125   20.14   55822     84012   44.2%  1.027 (5.1%)      F
+
+    margin: what's left of the allowable stress or the rate tolerance, whichever is less
+    per thou: how far the rate moves for each 0.001 in of wire diameter
+    swelled: the outside diameter when it's pressed solid
+    F: fragile: wire that's 0.001 in off size can put the rate out of tolerance
+
+    """
+
+  with_tool(() => {
+    expect run_fitted("--bore 0.9 --top 2", wires: three_wires) == CommandResult { stdout }
+  })
+}
+
+test "springs of thick wire have no F" with scenarios {
+  stdout = """
+    112 designs pass for 20 lbf/in +/- 5%. Showing the best 3.
+
+    rank   wire    mean  outside  index  active  total  solid    rate  stress  at solid  margin      per thou  notes
+             in      in       in          coils  coils     in  lbf/in     psi       psi                lbf/in
+       1  0.124  1.4792   1.6032  11.93    5.25   7.25  0.899   20.00   33197     48733   66.8%  0.686 (3.4%)
+       2  0.100  1.0089   1.1089  10.09    7.00   9.00  0.900   20.00   44059     64620   55.9%  0.859 (4.3%)
+       3  0.100  1.0212   1.1212  10.21    6.75   8.75  0.875   20.00   44525     66788   55.5%  0.859 (4.3%)
+
+    margin: what's left of the allowable stress or the rate tolerance, whichever is less
+    per thou: how far the rate moves for each 0.001 in of wire diameter
+
+    """
+
+  with_tool(() => { expect run_fitted("--top 3") == CommandResult { stdout } })
 }
 
 const nothing_fits = "spring: no design passes. Of the wires and coil counts that fit:\n"
