@@ -2,7 +2,9 @@
 import ./design { Design }
 import ./request { Request }
 import ./spring { Spring }
-import ./textbook { is_allowed, is_below_allowable_when_solid, is_on_rate_off_size }
+import ./textbook {
+  is_allowed, is_below_allowable_when_solid, is_on_rate, is_on_rate_off_size, is_wound_off_size,
+}
 import ./trial { Trial }
 import ./units { Inches, Length }
 
@@ -21,6 +23,13 @@ pub fn Caution.applies_to(self, request: Request, found: Design) -> Bool {
       and is_on_rate_off_size(request, found.spring, 1000)
     :solid_overstress => is_below_allowable_when_solid(request, found.spring)
     :few_coils => found.spring.quarter_turns >= 3 * 4
+  }
+
+  // Whoever picks a spring with no F gets the rate, though the maker's wire is off size.
+  claim every delivered: Spring {
+    if self == :fragile and not result and is_wound_off_size(delivered, found.spring) {
+      is_on_rate(request, delivered)
+    }
   }
 
   match self {

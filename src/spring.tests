@@ -23,13 +23,19 @@ test "a solid height is exact" {
   expect Spring { ..sample, wire_diameter: 0.015625, quarter_turns: 1 }.solid_height() == 0.03515625
 }
 
-test "the sensitivity is four times the rate over the wire diameter" (wire: Length, turns: u16) {
-  spring = Spring { wire_diameter: wire, mean_diameter: wire * 7, quarter_turns: Int(turns) + 1 }
-  expect is_close(spring.rate_per_thousandth(steel), 0.004 * spring.rate(steel) / F64(wire))
+test "the sensitivity is the rate times (4/d + 3/D) thousandths" (
+  wire: Length,
+  turns: u16,
+  index: u8,
+) {
+  mean = wire * (4 + Int(index % 9))
+  spring = Spring { wire_diameter: wire, mean_diameter: mean, quarter_turns: Int(turns) + 1 }
+  share = (4.0 / F64(wire) + 3.0 / F64(mean)) * 0.001
+  expect is_close(spring.rate_per_thousandth(steel), spring.rate(steel) * share)
 }
 
-test "the sensitivity is what half a thousandth either way does to the rate" {
-  thick = Spring { ..sample, wire_diameter: 0.1005 }
-  thin = Spring { ..sample, wire_diameter: 0.0995 }
+test "the sensitivity is what half a thousandth either way does, at the same outside diameter" {
+  thick = Spring { ..sample, wire_diameter: 0.1005, mean_diameter: 0.9995 }
+  thin = Spring { ..sample, wire_diameter: 0.0995, mean_diameter: 1.0005 }
   expect (thick.rate(steel) - thin.rate(steel) - sample.rate_per_thousandth(steel)).abs() < 1e-4
 }

@@ -89,11 +89,28 @@ pub spec fn is_below_allowable(request: Request, spring: Spring) -> Bool {
   stress(request, spring).is_below(exact(request.allowable_stress))
 }
 
-// There's wire that's this many millionths of an inch off size, and it still gives the rate.
+// There's wire that's this many millionths of an inch off size, and it still gives the rate when
+// it's wound to the spring's outside diameter.
 pub spec fn is_on_rate_off_size(request: Request, spring: Spring, millionths: Int) -> Bool {
   wire = spring.wire_diameter.units + millionths
-  1 <= wire <= 10.power(12)
-    and is_on_rate(request, Spring { ..spring, wire_diameter: Length.units(wire) })
+  mean = outside_units(spring) - wire
+  1 <= wire <= 10.power(12) and 1 <= mean <= Int.max_value() and is_on_rate(request, Spring {
+    ..spring,
+    wire_diameter: Length.units(wire),
+    mean_diameter: Inches.units(mean),
+  })
+}
+
+// The maker could deliver this for `spring`: it has the same coils and outside diameter, but its
+// wire is a thousandth off size.
+pub spec fn is_wound_off_size(delivered: Spring, spring: Spring) -> Bool {
+  delivered.quarter_turns == spring.quarter_turns
+    and outside_units(delivered) == outside_units(spring)
+    and (delivered.wire_diameter.units - spring.wire_diameter.units) is -1000 | 1000
+}
+
+spec fn outside_units(spring: Spring) -> Int {
+  spring.mean_diameter.units + spring.wire_diameter.units
 }
 
 // The stress grows in step with the deflection, until the spring is down to its solid height.

@@ -11,6 +11,11 @@ awk '
   function check(holds, rule) { if (!holds) { print "broken: " rule ": " $0; broken = 1; exit } }
   function near(a, b, by) { return a - b <= by && b - a <= by }
   function units(inches) { return int(inches * 1e6 + 0.5) }
+  function wound_rate(d, outside, n) { return 11.5e6 * d ^ 4 / (8 * n * (outside - d) ^ 3) }
+  function worst_miss(d, outside, n,    over, under) {
+    over = wound_rate(d + 0.001, outside, n) - 3; under = 3 - wound_rate(d - 0.001, outside, n)
+    return over > under ? over : under
+  }
 
   NR == FNR { stocked[units($1)] = 1; next }
   FNR == 1 { passing = $1; next }
@@ -28,7 +33,10 @@ awk '
     check(4 * units(d) <= units(D) && units(D) <= 12 * units(d), "index")
     check(near(rate, 3, 0.06 + 1e-12) && near($9, rate, 0.00051), "rate")
     check(stress < 90000 && near($10, stress - 0.5, 0.501), "stress")
-    check(near($13, 0.004 * rate / d, 0.000051), "sensitivity")
+    check(near($13, rate * (4 / d + 3 / D) * 0.001, 0.000051), "sensitivity")
+    miss = worst_miss(d, $4, n)
+    check($15 ~ /F/ ? miss > 0.06 - 1e-12 : miss <= 0.06 + 1e-12, "an F just when it is fragile")
+    sturdy += $15 !~ /F/
     check(listed == 1 || $12 + 0 <= margin, "the most margin comes first")
     margin = $12 + 0
 
@@ -48,6 +56,7 @@ awk '
   END {
     if (broken) exit 1
     if (listed != passing || listed < 100000) { print "listed " listed " of " passing; exit 1 }
+    if (sturdy < 1000) { print "only " sturdy + 0 " designs have no F"; exit 1 }
     if (ties < 100) { print "only " ties + 0 " ties were checked"; exit 1 }
   }
 ' wires.csv out
