@@ -24,6 +24,8 @@ The owner has settled the earlier ones, which are under "Decided by the owner" b
 9. If I'm told the smallest bore that works, that bore gives me a design, and a thousandth less
    doesn't.
 10. An order has the wire and the coils of the design with that rank in the table.
+11. A spring with no F keeps my rate when wire that's a thousandth off size is wound to its outside
+    diameter.
 
 ## Other rules
 ### Decided by the owner
@@ -72,7 +74,6 @@ The owner has settled the earlier ones, which are under "Decided by the owner" b
   design passes if its rate is still within the tolerance.
 - Designs with the same margin are listed by thinner wire, and then by fewer coils. Margins are
   compared to 18 decimal places, which are rounded down from their exact values.
-- The sensitivity and the F mark are taken at a fixed mean diameter.
 - A length has at most six decimal places and is at most 1,000,000 in. The other numbers are from
   1e-15 to 1e15. Anything else is refused, as is a deflection that isn't less than the free length.
 - A rate that's exactly on the tolerance passes. For this the numbers are taken exactly as they were

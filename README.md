@@ -18,9 +18,9 @@ Build it with `stet build`, and then:
 
 rank   wire    mean  outside  index  active  total   solid    rate  stress  at solid  margin      per thou  notes
          in      in       in          coils  coils      in  lbf/in     psi       psi                lbf/in
-   1  0.124  1.4792   1.6032  11.93    5.25   7.25  0.8990   20.00   33197     48733   66.8%  0.645 (3.2%)
-   2  0.118  1.3633   1.4813  11.55    5.50   7.50  0.8850   20.00   35630     52971   64.4%  0.678 (3.4%)
-   3  0.118  1.3846   1.5026  11.73    5.25   7.25  0.8555   20.00   36123     55123   63.9%  0.678 (3.4%)
+   1  0.124  1.4792   1.6032  11.93    5.25   7.25  0.8990   20.00   33197     48733   66.8%  0.686 (3.4%)
+   2  0.118  1.3633   1.4813  11.55    5.50   7.50  0.8850   20.00   35630     52971   64.4%  0.722 (3.6%)
+   3  0.118  1.3846   1.5026  11.73    5.25   7.25  0.8555   20.00   36123     55123   63.9%  0.721 (3.6%)
 
 margin: what's left of the allowable stress or the rate tolerance, whichever is less
 per thou: how far the rate moves for each 0.001 in of wire diameter
@@ -30,8 +30,10 @@ per thou: how far the rate moves for each 0.001 in of wire diameter
 - `--tolerance` is on the rate, in percent. `--top` is 10 unless you give it.
 - `stress` is at the working deflection, and has to be below the allowable stress. `at solid` is the
   stress when the spring is fully compressed, which doesn't have to be.
-- `notes` has F if wire that's a thousandth off size, wound to the same mean diameter, can put the
-  rate out of tolerance, or would have no size left. It has S if the stress at solid reaches the
+- The maker holds the outside diameter, so thicker wire makes the mean diameter smaller, and thinner
+  wire makes it larger. `per thou` is the rate's slope on those terms: rate × (4/d + 3/D) × 0.001.
+- `notes` has F if wire that's a thousandth off size, wound to the same outside diameter, can put
+  the rate out of tolerance, or would have no size left. It has S if the stress at solid reaches the
   allowable stress, and C if there are fewer than three active coils.
 - It exits with 1 and says why if no design passes, with 2 for a bad option or table, and with 101
   if its output can't be written.
@@ -84,8 +86,7 @@ spring: the outside diameter is given as 0.4566 in, since the spring wouldn't pa
 ```
 
 An order shows no marks, and they aren't worked out again for it. A spring with no S can reach the
-allowable stress at solid once it's rounded. One with no F can miss the rate if off-size wire is
-wound to the order's outside diameter, since that changes the mean diameter too.
+allowable stress at solid once it's rounded.
 
 ## What's proved
 These hold of every search that finishes, for the options and wire sizes as they were read. They use
@@ -107,6 +108,8 @@ For every design that's found:
   down to 18 places.
 - It earns an F, an S or a C just when the rule for `notes` says so, even exactly on a limit. That's
   at the table's sizes, and not an order's.
+- If it earns no F, it keeps the rate when wire that's a thousandth off size is wound to its outside
+  diameter.
 
 Of the list:
 - It has every stocked wire and coil count that passes at its nearest fitting diameter, just once.

@@ -45,12 +45,16 @@ pub fn stress_at_solid(request: Request, found: Design) -> F64 {
   found.spring.stress(request.shear_modulus.float, F64(found.spring.travel(request.free_length)))
 }
 
-// This uses the rate itself and not its slope, which understates what thicker wire does.
+// The maker holds the outside diameter. This uses the rate itself and not its slope, which
+// understates what thicker wire does.
 fn misses_rate(request: Request, nominal: Spring, off_size: Inches) -> Bool {
   proved require is_allowed(nominal)
 
   claim result != is_on_rate_off_size(request, nominal, off_size.units)
 
   wire = Length.of(nominal.wire_diameter + off_size) else return true  // No wire is left.
-  Trial(request, wire).rate_fit(Spring { ..nominal, wire_diameter: wire }) != :on_rate
+  mean = nominal.outside_diameter() - wire
+  if mean <= 0 { return true }  // It's too thick to wind that small.
+  delivered = Spring { ..nominal, wire_diameter: wire, mean_diameter: mean }
+  not Trial(request, wire).gives_rate(delivered)
 }

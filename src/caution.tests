@@ -1,7 +1,7 @@
 import ./helpers { everyday, passing }
 import ./units { Quantity }
 
-// Its rate is 14.375 lbf/in, which a thousandth raises by 4.06% or lowers by 3.94%. It goes solid
+// Its rate is 14.375 lbf/in, which a thousandth raises by 4.37% or lowers by 4.23%. It goes solid
 // after 0.8 in.
 const sample = Spring { wire_diameter: 0.1, mean_diameter: 1, quarter_turns: 40 }
 const on_target = Request { ..everyday, rate: Quantity(14.375), max_solid_height: 1.2 }
@@ -11,8 +11,8 @@ fn cautions(asked: Request, candidate: Spring) -> List<Caution> {
 }
 
 test "a design is fragile if a thousandth takes more of the tolerance than is left" {
-  expect cautions(Request { ..on_target, tolerance: Quantity(4.1) }, sample) == []
-  expect cautions(Request { ..on_target, tolerance: Quantity(4.05) }, sample) == [:fragile]
+  expect cautions(Request { ..on_target, tolerance: Quantity(4.4) }, sample) == []
+  expect cautions(Request { ..on_target, tolerance: Quantity(4.35) }, sample) == [:fragile]
 
   // The rate is already more than 1% above or below these targets.
   expect cautions(Request { ..on_target, rate: Quantity(each(14.2, 14.6)) }, sample) == [:fragile]
@@ -38,17 +38,29 @@ test "three active coils are enough" {
 }
 
 test "a design isn't fragile if a thousandth puts it exactly on the tolerance" {
-  // 1.01 to the fourth power is 1.04060401.
-  thousandth = Request { ..on_target, rate: Quantity(12.5), shear_modulus: Quantity(1e7) }
-  expect cautions(Request { ..thousandth, tolerance: Quantity(4.060401) }, sample) == []
-  expect cautions(Request { ..thousandth, tolerance: Quantity(4.06040099999999) }, sample)
-    == [:fragile]
+  // Thicker wire makes this the sample, which is 5% over 10 lbf/in at this modulus.
+  thinner = Spring { ..sample, wire_diameter: 0.099, mean_diameter: 1.001 }
+  over = Request { ..on_target, rate: Quantity(10.0), shear_modulus: Quantity(8.4e6) }
+  expect cautions(over, thinner) == []
+  expect cautions(Request { ..over, tolerance: Quantity(4.99999999999999) }, thinner) == [:fragile]
+
+  // Thinner wire makes this the sample, which is 5% under at this modulus.
+  thicker = Spring { ..sample, wire_diameter: 0.101, mean_diameter: 0.999 }
+  under = Request { ..over, shear_modulus: Quantity(7.6e6) }
+  expect cautions(under, thicker) == []
+  expect cautions(Request { ..under, tolerance: Quantity(4.99999999999999) }, thicker) == [:fragile]
 }
 
 test "wire that a thousandth would take all of is fragile" {
-  // Its rate is 0.216 lbf/in, and with thicker wire it's 17.5.
+  // Its rate is 0.216 lbf/in, and with thicker wire it's 140.
   fine = Spring { wire_diameter: 0.0005, mean_diameter: 0.002, quarter_turns: 208 }
-  loose = Request { ..everyday, rate: Quantity(12.0), tolerance: Quantity(99.0), deflection: 0.001 }
+  loose = Request {
+    ..everyday,
+    rate: Quantity(100.0),
+    tolerance: Quantity(99.9),
+    deflection: 0.001,
+  }
+
   expect cautions(loose, fine).has(:fragile)
 }
 

@@ -34,6 +34,7 @@ pub fn judge(trial: Trial, candidate: Spring) -> Verdict {
 
   request = trial.request
   rate = candidate.rate(request.shear_modulus.float)
+  prove rate == textbook_rate(request, candidate)
   stress = candidate.stress(request.shear_modulus.float, F64(request.deflection))
 
   // Both the figure that's reported and the exact stress have to be below the allowable stress.

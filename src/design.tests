@@ -10,7 +10,7 @@ fn margin(asked: Request) -> F64 { F64(passing(asked, sample).margin) }
 test "a spring that passes has its figures" {
   :passed(design) = verdict(on_target, sample) else panic("the sample should pass")
   expect design.spring == sample
-  expect is_close(design.rate, 14.375) and is_close(design.rate_per_thousandth, 0.575)
+  expect is_close(design.rate, 14.375) and is_close(design.rate_per_thousandth, 0.618125)
   expect design.stress.to_fixed(1) == "31430.5"
 }
 

@@ -32,9 +32,9 @@ const best_three = """
 
   rank   wire    mean  outside  index  active  total  solid    rate  stress  at solid  margin      per thou  notes
            in      in       in          coils  coils     in  lbf/in     psi       psi                lbf/in
-     1  0.080  0.6828   0.7628   8.54    9.25  11.25  0.900   20.00   59668     87514   40.3%  1.000 (5.0%)      F
-     2  0.080  0.6890   0.7690   8.61    9.00  11.00  0.880   20.00   60142     89812   39.9%  1.000 (5.0%)      F
-     3  0.080  0.6955   0.7755   8.69    8.75  10.75  0.860   20.00   60620     92143   39.4%  1.000 (5.0%)      F
+     1  0.080  0.6828   0.7628   8.54    9.25  11.25  0.900   20.00   59668     87514   40.3%  1.088 (5.4%)      F
+     2  0.080  0.6890   0.7690   8.61    9.00  11.00  0.880   20.00   60142     89812   39.9%  1.087 (5.4%)      F
+     3  0.080  0.6955   0.7755   8.69    8.75  10.75  0.860   20.00   60620     92143   39.4%  1.086 (5.4%)      F
 
   margin: what's left of the allowable stress or the rate tolerance, whichever is less
   per thou: how far the rate moves for each 0.001 in of wire diameter
@@ -139,9 +139,9 @@ test "a bore leaves out the springs that are too wide" with scenarios {
 
     rank   wire    mean  outside  swelled  inside  index  active  total   solid    rate  stress  at solid  margin      per thou  notes
              in      in       in       in      in          coils  coils      in  lbf/in     psi       psi                lbf/in
-       1  0.090  0.8385   0.9285   0.9312  0.7485   9.32    8.00  10.00  0.9000   20.00   50790     74493   49.2%  0.889 (4.4%)
-       2  0.090  0.8474   0.9374   0.9403  0.7574   9.42    7.75   9.75  0.8775   20.00   51255     76712   48.7%  0.889 (4.4%)
-       3  0.090  0.8567   0.9467   0.9497  0.7667   9.52    7.50   9.50  0.8550   20.00   51740     78990   48.3%  0.889 (4.4%)
+       1  0.090  0.8385   0.9285   0.9312  0.7485   9.32    8.00  10.00  0.9000   20.00   50790     74493   49.2%  0.960 (4.8%)
+       2  0.090  0.8474   0.9374   0.9403  0.7574   9.42    7.75   9.75  0.8775   20.00   51255     76712   48.7%  0.960 (4.8%)
+       3  0.090  0.8567   0.9467   0.9497  0.7667   9.52    7.50   9.50  0.8550   20.00   51740     78990   48.3%  0.959 (4.8%)
 
     margin: what's left of the allowable stress or the rate tolerance, whichever is less
     per thou: how far the rate moves for each 0.001 in of wire diameter
@@ -160,14 +160,14 @@ test "springs are moved off the rate to fit between a bore and a rod" with scena
 
     rank   wire    mean  outside  swelled  inside  index  active  total    solid    rate  stress  at solid  margin      per thou  notes
              in      in       in       in      in          coils  coils       in  lbf/in     psi       psi                lbf/in
-       1  0.080  0.7363   0.8163   0.8200  0.6563   9.20    7.50   9.50  0.76000   19.67   62564    103439   37.4%  0.983 (5.0%)     FS
-       2  0.080  0.7405   0.8205   0.8245  0.6605   9.26    7.25   9.25  0.74000   20.00   63936    107413   36.1%  1.000 (5.0%)     FS
-       3  0.080  0.7469   0.8269   0.8312  0.6669   9.34    7.00   9.00  0.72000   20.19   65009    110948   35.0%  1.009 (5.0%)     FS
-       4  0.071  0.7273   0.7983   0.8086  0.6563  10.24    4.75   6.75  0.47925   19.99   88531    179512   11.5%  1.126 (5.6%)     FS
-       5  0.071  0.7404   0.8114   0.8227  0.6694  10.43    4.50   6.50  0.46150   20.00   89963    184544   10.0%  1.127 (5.6%)     FS
-       6  0.071  0.7476   0.8186   0.8312  0.6766  10.53    4.25   6.25  0.44375   20.57   93313    193624    6.7%  1.159 (5.6%)     FS
-       7  0.080  0.7466   0.8266   0.8312  0.6666   9.33    6.75   8.75  0.70000   20.96   67474    116956    4.0%  1.048 (5.0%)     FS
-       8  0.080  0.7363   0.8163   0.8198  0.6563   9.20    7.75   9.75  0.78000   19.03   60546     98488    3.3%  0.952 (5.0%)      F
+       1  0.080  0.7363   0.8163   0.8200  0.6563   9.20    7.50   9.50  0.76000   19.67   62564    103439   37.4%  1.063 (5.4%)     FS
+       2  0.080  0.7405   0.8205   0.8245  0.6605   9.26    7.25   9.25  0.74000   20.00   63936    107413   36.1%  1.081 (5.4%)     FS
+       3  0.080  0.7469   0.8269   0.8312  0.6669   9.34    7.00   9.00  0.72000   20.19   65009    110948   35.0%  1.090 (5.4%)     FS
+       4  0.071  0.7273   0.7983   0.8086  0.6563  10.24    4.75   6.75  0.47925   19.99   88531    179512   11.5%  1.209 (6.0%)     FS
+       5  0.071  0.7404   0.8114   0.8227  0.6694  10.43    4.50   6.50  0.46150   20.00   89963    184544   10.0%  1.208 (6.0%)     FS
+       6  0.071  0.7476   0.8186   0.8312  0.6766  10.53    4.25   6.25  0.44375   20.57   93313    193624    6.7%  1.241 (6.0%)     FS
+       7  0.080  0.7466   0.8266   0.8312  0.6666   9.33    6.75   8.75  0.70000   20.96   67474    116956    4.0%  1.132 (5.4%)     FS
+       8  0.080  0.7363   0.8163   0.8198  0.6563   9.20    7.75   9.75  0.78000   19.03   60546     98488    3.3%  1.029 (5.4%)      F
 
     margin: what's left of the allowable stress or the rate tolerance, whichever is less
     per thou: how far the rate moves for each 0.001 in of wire diameter
@@ -188,11 +188,11 @@ test "a clearance replaces the 5% at both" with scenarios {
 
     rank   wire    mean  outside  swelled  inside  index  active  total  solid    rate  stress  at solid  margin      per thou  notes
              in      in       in       in      in          coils  coils     in  lbf/in     psi       psi                lbf/in
-       1  0.080  0.6910   0.7710   0.7736  0.6110   8.64    9.00  11.00  0.880   19.83   59767     89252   40.2%  0.991 (5.0%)      F
-       2  0.080  0.6955   0.7755   0.7783  0.6155   8.69    8.75  10.75  0.860   20.00   60620     92143   39.4%  1.000 (5.0%)      F
-       3  0.080  0.6970   0.7770   0.7800  0.6170   8.71    8.50  10.50  0.840   20.46   62114     96070   37.9%  1.023 (5.0%)      F
-       4  0.080  0.6910   0.7710   0.7735  0.6110   8.64    9.25  11.25  0.900   19.29   58152     85289   29.3%  0.965 (5.0%)      F
-       5  0.071  0.6820   0.7530   0.7598  0.6110   9.61    6.00   8.00  0.568   19.19   80406    153522   19.3%  1.081 (5.6%)     FS
+       1  0.080  0.6910   0.7710   0.7736  0.6110   8.64    9.00  11.00  0.880   19.83   59767     89252   40.2%  1.078 (5.4%)      F
+       2  0.080  0.6955   0.7755   0.7783  0.6155   8.69    8.75  10.75  0.860   20.00   60620     92143   39.4%  1.086 (5.4%)      F
+       3  0.080  0.6970   0.7770   0.7800  0.6170   8.71    8.50  10.50  0.840   20.46   62114     96070   37.9%  1.111 (5.4%)      F
+       4  0.080  0.6910   0.7710   0.7735  0.6110   8.64    9.25  11.25  0.900   19.29   58152     85289   29.3%  1.048 (5.4%)      F
+       5  0.071  0.6820   0.7530   0.7598  0.6110   9.61    6.00   8.00  0.568   19.19   80406    153522   19.3%  1.166 (6.1%)     FS
 
     margin: what's left of the allowable stress or the rate tolerance, whichever is less
     per thou: how far the rate moves for each 0.001 in of wire diameter
@@ -213,11 +213,12 @@ test "a rod may rescue an overstressed spring" with scenarios {
 
     rank   wire   mean  outside  swelled  inside  index  active  total  solid    rate  stress  at solid  margin      per thou  notes
              in     in       in       in      in          coils  coils     in  lbf/in     psi       psi                lbf/in
-       1  0.124  1.488    1.612   1.6153   1.364  12.00    5.25   7.25  0.899   19.65   32784     48127    0.7%  0.634 (3.2%)      S
+       1  0.124  1.488    1.612   1.6153   1.364  12.00    5.25   7.25  0.899   19.65   32784     48127    0.7%  0.673 (3.4%)     FS
 
     margin: what's left of the allowable stress or the rate tolerance, whichever is less
     per thou: how far the rate moves for each 0.001 in of wire diameter
     swelled: the outside diameter when it's pressed solid
+    F: fragile: wire that's 0.001 in off size can put the rate out of tolerance
     S: reaches the allowable stress if it's pressed solid
 
     """
@@ -292,7 +293,7 @@ test "the smallest bore that works gives a design, and a thousandth less doesn't
 
     rank   wire    mean  outside  swelled  inside  index  active  total    solid    rate  stress  at solid  margin      per thou  notes
              in      in       in       in      in          coils  coils       in  lbf/in     psi       psi                lbf/in
-       1  0.063  0.4458   0.5088   0.5111  0.3828   7.08   12.25  14.25  0.89775   20.86   85988    126374   13.5%  1.325 (6.3%)     FS
+       1  0.063  0.4458   0.5088   0.5111  0.3828   7.08   12.25  14.25  0.89775   20.86   85988    126374   13.5%  1.465 (7.0%)     FS
 
     margin: what's left of the allowable stress or the rate tolerance, whichever is less
     per thou: how far the rate moves for each 0.001 in of wire diameter

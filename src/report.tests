@@ -11,7 +11,7 @@ const sample = Spring { wire_diameter: 0.1, mean_diameter: 1, quarter_turns: 40 
 
 test "each figure is in its own column" {
   expect cells(Request { ..everyday, rate: Quantity(14.0) }, sample).join(" ")
-    == "1 0.100 1.000 1.100 10.00 10.00 12.00 1.200 14.38 31430 33525 46.4% 0.575 (4.0%) F"
+    == "1 0.100 1.000 1.100 10.00 10.00 12.00 1.200 14.38 31430 33525 46.4% 0.618 (4.3%) F"
 }
 
 test "sizes that need every decimal place keep them" {

@@ -52,11 +52,12 @@ pub fn Spring.rate(self, shear_modulus: F64) -> F64 {
   rate_formula(F64(@wire_diameter), F64(@mean_diameter), @quarter_turns, shear_modulus)
 }
 
-// Returns how far the rate moves for 0.001 in more wire diameter, at the same mean diameter.
+// Returns how far the rate moves for 0.001 in more wire diameter, at the same outside diameter.
+// The mean diameter shrinks by as much as the wire grows.
 pub fn Spring.rate_per_thousandth(self, shear_modulus: F64) -> F64 {
   [wire, mean] = Dual.variables([F64(@wire_diameter), F64(@mean_diameter)])
-  [per_inch_of_wire, _] = rate_formula(wire, mean, @quarter_turns, shear_modulus).d
-  per_inch_of_wire / 1000.0
+  [per_inch_of_wire, per_inch_of_mean] = rate_formula(wire, mean, @quarter_turns, shear_modulus).d
+  (per_inch_of_wire - per_inch_of_mean) / 1000.0
 }
 
 // Returns the corrected shear stress when the spring is pressed down by `deflection`.

@@ -10,7 +10,7 @@ expect sample.solid_height() == 1.2
 expect sample.outside_diameter() == 1.1
 expect is_close(sample.index(), 10.0)
 expect is_close(sample.rate(steel), 14.375)
-expect is_close(sample.rate_per_thousandth(steel), 0.575)
+expect is_close(sample.rate_per_thousandth(steel), 0.618125)
 expect sample.stress(steel, 2.0).round() == 83_815.0
 
 test "the Wahl factor matches the handbook's table" {

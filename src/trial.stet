@@ -135,7 +135,6 @@ pub fn Trial.is_larger_nearer(self, smaller: Spring, larger: Spring) -> Bool {
 
 pub type RateFit = too_stiff | on_rate | too_soft
 
-// The index needn't be an allowed one, since wire that's off size can take it out of range.
 pub fn Trial.rate_fit(self, spring: Spring) -> RateFit {
   proved require spring.wire_diameter == @wire and is_in_steps(spring)
 
@@ -237,28 +236,31 @@ pub fn Trial.accepts(self, spring: Spring) -> Bool {
 
   claim result == (is_on_rate(@request, spring) and is_below_allowable(@request, spring))
 
+  if not @gives_rate(spring) { return false }
+
   wire = i128(@wire.units)
   mean = i128(spring.mean_diameter.units)
-
-  // This is the flex with the diameter in millionths of an inch, so it's a million times as large.
-  fine_flex = times(long(mean * mean), mean * spring.quarter_turns)
-  prove fine_flex.value() == fine_flex_of(spring)
-  proof on_rate_by_fine_flex(@request, spring)
-  scaled_flex = @target_flex.denominator.mul(fine_flex)
-  miss = @target_flex.numerator.mul_int(1_000_000).sub(scaled_flex).abs()
-  prove miss.value() == fine_distance(@request, spring)
-  tolerance = @request.tolerance
-  if times(miss, 100 * tolerance.denominator).compare(scaled_flex.mul_int(tolerance.numerator))
-      > 0 {
-    return false
-  }
-
   proof stress_by_fine_flex(@request, spring)
   used = times(@stress_scale.numerator, wahl_numerator(wire, mean)).mul_int(1_000_000)
-  limit = times(@stress_scale.denominator.mul(fine_flex), mean - wire)
+  limit = times(@stress_scale.denominator.mul(fine_flex(spring)), mean - wire)
   prove used.value() == 1_000_000 * used_stress(@request, spring)
   prove limit.value() == fine_stress_limit(@request, spring)
   used.compare(limit) < 0
+}
+
+// Returns whether the rate is within the tolerance, at any mean diameter. Wire that's off size can
+// take the diameter off its steps, and the index out of range.
+pub fn Trial.gives_rate(self, spring: Spring) -> Bool {
+  proved require spring.wire_diameter == @wire
+
+  claim result == is_on_rate(@request, spring)
+
+  proof on_rate_by_fine_flex(@request, spring)
+  scaled_flex = @target_flex.denominator.mul(fine_flex(spring))
+  miss = @target_flex.numerator.mul_int(1_000_000).sub(scaled_flex).abs()
+  prove miss.value() == fine_distance(@request, spring)
+  tolerance = @request.tolerance
+  times(miss, 100 * tolerance.denominator).compare(scaled_flex.mul_int(tolerance.numerator)) <= 0
 }
 
 // Returns the stress at the working deflection, over the allowable stress.
@@ -297,6 +299,14 @@ fn flex(spring: Spring) -> i128 {
 
   steps = i128(spring.mean_diameter.units / diameter_step.units)
   steps * steps * steps * spring.quarter_turns
+}
+
+// This is the flex with the diameter in millionths of an inch, so it's a million times as large.
+fn fine_flex(spring: Spring) -> Integer {
+  claim result.value() == fine_flex_of(spring)
+
+  mean = i128(spring.mean_diameter.units)
+  times(long(mean * mean), mean * spring.quarter_turns)
 }
 
 // Divides and rounds down. If there's no limit to how often the divisor fits, or it's more often
