@@ -317,19 +317,32 @@ fn everyday_order(wire: Str, outside: Str, coils: Str) -> Text {
     + "rate: 20 lbf/in +/- 5%\n"
 }
 
-table Order    | options: Str                         | wire: Str | outside: Str | coils: Str {
-  best         | "--order 1"                          | "0.124"   | "1.603"      | "7.25"
-  half_goes_up | "--bore 1 --order 1"                 | "0.090"   | "0.929"      | "10.00"
-  fitted       | "--bore 0.875 --rod 0.625 --order 2" | "0.080"   | "0.821"      | "9.25"
-  below_top    | "--top 3 --order 12"                 | "0.100"   | "1.269"      | "6.50"
-  below_ten    | "--order 12"                         | "0.100"   | "1.269"      | "6.50"
+table warning(mark: Char) -> Str {
+  'F'  => "fragile: wire that's 0.001 in off size can put the rate out of tolerance"
+  'S'  => "reaches the allowable stress if it's pressed solid"
+  else => "has fewer than 3 active coils, so its real rate may differ from the formula's"
+}
+
+// Returns what an order says of these marks.
+fn warnings(marks: Str) -> Text {
+  marks.char_list().map(mark => "spring: {mark}: {warning(mark)}\n").join("")
+}
+
+table Order    | options: Str                         | wire: Str | outside: Str | coils: Str | marks: Str {
+  best         | "--order 1"                          | "0.124"   | "1.603"      | "7.25"     | ""
+  half_goes_up | "--bore 1 --order 1"                 | "0.090"   | "0.929"      | "10.00"    | ""
+  fitted       | "--bore 0.875 --rod 0.625 --order 2" | "0.080"   | "0.821"      | "9.25"     | "FS"
+  below_top    | "--top 3 --order 12"                 | "0.100"   | "1.269"      | "6.50"     | ""
+  below_ten    | "--order 12"                         | "0.100"   | "1.269"      | "6.50"     | ""
 }
 
 test "an order is for the design of that rank, whatever --top is" with scenarios {
   wanted = each(Order.all)
   with_tool(() => {
-    expect run_fitted(wanted.options)
-      == CommandResult { stdout: everyday_order(wanted.wire, wanted.outside, wanted.coils) }
+    expect run_fitted(wanted.options) == CommandResult {
+      stdout: everyday_order(wanted.wire, wanted.outside, wanted.coils),
+      stderr: warnings(wanted.marks),
+    }
   })
 }
 
@@ -349,16 +362,16 @@ test "an order has the wire and the free length in full, and the rate as asked" 
       "- --rate 12.5 --tolerance 2.5 --free-length 1.4375 --max-solid-height 0.7 --deflection 0.5 "
         + "--shear-modulus 11.5e6 --allowable-stress 100000 --order 3",
       input: "diameter\n0.0475\n0.054\n0.0625\n",
-    ) == CommandResult { stdout }
+    ) == CommandResult { stdout, stderr: warnings("F") }
   })
 }
 
 // These are rows of the table for a 0.875 in bore and a 0.625 in rod.
-table Spoiled | rank: Int | nearest: Str | outside: Str | coils: Str {
-  at_the_rod  | 1         | "0.816"      | "0.817"      | "9.50"
-  at_the_bore | 3         | "0.827"      | "0.826"      | "9.00"
-  either_way  | 7         | "0.827"      | "0.8266"     | "8.75"
-  last_listed | 8         | "0.816"      | "0.8163"     | "9.75"
+table Spoiled | rank: Int | nearest: Str | outside: Str | coils: Str | marks: Str {
+  at_the_rod  | 1         | "0.816"      | "0.817"      | "9.50"     | "FS"
+  at_the_bore | 3         | "0.827"      | "0.826"      | "9.00"     | "FS"
+  either_way  | 7         | "0.827"      | "0.8266"     | "8.75"     | "FS"
+  last_listed | 8         | "0.816"      | "0.8163"     | "9.75"     | "F"
 }
 
 test "an order says so if the nearest thousandth would spoil the spring" with scenarios {
@@ -367,8 +380,42 @@ test "an order says so if the nearest thousandth would spoil the spring" with sc
     expect run_fitted("--bore 0.875 --rod 0.625 --order {row.rank}") == CommandResult {
       stdout: everyday_order("0.080", row.outside, row.coils),
       stderr: "spring: the outside diameter is given as {row.outside} in, since the spring "
-        + "wouldn't pass at {row.nearest} in\n",
+        + "wouldn't pass at {row.nearest} in\n"
+        + warnings(row.marks),
     }
+  })
+}
+
+test "an order gives its spring's marks, in the legend's order" with scenarios {
+  with_tool(() => {
+    expect run_fitted("--bore 0.9 --order 1", wires: three_wires)
+      == CommandResult { stdout: everyday_order("0.085", "0.846", "10.50"), stderr: warnings("F") }
+    expect run_fitted("--order 127", allowable_stress: 200_000)
+      == CommandResult { stdout: everyday_order("0.063", "0.807", "4.75"), stderr: warnings("FSC") }
+  })
+}
+
+test "an order has a mark that only its rounded spring earns" with scenarios {
+  with_tool(() => {
+    // The row reaches 48,733 psi at solid, and the order 48,747.
+    expect run_fitted("--order 1", allowable_stress: 48_740)
+      == CommandResult { stdout: everyday_order("0.124", "1.603", "7.25"), stderr: warnings("S") }
+
+    // The row is 0.9374 in outside, and has no F.
+    expect run_fitted("--order 15")
+      == CommandResult { stdout: everyday_order("0.090", "0.937", "9.75"), stderr: warnings("F") }
+  })
+}
+
+test "an order leaves out a mark that only its row earns" with scenarios {
+  with_tool(() => {
+    // The row reaches 74,493 psi at solid, and the order 74,398.
+    expect run_fitted("--bore 1 --order 1", allowable_stress: 74_480)
+      == CommandResult { stdout: everyday_order("0.090", "0.929", "10.00") }
+
+    // The row is 0.9017 in outside, and has an F.
+    expect run_fitted("--order 1", wires: "diameter\n0.088\n")
+      == CommandResult { stdout: everyday_order("0.088", "0.902", "10.00") }
   })
 }
 
