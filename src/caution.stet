@@ -16,14 +16,20 @@ pub table Caution  | mark: Str | meaning: Str {
   few_coils        | "C"       | "has fewer than 3 active coils, so its real rate may differ from the formula's"
 }
 
-pub fn Caution.applies_to(self, request: Request, found: Design) -> Bool {
-  // A design goes without a mark just when it's safe from what the mark warns of.
-  claim result != match self {
-    :fragile => is_on_rate_off_size(request, found.spring, -1000)
-      and is_on_rate_off_size(request, found.spring, 1000)
-    :solid_overstress => is_below_allowable_when_solid(request, found.spring)
-    :few_coils => found.spring.quarter_turns >= 3 * 4
+pub fn Caution.legend_line(self) -> Text { "{@mark}: {@meaning}" }
+
+// A spring goes without a mark just when it's safe from what the mark warns of.
+pub spec fn Caution.is_earned_by(self, request: Request, spring: Spring) -> Bool {
+  not match self {
+    :fragile =>
+      is_on_rate_off_size(request, spring, -1000) and is_on_rate_off_size(request, spring, 1000)
+    :solid_overstress => is_below_allowable_when_solid(request, spring)
+    :few_coils => spring.quarter_turns >= 3 * 4
   }
+}
+
+pub fn Caution.applies_to(self, request: Request, found: Design) -> Bool {
+  claim result == @is_earned_by(request, found.spring)
 
   // Whoever picks a spring with no F gets the rate, though the maker's wire is off size.
   claim every delivered: Spring {

@@ -1,6 +1,7 @@
 import cli
 import io
 import system
+import ./caution { Caution }
 import ./design { Design }
 import ./order
 import ./report
@@ -157,6 +158,14 @@ fn print_order(request: Request, designs: [Design], rank: Count) -> u8 {
   }
 
   claim if rank <= designs.size { report.order_form called }
+
+  // An order comes with just the warnings that the spring on it earns.
+  claim every report.order_form(_, spring) returned _ {
+    every caution: Caution {
+      (io.print_error("spring: {caution.legend_line()}") called)
+        == caution.is_earned_by(request, spring)
+    }
+  }
 
   chosen = designs.get(rank - 1) else {
     message = report.no_such_rank(rank, designs.size)

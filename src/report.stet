@@ -96,9 +96,7 @@ fn legend(request: Request, designs: [Design]) -> Text {
   }
 
   for each in Caution.all {
-    if designs.any(found => each.applies_to(request, found)) {
-      text.add("{each.mark}: {each.meaning}\n")
-    }
+    if designs.any(found => each.applies_to(request, found)) { text.add("{each.legend_line()}\n") }
   }
 
   text
