@@ -24,8 +24,9 @@ The owner has settled the earlier ones, which are under "Decided by the owner" b
 9. If I'm told the smallest bore that works, that bore gives me a design, and a thousandth less
    doesn't.
 10. An order has the wire and the coils of the design with that rank in the table.
-11. A spring with no F keeps my rate when wire that's a thousandth off size is wound to its outside
-    diameter.
+11. A spring with no F, in the table or on an order, keeps my rate when wire that's a thousandth off
+    size is wound to its outside diameter.
+12. With an order, I'm told of just the marks that the ordered spring earns.
 
 ## Other rules
 ### Decided by the owner

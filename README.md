@@ -85,8 +85,14 @@ rate: 20 lbf/in +/- 5%
 spring: the outside diameter is given as 0.4566 in, since the spring wouldn't pass at 0.457 in
 ```
 
-An order shows no marks, and they aren't worked out again for it. A spring with no S can reach the
-allowable stress at solid once it's rounded.
+F, S and C are worked out again at the order's sizes, so they may differ from its row's. Each that
+applies gets its line on standard error, after any other notes:
+
+```
+spring: S: reaches the allowable stress if it's pressed solid
+```
+
+These notes change neither the order's text nor its exit code.
 
 ## What's proved
 These hold of every search that finishes, for the options and wire sizes as they were read. They use
@@ -106,8 +112,7 @@ For every design that's found:
   breaks either gets past those checks, even exactly on a limit.
 - Its margin is what's left of the allowable stress or the tolerance, whichever is less, rounded
   down to 18 places.
-- It earns an F, an S or a C just when the rule for `notes` says so, even exactly on a limit. That's
-  at the table's sizes, and not an order's.
+- It earns an F, an S or a C just when the rule for `notes` says so, even exactly on a limit.
 - If it earns no F, it keeps the rate when wire that's a thousandth off size is wound to its outside
   diameter.
 
@@ -135,6 +140,9 @@ Of an order, up to where its sizes are put into their lines:
   right, even exactly on a limit, and that the design's own diameter always passes.
 - Its outside diameter is the nearest thousandth whenever that spring passes. Otherwise it's the
   thousandth on the other side if that passes, and the design's own if not.
+- The line for F, S or C is written to standard error just when the spring at the order's sizes
+  earns that mark. With no F, it keeps the rate when wire that's a thousandth off size is wound to
+  the order's outside diameter.
 - Dropping a length's spare zeros never changes its value.
 
 Of the smallest bore, up to where it's put into the message:
@@ -153,7 +161,7 @@ Of the smallest bore, up to where it's put into the message:
 - The reasons when no design passes, the wording of the smallest bore, the exit codes, the order of
   the columns, and lining up and printing the table.
 - The order's wording, which figure goes on which line and with how many places, the note on its
-  rounding, and the refusal of a rank that's past the end.
+  rounding, the wording and order of its notes, and the refusal of a rank that's past the end.
 
 The whole search is also compared with a plain model that tries every diameter, and the smallest
 bore and an order's diameter with trying each thousandth in turn. Scripts check 430,000 printed

@@ -3,7 +3,8 @@ import ./design { Design }
 import ./request { Request }
 import ./spring { Spring }
 import ./textbook {
-  is_allowed, is_below_allowable_when_solid, is_on_rate, is_on_rate_off_size, is_wound_off_size,
+  has_allowed_index, is_below_allowable_when_solid, is_on_rate, is_on_rate_off_size,
+  is_wound_off_size,
 }
 import ./trial { Trial }
 import ./units { Inches, Length }
@@ -28,22 +29,24 @@ pub spec fn Caution.is_earned_by(self, request: Request, spring: Spring) -> Bool
   }
 }
 
-pub fn Caution.applies_to(self, request: Request, found: Design) -> Bool {
-  claim result == @is_earned_by(request, found.spring)
+// The spring may be a design's or an order's.
+pub fn Caution.applies_to(self, request: Request, spring: Spring) -> Bool {
+  proved require has_allowed_index(spring)
+
+  claim result == @is_earned_by(request, spring)
 
   // Whoever picks a spring with no F gets the rate, though the maker's wire is off size.
   claim every delivered: Spring {
-    if self == :fragile and not result and is_wound_off_size(delivered, found.spring) {
+    if self == :fragile and not result and is_wound_off_size(delivered, spring) {
       is_on_rate(request, delivered)
     }
   }
 
   match self {
-    :fragile => misses_rate(request, found.spring, -thousandth)
-      or misses_rate(request, found.spring, thousandth)
-    :solid_overstress =>
-      Trial(request, found.spring.wire_diameter).is_overstressed_when_solid(found.spring)
-    :few_coils => found.spring.active_coils() < 3
+    :fragile =>
+      misses_rate(request, spring, -thousandth) or misses_rate(request, spring, thousandth)
+    :solid_overstress => Trial(request, spring.wire_diameter).is_overstressed_when_solid(spring)
+    :few_coils => spring.active_coils() < 3
   }
 }
 
@@ -54,8 +57,6 @@ pub fn stress_at_solid(request: Request, found: Design) -> F64 {
 // The maker holds the outside diameter. This uses the rate itself and not its slope, which
 // understates what thicker wire does.
 fn misses_rate(request: Request, nominal: Spring, off_size: Inches) -> Bool {
-  proved require is_allowed(nominal)
-
   claim result != is_on_rate_off_size(request, nominal, off_size.units)
 
   wire = Length.of(nominal.wire_diameter + off_size) else return true  // No wire is left.

@@ -7,7 +7,7 @@ const sample = Spring { wire_diameter: 0.1, mean_diameter: 1, quarter_turns: 40 
 const on_target = Request { ..everyday, rate: Quantity(14.375), max_solid_height: 1.2 }
 
 fn cautions(asked: Request, candidate: Spring) -> List<Caution> {
-  Caution.all.filter(each => each.applies_to(asked, passing(asked, candidate)))
+  Caution.all.filter(each => each.applies_to(asked, passing(asked, candidate).spring))
 }
 
 test "a design is fragile if a thousandth takes more of the tolerance than is left" {

@@ -178,6 +178,10 @@ fn print_order(request: Request, designs: [Design], rank: Count) -> u8 {
     io.print_error("spring: {report.rounding_note(nearest, ordered)}")
   }
 
+  for caution in Caution.all {
+    if caution.applies_to(request, ordered) { io.print_error("spring: {caution.legend_line()}") }
+  }
+
   Console.print(report.order_form(request, ordered))
   0
 }

@@ -96,7 +96,9 @@ fn legend(request: Request, designs: [Design]) -> Text {
   }
 
   for each in Caution.all {
-    if designs.any(found => each.applies_to(request, found)) { text.add("{each.legend_line()}\n") }
+    if designs.any(found => each.applies_to(request, found.spring)) {
+      text.add("{each.legend_line()}\n")
+    }
   }
 
   text
@@ -174,7 +176,7 @@ fn figure_columns(request: Request, designs: [Design]) -> List<Column> {
 }
 
 fn marks(request: Request, found: Design) -> Text {
-  Caution.all.filter(each => each.applies_to(request, found)).map(each => each.mark).join("")
+  Caution.all.filter(each => each.applies_to(request, found.spring)).map(each => each.mark).join("")
 }
 
 fn coils_column(title: Str, take cells: List<Text>) -> Column {

@@ -216,14 +216,15 @@ pub fn Trial.stress_left(self, spring: Spring) -> Share? {
   share_left(used, limit)
 }
 
+// The mean diameter needn't be a whole number of steps.
 pub fn Trial.is_overstressed_when_solid(self, spring: Spring) -> Bool {
-  proved require @covers(spring)
+  proved require spring.wire_diameter == @wire and has_allowed_index(spring)
 
   claim result != is_below_allowable_when_solid(@request, spring)
 
-  Ratio { numerator: used, denominator: limit } = @stress_used(spring)
+  Ratio { numerator: used, denominator: limit } = @fine_stress_used(spring)
   travel = spring.travel(@request.free_length)
-  proof solid_stress_by_flex(@request, spring, travel.units)
+  proof solid_stress_by_fine_flex(@request, spring, travel.units)
 
   // The travel has two more decimal places than the deflection.
   used.mul_int(travel.units).compare(limit.mul_int(100 * @request.deflection.units)) >= 0
@@ -238,13 +239,8 @@ pub fn Trial.accepts(self, spring: Spring) -> Bool {
 
   if not @gives_rate(spring) { return false }
 
-  wire = i128(@wire.units)
-  mean = i128(spring.mean_diameter.units)
+  Ratio { numerator: used, denominator: limit } = @fine_stress_used(spring)
   proof stress_by_fine_flex(@request, spring)
-  used = times(@stress_scale.numerator, wahl_numerator(wire, mean)).mul_int(1_000_000)
-  limit = times(@stress_scale.denominator.mul(fine_flex(spring)), mean - wire)
-  prove used.value() == 1_000_000 * used_stress(@request, spring)
-  prove limit.value() == fine_stress_limit(@request, spring)
   used.compare(limit) < 0
 }
 
@@ -274,6 +270,20 @@ fn Trial.stress_used(self, spring: Spring) -> Ratio {
   Ratio {
     numerator: times(@stress_scale.numerator, wahl_numerator(wire, mean)),
     denominator: times(times(@stress_scale.denominator, flex(spring)), mean - wire),
+  }
+}
+
+// This is slower than `stress_used`, but takes any mean diameter.
+fn Trial.fine_stress_used(self, spring: Spring) -> Ratio {
+  proved require spring.wire_diameter == @wire
+
+  claim result.holds(1_000_000 * used_stress(@request, spring), fine_stress_limit(@request, spring))
+
+  wire = i128(@wire.units)
+  mean = i128(spring.mean_diameter.units)
+  Ratio {
+    numerator: times(@stress_scale.numerator, wahl_numerator(wire, mean)).mul_int(1_000_000),
+    denominator: times(@stress_scale.denominator.mul(fine_flex(spring)), mean - wire),
   }
 }
 

@@ -1,6 +1,7 @@
 #!/bin/sh
 # Asks the built program for orders from all down a long list, on 500 wire sizes with a bore and a
-# rod. It checks each against its row of the table, and against the rules at the order's own sizes.
+# rod. It checks each against its row of the table, and against the rules and its notes at the
+# order's own sizes.
 set -eu
 
 awk 'BEGIN { print "diameter"; for (i = 1; i <= 500; i++) printf "%.6f\n", i / 1016 }' > wires.csv
@@ -14,10 +15,13 @@ passing=$(awk 'NR == 1 { print $1 }' table)
 [ "$passing" -gt 100000 ]
 
 for rank in 1 $(seq 20000 20000 "$passing") $((passing - 1)) "$passing"; do
-  spring --order "$rank" > order 2>> notes
-  awk -v rank="$rank" '
+  spring --order "$rank" > order 2> notes
+  cat notes >> all_notes
+  marks=$(sed -n 's/^spring: \([FSC]\): .*/\1/p' notes | tr -d '\n')
+  awk -v rank="$rank" -v marks="$marks" '
     function check(holds, rule) { if (!holds) { print "broken: " rule ": rank " rank; exit 1 } }
     function units(inches) { return int(inches * 1e6 + 0.5) }
+    function wound_rate(d, outside, n) { return 11.5e6 * d ^ 4 / (8 * n * (outside - d) ^ 3) }
 
     NR == FNR { figure[$1] = $3; next }
     $1 == rank && FNR > 1 { row_wire = $2; row_outside = $4; row_coils = $9 }
@@ -36,12 +40,16 @@ for rank in 1 $(seq 20000 20000 "$passing") $((passing - 1)) "$passing"; do
       check(4 * units(d) <= units(D) && units(D) <= 12 * units(d), "index")
       check(swelled <= 2.85 + 1e-12 && units(D - d) >= 1050000, "it clears the bore and the rod")
       check(2.997 - 1e-12 <= rate && rate <= 3.003 + 1e-12 && stress < 90000, "rate and stress")
+
+      fragile = wound_rate(d + 0.001, D + d, n) > 3.003 || wound_rate(d - 0.001, D + d, n) < 2.997
+      at_solid = stress * (130 - (n + 2) * d) / 25
+      check(marks == (fragile ? "F" : "") (at_solid >= 90000 ? "S" : "") (n < 3 ? "C" : ""), "marks")
     }
   ' order table
 done
 
 # Some of those orders couldn't have the nearest thousandth.
-[ -s notes ]
+grep -q "the outside diameter is given as" all_notes
 
 spring --order $((passing + 1)) > order 2> err && code=0 || code=$?
 [ "$code" = 2 ]

@@ -417,19 +417,26 @@ proof fn still_below(scale: Int, limit: Int, more: Fraction, less: Fraction) {
 }
 
 // The travel is in units of its eighth decimal place.
-proof fn solid_stress_by_flex(request: Request, spring: Spring, travel: Int) {
-  require is_allowed(spring)
+proof fn solid_stress_by_fine_flex(request: Request, spring: Spring, travel: Int) {
+  require has_allowed_index(spring)
   require travel
     == 100 * request.free_length.units
       - 25 * (spring.quarter_turns + 8) * spring.wire_diameter.units
 
-  spec used = used_stress(request, spring)
-  spec limit = stress_limit(request, spring)
+  spec used = 1_000_000 * used_stress(request, spring)
+  spec limit = fine_stress_limit(request, spring)
   spec deflection = 100 * request.deflection.units
   claim is_below_allowable_when_solid(request, spring) == (used * travel < limit * deflection)
 
-  share_by_flex(request, spring)
+  share_by_fine_flex(request, spring)
   solid_stress_by_share(request, spring, travel)
+  compare_reduced(
+    stress_share(request, spring),
+    used,
+    limit,
+    fine_unreduced_factor(spring),
+    fraction(deflection, travel),
+  )
 }
 
 proof fn solid_stress_by_share(request: Request, spring: Spring, travel: Int) {
@@ -621,20 +628,29 @@ proof fn stress_by_fine_flex(request: Request, spring: Spring) {
   claim is_below_allowable(request, spring)
     == (1_000_000 * used_stress(request, spring) < fine_stress_limit(request, spring))
 
-  wire = spring.wire_diameter.units
-  mean = spring.mean_diameter.units
-  over = 2 * 10.power(16) * request.shear_modulus.numerator * wire * request.deflection.units
-    * curvature(wire, mean)
-  under = request.shear_modulus.denominator * pi_numerator * fine_flex_of(spring) * (mean - wire)
-  prove over * request.allowable_stress.denominator == 1_000_000 * used_stress(request, spring)
-  stress_in_fine_units(request, spring)
-  compare_reduced(
-    textbook.stress(request, spring),
-    over,
-    under,
-    32 * 10.power(57) * wire * wire * wire * wire * mean,
-    textbook.exact(request.allowable_stress),
+  share_by_fine_flex(request, spring)
+  cancel(
+    fine_stress_limit(request, spring),
+    1_000_000 * used_stress(request, spring),
+    fine_unreduced_factor(spring),
   )
+}
+
+proof fn share_by_fine_flex(request: Request, spring: Spring) {
+  require has_allowed_index(spring)
+
+  spec share = stress_share(request, spring)
+  spec factor = fine_unreduced_factor(spring)
+  claim factor >= 1
+  claim share.numerator == 1_000_000 * used_stress(request, spring) * factor
+  claim share.denominator == fine_stress_limit(request, spring) * factor
+
+  stress_in_fine_units(request, spring)
+}
+
+spec fn fine_unreduced_factor(spring: Spring) -> Int {
+  wire = spring.wire_diameter.units
+  32 * 10.power(57) * wire * wire * wire * wire * spring.mean_diameter.units
 }
 
 proof fn compare_reduced(whole: Fraction, over: Int, under: Int, factor: Int, other: Fraction) {
