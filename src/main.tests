@@ -83,6 +83,23 @@ test "a bad table is refused" with scenarios {
   })
 }
 
+test "ditto marks are refused, with the line where their row starts" with scenarios {
+  with_tool(() => {
+    expect run_fitted("--order 1", wires: "diameter,finish\n0.063,zinc\n0.080,\"\n0.124,\"\n")
+      == refusal("a quoted cell spans lines, on line 3")
+    expect run_fitted("", wires: "kind,diameter\nmusic,0.071\nmusic,0.080\n\",0.090\n\",0.100\n")
+      == refusal("a quoted cell spans lines, on line 4")
+  })
+}
+
+test "a cell in the header may span lines" with scenarios {
+  wires = "diameter,\"price\nper lb\"\n0.063,\"1,20\"\n0.080,\n0.124,0.95\n"
+  with_tool(() => {
+    expect run_fitted("--order 1", wires: wires)
+      == CommandResult { stdout: everyday_order("0.124", "1.603", "7.25") }
+  })
+}
+
 table BadOption      | option: Str     | value: Str | message: Str {
   zero_rate          | "--rate"        | "0"        | "--rate: has to be from 1e-15 to 1e15"
   nan_rate           | "--rate"        | "nan"      | "--rate has to be a number, such as 0.5 or 1e-8"

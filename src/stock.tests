@@ -47,6 +47,22 @@ test "a row with a comma too many or too few is refused, since its cells may hav
     == "a row has a different number of cells than the header, on line 3"
 }
 
+test "a cell that spans lines is refused below the header, whatever else is in its row" {
+  line_break = each("\n", "\r\n", "\r")
+  row = each(
+    "0.1,\"a{line_break}b\"",
+    ",\"{line_break}\"",
+    "\"{line_break}\"",
+    "\"0.1{line_break}\",a",
+  )
+  expect problem("diameter,\"price\nper lb\"\n0.08,1\n\n{row}\n0.2,2\n")
+    == "a quoted cell spans lines, on line 5"
+}
+
+test "a blank row above the header is ignored, even if it spans lines" {
+  expect parse("\"\n\"\ndiameter\n0.08\n").keys() == [0.08]
+}
+
 test "every size that's written is read back" (first: Length, rest: List<Length>) {
   wires = [first].list() + rest
   expect parse("diameter\n" + wires.map(wire => "{wire}\n").join("")) == Set.of(wires)
