@@ -107,3 +107,39 @@ test "the stock is the diameter's column, whatever else is in the table" (
   expect parse(header.text("Diameter", position, others) + body)
     == Set.of(rows.map(((wire, _)) => wire))
 }
+
+// What someone might type beside a size, with no thought for CSV.
+table Typed | cell: Str {
+  word      | "zinc"
+  nothing   | ""
+  ditto     | "\""
+  quoted    | "\"zinc\""
+  opened    | "\"bright"
+  inch_mark | "1/8\""
+}
+
+table LineEnd | bytes: Str {
+  lf          | "\n"
+  crlf        | "\r\n"
+  cr          | "\r"
+}
+
+test "every size that's typed below the header is read, or the table is refused" (
+  lines: List<(Length, Typed, LineEnd)>,
+  is_size_first: Bool,
+) {
+  // One bad line refuses a long table, so this tries each short run of its lines too.
+  for start in 0..lines.size {
+    for count in [2, 3, lines.size] {
+      run = lines[start..].first_items(count)
+      var text = if is_size_first { "diameter,finish\n" } else { "finish,diameter\n" }
+      for (wire, typed, end) in run {
+        text.add(if is_size_first { "{wire},{typed.cell}" } else { "{typed.cell},{wire}" })
+        text.add(end.bytes)
+      }
+
+      wires = parse(text) catch _ { continue }
+      expect wires == Set.of(run.map(((wire, _, _)) => wire))
+    }
+  }
+}
