@@ -27,6 +27,7 @@ The owner has settled the earlier ones, which are under "Decided by the owner" b
 11. A spring with no F, in the table or on an order, keeps my rate when wire that's a thousandth off
     size is wound to its outside diameter.
 12. With an order, I'm told of just the marks that the ordered spring earns.
+13. Every size below my table's header is read, or the table is refused.
 
 ## Other rules
 ### Decided by the owner
@@ -83,6 +84,6 @@ The owner has settled the earlier ones, which are under "Decided by the owner" b
 - In the wire table, a repeated size counts once, and blank rows and other columns are ignored. One
   bad size refuses the whole table. So does a second column named diameter, a row with more or fewer
   cells than the header, or anything else that isn't CSV, such as an inch mark in an unquoted cell.
-- A quoted cell may span lines. So two ditto marks (") in a table that's typed by hand join the rows
-  between them into one cell, and those sizes aren't read.
+- A cell spans lines if it has a line feed or a carriage return in it. A table that isn't CSV, as
+  with a single ditto mark, is refused for that reason instead.
 - The table's lengths are printed exactly, and its stresses are rounded down to a whole psi.

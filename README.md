@@ -27,6 +27,10 @@ per thou: how far the rate moves for each 0.001 in of wire diameter
 ```
 
 - The wire table is CSV with a column named `diameter`. A `-` reads it from standard input.
+- Below the header, a quoted cell may not span lines, even in a row that's otherwise blank. The
+  table is refused, with the line where that row starts. So write a word out in place of a ditto
+  mark ("). A cell in the header may span lines, and all that's between its quotes is part of the
+  header, even a line that has a size on it.
 - `--tolerance` is on the rate, in percent. `--top` is 10 unless you give it.
 - `stress` is at the working deflection, and has to be below the allowable stress. `at solid` is the
   stress when the spring is fully compressed, which doesn't have to be.

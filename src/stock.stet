@@ -11,6 +11,12 @@ pub NoWires is Shown {
   fn text(self) -> LogLine { "the table has no wire sizes" }
 }
 
+pub type CellSpansLines { line: Size }
+
+pub CellSpansLines is Shown {
+  fn text(self) -> LogLine { "a quoted cell spans lines, on line {@line}" }
+}
+
 // Reads CSV with a column named diameter, in any case. Blank rows and other columns are ignored, so
 // a supplier's list can be used as it is. csv.named_reader would refuse some of them.
 pub fn parse(table_text: Str) -> Set<Length> {
@@ -20,7 +26,14 @@ pub fn parse(table_text: Str) -> Set<Length> {
   column_count = rows.row.size
 
   var wires = Set<Length>()
-  while next_filled_row(edit rows) {
+  while rows.next() {
+    // Two ditto marks (") make one quoted cell, which would hide the sizes between them.
+    if rows.row.any(cell => cell.has('\n') or cell.has('\r')) {
+      fail CellSpansLines { line: rows.line }
+    }
+
+    if is_blank(rows.row) { continue }
+
     // A stray comma would put another column's number in the diameter's place.
     if rows.row.size != column_count {
       fail csv.ParseError { line: rows.line, kind: :wrong_cell_count }
@@ -33,14 +46,16 @@ pub fn parse(table_text: Str) -> Set<Length> {
   wires
 }
 
-// A spreadsheet saves a blank row as just its commas.
 fn next_filled_row(edit rows: csv.Reader) -> Bool {
   while rows.next() {
-    if not rows.row.all(cell => cell.is_blank()) { return true }
+    if not is_blank(rows.row) { return true }
   }
 
   false
 }
+
+// A spreadsheet saves a blank row as just its commas.
+fn is_blank(row: [Text]) -> Bool { row.all(cell => cell.is_blank()) }
 
 fn diameter_column(header: [Text], line: Size) -> Int {
   names = header.map(name => name.trim().lower_ascii())

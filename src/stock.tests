@@ -95,7 +95,7 @@ fn Line.text(self, cell: Str, position: Int, others: Int) -> Text {
   text + row.join(",") + "\n"
 }
 
-test "the stock is the diameter's column, whatever else is in the table" (
+test "the stock is the diameter's column, unless a cell below the header spans lines" (
   header: Line,
   first: (Length, Line),
   rest: List<(Length, Line)>,
@@ -103,9 +103,19 @@ test "the stock is the diameter's column, whatever else is in the table" (
   others: Few,
 ) {
   rows = [first].list() + rest
-  body = rows.map(((wire, line)) => line.text("{wire}", position, others)).join("")
-  expect parse(header.text("Diameter", position, others) + body)
-    == Set.of(rows.map(((wire, _)) => wire))
+  var text = header.text("Diameter", position, others), stocked = Set<Length>()
+  for (wire, line) in rows {
+    row = line.text("{wire}", position, others)
+    if line.cells.first_items(others).has(:two_lines) {
+      starts_on = text.count("\n") + line.blank_rows_above.size + 1
+      expect problem(text + row) == "a quoted cell spans lines, on line {starts_on}"
+    } else {
+      text.add(row)
+      stocked.add(wire)
+    }
+  }
+
+  if not stocked.is_empty() { expect parse(text) == stocked }
 }
 
 // What someone might type beside a size, with no thought for CSV.
