@@ -436,6 +436,49 @@ test "an order leaves out a mark that only its row earns" with scenarios {
   })
 }
 
+// Orders a small spring, whose rate may move by 0.05 lbf/in without a note.
+fn run_small_order(rank: Int) -> CommandResult {
+  run_command(
+    "- --rate 10 --tolerance 2 --free-length 0.75 --max-solid-height 0.5 --deflection 0.1 "
+      + "--shear-modulus 11.5e6 --allowable-stress 100000 --bore 0.1 --order {rank}",
+    input: "diameter\n0.016\n0.018\n",
+  )
+}
+
+fn small_order(outside: Str, coils: Str, notes: Str) -> CommandResult {
+  CommandResult {
+    stdout: "Compression spring, closed and ground ends\nwire diameter: 0.016 in\n"
+      + "outside diameter: {outside} in\nfree length: 0.750 in\ntotal coils: {coils}\n"
+      + "rate: 10 lbf/in +/- 2%\n",
+    stderr: notes + warnings("FS"),
+  }
+}
+
+fn rate_note(rates: Str) -> Text {
+  "spring: rounding the outside diameter moves the rate from {rates} lbf/in\n"
+}
+
+test "an order says so if rounding moves the rate by over a quarter of the tolerance"
+    with scenarios {
+  with_tool(() => {
+    expect run_small_order(1) == small_order("0.085", "31.25", rate_note("10.02 to 9.80"))
+    expect run_small_order(6) == small_order("0.085", "30.25", rate_note("10.02 to 10.15"))
+
+    // These move by 0.044 lbf/in, down and up. The second ends 0.062 from the target.
+    expect run_small_order(3) == small_order("0.085", "30.75", "")
+    expect run_small_order(4) == small_order("0.085", "30.50", "")
+  })
+}
+
+test "an order's notes are on its diameter, then its rate, then its marks" with scenarios {
+  notes = "spring: the outside diameter is given as 0.088 in, since the spring wouldn't pass at "
+    + "0.089 in\n"
+    + rate_note("9.99 to 10.20")
+  with_tool(() => {
+    expect run_small_order(19) == small_order("0.088", "26.75", notes)
+  })
+}
+
 test "a rank that isn't in the list is refused" with scenarios {
   with_tool(() => {
     expect run_fitted("--bore 0.538 --order 2")
