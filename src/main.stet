@@ -9,6 +9,7 @@ import ./request { Request }
 import ./search
 import ./smallest_bore
 import ./stock
+import ./textbook { are_rates_apart }
 import ./units { Clearance, Length, Positive, Quantity }
 
 // Designs a compression spring from stocked wire, in inches, lbf and psi.
@@ -165,6 +166,13 @@ fn print_order(request: Request, designs: [Design], rank: Count) -> u8 {
       (io.print_error("spring: {caution.legend_line()}") called)
         == caution.is_earned_by(request, spring)
     }
+  }
+
+  // An order's rate is never more than a quarter of the tolerance from its row's without a note.
+  claim every report.order_form(_, spring) returned _ {
+    rank <= designs.size
+      and (any io.print_error(note) returned _ { note.starts_with("spring: rounding") })
+        == are_rates_apart(request, designs[rank - 1].spring, spring)
   }
 
   chosen = designs.get(rank - 1) else {

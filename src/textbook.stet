@@ -113,6 +113,15 @@ spec fn outside_units(spring: Spring) -> Int {
   spring.mean_diameter.units + spring.wire_diameter.units
 }
 
+// The two springs' rates differ by more than a quarter of the tolerance.
+pub spec fn are_rates_apart(request: Request, spring: Spring, other: Spring) -> Bool {
+  opaque
+
+  allowed_miss(request)
+    .over(whole(4))
+    .is_below(rate(request, spring).minus(rate(request, other)).abs())
+}
+
 // The stress grows in step with the deflection, until the spring is down to its solid height.
 pub spec fn is_below_allowable_when_solid(request: Request, spring: Spring) -> Bool {
   opaque

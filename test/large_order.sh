@@ -18,13 +18,14 @@ for rank in 1 $(seq 20000 20000 "$passing") $((passing - 1)) "$passing"; do
   spring --order "$rank" > order 2> notes
   cat notes >> all_notes
   marks=$(sed -n 's/^spring: \([FSC]\): .*/\1/p' notes | tr -d '\n')
-  awk -v rank="$rank" -v marks="$marks" '
+  rates=$(sed -n 's/^spring: rounding .* from \(.*\) lbf\/in$/\1/p' notes)
+  awk -v rank="$rank" -v marks="$marks" -v rates="$rates" '
     function check(holds, rule) { if (!holds) { print "broken: " rule ": rank " rank; exit 1 } }
     function units(inches) { return int(inches * 1e6 + 0.5) }
     function wound_rate(d, outside, n) { return 11.5e6 * d ^ 4 / (8 * n * (outside - d) ^ 3) }
 
     NR == FNR { figure[$1] = $3; next }
-    $1 == rank && FNR > 1 { row_wire = $2; row_outside = $4; row_coils = $9 }
+    $1 == rank && FNR > 1 { row_wire = $2; row_outside = $4; row_coils = $9; row_rate = $11 }
 
     END {
       pi = 3.141592653589793
@@ -44,12 +45,15 @@ for rank in 1 $(seq 20000 20000 "$passing") $((passing - 1)) "$passing"; do
       fragile = wound_rate(d + 0.001, D + d, n) > 3.003 || wound_rate(d - 0.001, D + d, n) < 2.997
       at_solid = stress * (130 - (n + 2) * d) / 25
       check(marks == (fragile ? "F" : "") (at_solid >= 90000 ? "S" : "") (n < 3 ? "C" : ""), "marks")
+      is_apart = (rate - wound_rate(d, row_outside, n)) ^ 2 > (0.003 / 4) ^ 2
+      check(rates == (is_apart ? sprintf("%s to %.3f", row_rate, rate) : ""), "note on the rate")
     }
   ' order table
 done
 
-# Some of those orders couldn't have the nearest thousandth.
+# Some of those orders couldn't have the nearest thousandth, and some had their rate moved.
 grep -q "the outside diameter is given as" all_notes
+grep -q "moves the rate" all_notes
 
 spring --order $((passing + 1)) > order 2> err && code=0 || code=$?
 [ "$code" = 2 ]
