@@ -66,6 +66,8 @@ The owner has settled the earlier ones, which are under "Decided by the owner" b
 - The outside diameter is the design's, rounded to the nearest 0.001 in, and a half goes up. If that
   spring would break a rule, it's rounded the other way. If that would too, it's given in full, as
   in the table. Either way, a line on standard error says so, and the exit code is still 0.
+- The note on the rate compares the exact rates, and not their printed digits. So with a very tight
+  tolerance, its two figures can look the same.
 - A rank counts down the whole list, whatever `--top` is. One that's past the end is bad input,
   unless no design passes, which is answered as it is without `--order`.
 

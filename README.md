@@ -89,6 +89,12 @@ rate: 20 lbf/in +/- 5%
 spring: the outside diameter is given as 0.4566 in, since the spring wouldn't pass at 0.457 in
 ```
 
+If rounding moves the rate by more than a quarter of the tolerance, you're told that next:
+
+```
+spring: rounding the outside diameter moves the rate from 10.02 to 9.80 lbf/in
+```
+
 F, S and C are worked out again at the order's sizes, so they may differ from its row's. Each that
 applies gets its line on standard error, after any other notes:
 
@@ -147,6 +153,8 @@ Of an order, up to where its sizes are put into their lines:
 - The line for F, S or C is written to standard error just when the spring at the order's sizes
   earns that mark. With no F, it keeps the rate when wire that's a thousandth off size is wound to
   the order's outside diameter.
+- The note on the rate is written just when the order's rate and its row's differ by more than a
+  quarter of the tolerance, even exactly on that limit.
 - Dropping a length's spare zeros never changes its value.
 
 Of the smallest bore, up to where it's put into the message:

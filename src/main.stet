@@ -8,8 +8,10 @@ import ./report
 import ./request { Request }
 import ./search
 import ./smallest_bore
+import ./spring { Spring }
 import ./stock
 import ./textbook { are_rates_apart }
+import ./trial { Trial }
 import ./units { Clearance, Length, Positive, Quantity }
 
 // Designs a compression spring from stocked wire, in inches, lbf and psi.
@@ -163,16 +165,14 @@ fn print_order(request: Request, designs: [Design], rank: Count) -> u8 {
   // An order comes with just the warnings that the spring on it earns.
   claim every report.order_form(_, spring) returned _ {
     every caution: Caution {
-      (io.print_error("spring: {caution.legend_line()}") called)
-        == caution.is_earned_by(request, spring)
+      (warn_of_mark(caution) called) == caution.is_earned_by(request, spring)
     }
   }
 
   // An order's rate is never more than a quarter of the tolerance from its row's without a note.
   claim every report.order_form(_, spring) returned _ {
     rank <= designs.size
-      and (any io.print_error(note) returned _ { note.starts_with("spring: rounding") })
-        == are_rates_apart(request, designs[rank - 1].spring, spring)
+      and (warn_of_rate called) == are_rates_apart(request, designs[rank - 1].spring, spring)
   }
 
   chosen = designs.get(rank - 1) else {
@@ -186,12 +186,28 @@ fn print_order(request: Request, designs: [Design], rank: Count) -> u8 {
     io.print_error("spring: {report.rounding_note(nearest, ordered)}")
   }
 
+  if Trial(request, ordered.wire_diameter).are_rates_apart(chosen.spring, ordered) {
+    warn_of_rate(request, chosen.spring, ordered)
+  }
+
   for caution in Caution.all {
-    if caution.applies_to(request, ordered) { io.print_error("spring: {caution.legend_line()}") }
+    if caution.applies_to(request, ordered) { warn_of_mark(caution) }
   }
 
   Console.print(report.order_form(request, ordered))
   0
+}
+
+fn warn_of_rate(request: Request, designed: Spring, ordered: Spring) {
+  claim io.print_error called
+
+  io.print_error("spring: {report.rate_note(request, designed, ordered)}")
+}
+
+fn warn_of_mark(caution: Caution) {
+  claim io.print_error("spring: {caution.legend_line()}") called
+
+  io.print_error("spring: {caution.legend_line()}")
 }
 
 // Reads standard input if there's no path. Only the digits of the table matter, so a part's name

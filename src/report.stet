@@ -44,6 +44,13 @@ pub fn rounding_note(nearest: Spring, ordered: Spring) -> Text {
     + "spring wouldn't pass at {length_text(nearest.outside_diameter())} in"
 }
 
+pub fn rate_note(request: Request, designed: Spring, ordered: Spring) -> Text {
+  places = rate_places(request)
+  from = designed.rate(request.shear_modulus.float).to_fixed(places)
+  to = ordered.rate(request.shear_modulus.float).to_fixed(places)
+  "rounding the outside diameter moves the rate from {from} to {to} lbf/in"
+}
+
 pub fn no_such_rank(rank: Int, count: Int) -> Text {
   "--order {rank} is past the end of the list: only {how_many_pass(count)}"
 }
@@ -146,15 +153,12 @@ fn dimension_columns(request: Request, designs: [Design]) -> List<Column> {
 fn figure_columns(request: Request, designs: [Design]) -> List<Column> {
   claim has_rows(result, designs.size)
 
-  // Rates get the places that give the target four significant digits, and at least one.
-  places = request.rate.float.log10().floor().to_int() else panic("a rate is positive and finite")
-  rate_places = max(3 - places, 1)
-
+  places = rate_places(request)
   [
     Column {
       title: "rate",
       unit: "lbf/in",
-      cells: designs.map(each => each.rate.to_fixed(rate_places)),
+      cells: designs.map(each => each.rate.to_fixed(places)),
     },
     Column { title: "stress", unit: "psi", cells: designs.map(each => psi(each.stress)) },
     Column {
@@ -168,11 +172,17 @@ fn figure_columns(request: Request, designs: [Design]) -> List<Column> {
       unit: "lbf/in",
       cells: designs.map(each => {
         share = percent(each.rate_per_thousandth / each.rate)
-        "{each.rate_per_thousandth.to_fixed(rate_places + 1)} ({share})"
+        "{each.rate_per_thousandth.to_fixed(places + 1)} ({share})"
       }),
     },
     Column { title: "notes", cells: designs.map(each => marks(request, each)) },
   ]
+}
+
+// Rates get the places that give the target four significant digits, and at least one.
+fn rate_places(request: Request) -> Int {
+  places = request.rate.float.log10().floor().to_int() else panic("a rate is positive and finite")
+  max(3 - places, 1)
 }
 
 fn marks(request: Request, found: Design) -> Text {

@@ -39,6 +39,14 @@ test "a very soft spring's rate still has four digits" {
   expect cells(soft, sample)[8] == "0.001375"
 }
 
+test "the note on an order's rate has the table's places" {
+  wider = Spring { ..sample, mean_diameter: 1.01 }
+  soft = Request { ..everyday, rate: Quantity(0.0014), shear_modulus: Quantity(1100.0) }
+  expect rate_note(soft, sample, wider).ends_with(" from 0.001375 to 0.001335 lbf/in")
+  stiff = Request { ..everyday, rate: Quantity(2000.0), shear_modulus: Quantity(16e8) }
+  expect rate_note(stiff, sample, wider).ends_with(" from 2000.0 to 1941.2 lbf/in")
+}
+
 test "lengths line up without being rounded" {
   expect length_column("", ["0.062500", "10.100000"]).cells == ["0.0625", "10.1000"]
   expect length_column("", ["100.000000"]).cells == ["100.000"]

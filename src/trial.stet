@@ -259,6 +259,21 @@ pub fn Trial.gives_rate(self, spring: Spring) -> Bool {
   times(miss, 100 * tolerance.denominator).compare(scaled_flex.mul_int(tolerance.numerator)) <= 0
 }
 
+// Returns whether the two rates differ by more than a quarter of the tolerance.
+pub fn Trial.are_rates_apart(self, spring: Spring, other: Spring) -> Bool {
+  proved require spring.wire_diameter == @wire and other.wire_diameter == @wire
+
+  claim result == textbook.are_rates_apart(@request, spring, other)
+
+  first = fine_flex(spring)
+  second = fine_flex(other)
+  gap = @target_flex.numerator.mul_int(1_000_000).mul(second.sub(first).abs())
+  scale = @target_flex.denominator.mul(first).mul(second)
+  tolerance = @request.tolerance
+  proof apart_by_fine_flex(@request, spring, other)
+  times(gap, 4 * 100 * tolerance.denominator).compare(scale.mul_int(tolerance.numerator)) > 0
+}
+
 // Returns the stress at the working deflection, over the allowable stress.
 fn Trial.stress_used(self, spring: Spring) -> Ratio {
   proved require @covers(spring)

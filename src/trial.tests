@@ -73,3 +73,13 @@ test "a spring in whole steps is accepted just when the search's checks pass it"
   expect trial.accepts(spring)
     == (trial.rate_fit(spring) == :on_rate and trial.stress_left(spring) is not none)
 }
+
+test "rates that are exactly a quarter of the tolerance apart aren't too far apart" {
+  // These give 10 and 5.12 lbf/in, and a quarter of 97.6% of 20 lbf/in is 4.88.
+  wider = Spring { ..sample, mean_diameter: 1.25 }
+  (from, to) = each((sample, wider), (wider, sample))
+  exact = Request { ..everyday, tolerance: Quantity(97.6), shear_modulus: Quantity(8e6) }
+  expect not Trial(exact, sample.wire_diameter).are_rates_apart(from, to)
+  tighter = Request { ..exact, tolerance: Quantity(97.5999999999999) }
+  expect Trial(tighter, sample.wire_diameter).are_rates_apart(from, to)
+}

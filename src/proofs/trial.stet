@@ -582,6 +582,60 @@ proof fn on_rate_by_fine_flex(request: Request, spring: Spring) {
   )
 }
 
+proof fn apart_by_fine_flex(request: Request, spring: Spring, other: Spring) {
+  require other.wire_diameter == spring.wire_diameter
+
+  spec first = fine_flex_of(spring)
+  spec second = fine_flex_of(other)
+  spec gap = 1_000_000 * target_numerator(request, spring.wire_diameter) * (second - first).abs()
+  spec limit = request.tolerance.numerator * target_denominator(request) * first * second
+  claim textbook.are_rates_apart(request, spring, other) == (gap * 4 * percent(request, 0) > limit)
+
+  wire = spring.wire_diameter.units
+  over = 4 * 10.power(18) * request.shear_modulus.numerator * wire * wire * wire * wire
+  factor = 8 * 10.power(24) * request.shear_modulus.denominator
+  quarter = fraction(
+    request.rate.numerator * request.tolerance.numerator,
+    request.rate.denominator * 4 * percent(request, 0),
+  )
+  rate_by_fine_flex(request, spring)
+  rate_by_fine_flex(request, other)
+  prove textbook.allowed_miss(request).over(fraction(4, 1)) == quarter
+  gap_by_parts(
+    textbook.rate(request, spring),
+    textbook.rate(request, other),
+    over,
+    factor,
+    first,
+    second,
+    quarter,
+  )
+  prove over * (second - first).abs() * quarter.denominator
+    == gap * 4 * percent(request, 0) * (4 * 10.power(12))
+  prove quarter.numerator * (factor * first * second) == limit * (4 * 10.power(12))
+}
+
+// Compares the gap between two fractions that have the same numerator with a limit.
+proof fn gap_by_parts(
+  a: Fraction,
+  b: Fraction,
+  over: Int,
+  factor: Int,
+  a_under: Int,
+  b_under: Int,
+  limit: Fraction,
+) {
+  require a.numerator == over, a.denominator == factor * a_under
+  require b.numerator == over, b.denominator == factor * b_under
+  require over >= 1, factor >= 1
+
+  spec gap = fraction(over * (b_under - a_under).abs(), factor * a_under * b_under)
+  claim limit.is_below(a.minus(b).abs()) == limit.is_below(gap)
+
+  prove a.minus(b).abs().numerator == gap.numerator * factor
+  cancel(gap.numerator * limit.denominator, limit.numerator * gap.denominator, factor)
+}
+
 spec fn fine_distance(request: Request, spring: Spring) -> Int {
   excess = 1_000_000 * target_numerator(request, spring.wire_diameter)
     - target_denominator(request) * fine_flex_of(spring)
