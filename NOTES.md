@@ -1,13 +1,7 @@
 # Notes
 
 ## Open questions about the spec
-1. What should an order say when rounding its outside diameter would spoil the spring? The ticket
-   asks for the nearest 0.001 in, but that's a different spring from the table's, and it can break
-   rule 3, 4, 5 or 8. In the ticket's job with `--bore 0.875 --rod 0.625`, it would take six of the
-   eight designs inside the clearance. The rules win for now, as "The order" below says, so an order
-   may have more than three places. Would you rather have that order refused?
-
-The owner has settled the earlier ones, which are under "Decided by the owner" below.
+None. The owner has settled the earlier ones, which are under "Decided by the owner" below.
 
 ## Rules that must always hold
 1. I'm only offered wire that's in my table.
@@ -41,13 +35,17 @@ The owner has settled the earlier ones, which are under "Decided by the owner" b
 - The solid height uses the stocked diameter, with no allowance for wire that's off size or for a
   gap between the coils. A spring may go solid exactly at its working deflection. Neither is marked.
 - The search starts at a quarter turn. A design with fewer than three active coils is marked.
-- Rates have the places that give the target four significant digits, however tight the tolerance.
-  So 100.04 lbf/in +/- 0.01% lists its designs as 100.0.
+- The fit uses the stocked wire size, with no mark. Off-size wire is what the clearance is for.
+- Buckling isn't checked or marked.
+- An order isn't refused when the nearest thousandth would break a rule. "The order" below says what
+  it has instead.
+- Rates have the places that give the target four significant digits, however tight the tolerance,
+  and always at least one. So 100.04 lbf/in +/- 0.01% lists its designs as 100.0.
 - A search isn't limited in size, and every design that passes is held in memory.
 
 ### The bore and the rod
 - A spring fits the bore if its swelled diameter plus the clearance is at most the bore. It fits the
-  rod if its inside diameter is at least the rod plus the clearance. Both use the stocked wire size.
+  rod if its inside diameter is at least the rod plus the clearance.
 - Without `--clearance`, it's exactly 5% of the bore at the bore, and 5% of the rod at the rod.
 - The swelled diameter takes π rounded down after 18 places, which can only overstate it.
 - Each wire and coil count takes the allowed mean diameter that fits and comes nearest to the rate,
