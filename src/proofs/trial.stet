@@ -430,13 +430,6 @@ proof fn solid_stress_by_fine_flex(request: Request, spring: Spring, travel: Int
 
   share_by_fine_flex(request, spring)
   solid_stress_by_share(request, spring, travel)
-  compare_reduced(
-    stress_share(request, spring),
-    used,
-    limit,
-    fine_unreduced_factor(spring),
-    fraction(deflection, travel),
-  )
 }
 
 proof fn solid_stress_by_share(request: Request, spring: Spring, travel: Int) {
@@ -705,12 +698,6 @@ proof fn share_by_fine_flex(request: Request, spring: Spring) {
 spec fn fine_unreduced_factor(spring: Spring) -> Int {
   wire = spring.wire_diameter.units
   32 * 10.power(57) * wire * wire * wire * wire * spring.mean_diameter.units
-}
-
-proof fn compare_reduced(whole: Fraction, over: Int, under: Int, factor: Int, other: Fraction) {
-  require whole.numerator == over * factor, whole.denominator == under * factor, factor >= 1
-
-  claim whole.is_below(other) == fraction(over, under).is_below(other)
 }
 
 proof fn same_units_left(share: Fraction, used: Int, limit: Int, factor: Int) {
