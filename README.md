@@ -172,8 +172,10 @@ Of the smallest bore, up to where it's put into the message:
   marks in `notes`, and the digits that are shown of the rate, the stress and the margin.
 - The reasons when no design passes, the wording of the smallest bore, the exit codes, the order of
   the columns, and lining up and printing the table.
-- The order's wording, which figure goes on which line and with how many places, the note on its
-  rounding, the wording and order of its notes, and the refusal of a rank that's past the end.
+- The order's wording, which figure goes on which line and with how many places, and the refusal of a
+  rank that's past the end.
+- The note on an order's diameter. Also the wording, figures and order of its other notes, and that
+  nothing else is written among them.
 
 The whole search is also compared with a plain model that tries every diameter, and the smallest
 bore and an order's diameter with trying each thousandth in turn. Scripts check 430,000 printed

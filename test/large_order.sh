@@ -44,7 +44,8 @@ for rank in 1 $(seq 20000 20000 "$passing") $((passing - 1)) "$passing"; do
 
       fragile = wound_rate(d + 0.001, D + d, n) > 3.003 || wound_rate(d - 0.001, D + d, n) < 2.997
       at_solid = stress * (130 - (n + 2) * d) / 25
-      check(marks == (fragile ? "F" : "") (at_solid >= 90000 ? "S" : "") (n < 3 ? "C" : ""), "marks")
+      earned = (fragile ? "F" : "") (at_solid >= 90000 ? "S" : "") (n < 3 ? "C" : "")
+      check(marks == earned, "marks")
       is_apart = (rate - wound_rate(d, row_outside, n)) ^ 2 > (0.003 / 4) ^ 2
       check(rates == (is_apart ? sprintf("%s to %.3f", row_rate, rate) : ""), "note on the rate")
     }
