@@ -1,30 +1,70 @@
 // These tests run the real main on a simulated machine.
 import server/scenarios { CommandResult, run_command, write_file }
 
-const stocked = "gauge,diameter\n26,0.063\n30,0.080\n"
+const two_wires = "gauge,diameter\n26,0.063\n30,0.080\n"
+const three_wires = "diameter\n0.080\n0.085\n0.090\n"
+const six_wires = "diameter\n0.063\n0.071\n0.080\n0.090\n0.100\n0.124\n"
 
-const everyday = [
-  ("--rate", "20"),
-  ("--tolerance", "5"),
-  ("--free-length", "2"),
-  ("--max-solid-height", "0.9"),
-  ("--deflection", "0.75"),
-  ("--shear-modulus", "11.5e6"),
-  ("--allowable-stress", "100000"),
-  ("--top", "3"),
-]
+const everyday = "--rate 20 --tolerance 5 --free-length 2 --max-solid-height 0.9 --deflection 0.75 "
+  + "--shear-modulus 11.5e6 --allowable-stress 100000"
 
-// Returns the options of an everyday request, with one of them changed.
-fn options_with(option: Str = "", value: Str = "") -> Text {
-  everyday.map(((name, usual)) => "{name} {if name == option { value } else { usual }}").join(" ")
+// Returns the everyday options, with each of `changes` added, or put in place of the usual one.
+fn everyday_with(changes: Str) -> Text {
+  words = "{everyday} {changes}"
+  var options = Map<Text, Text>()
+  for pair in words.words().list().chunks(2) { options[pair[0]] = pair[1] }
+  options.map((name, value) => "{name} {value}").join(" ")
+}
+
+// Runs the everyday job with these changes, and with its wires on standard input.
+fn run_job(changes: Str = "", wires: Str = six_wires) -> CommandResult {
+  run_command("- {everyday_with(changes)}", input: wires)
 }
 
 fn with_tool(scene: fn()) {
-  scenarios.run(main, autostart: false, files: [("wires.csv", stocked)], scene)
+  scenarios.run(main, autostart: false, files: [("wires.csv", two_wires)], scene)
 }
 
 fn refusal(message: Str) -> CommandResult {
   CommandResult { exit_code: 2, stderr: "spring: {message}\n" }
+}
+
+table meaning(mark: Char) -> Str {
+  'F'  => "fragile: wire that's 0.001 in off size can put the rate out of tolerance"
+  'S'  => "reaches the allowable stress if it's pressed solid"
+  else => "has fewer than 3 active coils, so its real rate may differ from the formula's"
+}
+
+// Returns what follows the last row of a table that has these marks.
+fn legend(marks: Str = "", has_swelled: Bool = false) -> Text {
+  "\n\nmargin: what's left of the allowable stress or the rate tolerance, whichever is less\n"
+    + "per thou: how far the rate moves for each 0.001 in of wire diameter\n"
+    + (if has_swelled { "swelled: the outside diameter when it's pressed solid\n" } else { "" })
+    + marks.char_list().map(mark => "{mark}: {meaning(mark)}\n").join("")
+}
+
+// Returns what an order says of these marks.
+fn warnings(marks: Str) -> Text {
+  marks.char_list().map(mark => "spring: {mark}: {meaning(mark)}\n").join("")
+}
+
+// The defaults are those of the everyday job.
+fn order_text(
+  wire: Str,
+  outside: Str,
+  coils: Str,
+  free_length: Str = "2.000",
+  rate: Str = "20 lbf/in +/- 5%",
+) -> Text {
+  """
+    Compression spring, closed and ground ends
+    wire diameter: {wire} in
+    outside diameter: {outside} in
+    free length: {free_length} in
+    total coils: {coils}
+    rate: {rate}
+
+    """
 }
 
 const best_three = """
@@ -35,37 +75,33 @@ const best_three = """
      1  0.080  0.6828   0.7628   8.54    9.25  11.25  0.900   20.00   59668     87514   40.3%  1.088 (5.4%)      F
      2  0.080  0.6890   0.7690   8.61    9.00  11.00  0.880   20.00   60142     89812   39.9%  1.087 (5.4%)      F
      3  0.080  0.6955   0.7755   8.69    8.75  10.75  0.860   20.00   60620     92143   39.4%  1.086 (5.4%)      F
-
-  margin: what's left of the allowable stress or the rate tolerance, whichever is less
-  per thou: how far the rate moves for each 0.001 in of wire diameter
-  F: fragile: wire that's 0.001 in off size can put the rate out of tolerance
-
   """
+  + legend("F")
 
 test "lists the best designs, from a file or from standard input" with scenarios {
   with_tool(() => {
-    expect run_command("wires.csv {options_with()}") == CommandResult { stdout: best_three }
-    expect run_command("- {options_with()}", input: stocked) == CommandResult { stdout: best_three }
+    expect run_command("wires.csv {everyday} --top 3") == CommandResult { stdout: best_three }
+    expect run_job("--top 3", two_wires) == CommandResult { stdout: best_three }
   })
 }
 
 test "a column that isn't UTF-8 is ignored like any other" with scenarios {
   with_tool(() => {
     write_file("old.csv", concat(["part,diameter\n", [u8(0xd8)], "63,0.063\nb,0.080\n"]))
-    expect run_command("old.csv {options_with()}") == CommandResult { stdout: best_three }
+    expect run_command("old.csv {everyday} --top 3") == CommandResult { stdout: best_three }
   })
 }
 
 test "says why, and exits with 1, if no design passes" with scenarios {
   with_tool(() => {
-    expect run_command("wires.csv {options_with("--allowable-stress", "1000")}") == CommandResult {
+    expect run_job("--allowable-stress 1000", two_wires) == CommandResult {
       exit_code: 1,
       stderr: "spring: no design passes. Of the wires and coil counts that fit:\n"
         + "  21 are too stiff at the nearest allowed diameter\n"
         + "  65 are on rate, but overstressed\n",
     }
 
-    expect run_command("wires.csv {options_with("--max-solid-height", "0.14")}") == CommandResult {
+    expect run_job("--max-solid-height 0.14", two_wires) == CommandResult {
       exit_code: 1,
       stderr: "spring: no design passes: every wire is too thick for the solid height limit, "
         + "or for the free length less the deflection\n",
@@ -75,19 +111,18 @@ test "says why, and exits with 1, if no design passes" with scenarios {
 
 test "a bad table is refused" with scenarios {
   with_tool(() => {
-    expect run_command("lost.csv {options_with()}") == refusal(`"lost.csv": no such file or folder`)
-    expect run_command("- {options_with()}", input: "diameter\n")
-      == refusal("the table has no wire sizes")
-    expect run_command("- {options_with()}", input: "diameter\n0.08\nthick\n")
+    expect run_command("lost.csv {everyday}") == refusal(`"lost.csv": no such file or folder`)
+    expect run_job(wires: "diameter\n") == refusal("the table has no wire sizes")
+    expect run_job(wires: "diameter\n0.08\nthick\n")
       == refusal("diameter: must be a number with at most 6 decimal places, on line 3")
   })
 }
 
 test "ditto marks are refused, with the line where their row starts" with scenarios {
   with_tool(() => {
-    expect run_fitted("--order 1", wires: "diameter,finish\n0.063,zinc\n0.080,\"\n0.124,\"\n")
+    expect run_job("--order 1", wires: "diameter,finish\n0.063,zinc\n0.080,\"\n0.124,\"\n")
       == refusal("a quoted cell spans lines, on line 3")
-    expect run_fitted("", wires: "kind,diameter\nmusic,0.071\nmusic,0.080\n\",0.090\n\",0.100\n")
+    expect run_job(wires: "kind,diameter\nmusic,0.071\nmusic,0.080\n\",0.090\n\",0.100\n")
       == refusal("a quoted cell spans lines, on line 4")
   })
 }
@@ -95,8 +130,8 @@ test "ditto marks are refused, with the line where their row starts" with scenar
 test "a cell in the header may span lines" with scenarios {
   wires = "diameter,\"price\nper lb\"\n0.063,\"1,20\"\n0.080,\n0.124,0.95\n"
   with_tool(() => {
-    expect run_fitted("--order 1", wires: wires)
-      == CommandResult { stdout: everyday_order("0.124", "1.603", "7.25") }
+    expect run_job("--order 1", wires)
+      == CommandResult { stdout: order_text("0.124", "1.603", "7.25") }
   })
 }
 
@@ -112,8 +147,7 @@ table BadOption      | option: Str     | value: Str | message: Str {
 test "a bad option is refused" with scenarios {
   bad = each(BadOption.all)
   with_tool(() => {
-    expect run_command("wires.csv {options_with(bad.option, bad.value)}")
-      == refusal("{bad.message} (see --help)")
+    expect run_job("{bad.option} {bad.value}") == refusal("{bad.message} (see --help)")
   })
 }
 
@@ -129,25 +163,8 @@ table BadFit         | options: Str                  | message: Str {
 test "a bad bore, rod or clearance is refused" with scenarios {
   bad = each(BadFit.all)
   with_tool(() => {
-    expect run_command("wires.csv {options_with()} {bad.options}")
-      == refusal("{bad.message} (see --help)")
+    expect run_job(bad.options) == refusal("{bad.message} (see --help)")
   })
-}
-
-const six_wires = "diameter\n0.063\n0.071\n0.080\n0.090\n0.100\n0.124\n"
-const three_wires = "diameter\n0.080\n0.085\n0.090\n"
-
-// Runs the everyday request, with these options added.
-fn run_fitted(
-  options: Str,
-  allowable_stress: Int = 100_000,
-  wires: Str = six_wires,
-) -> CommandResult {
-  run_command(
-    "- --rate 20 --tolerance 5 --free-length 2 --max-solid-height 0.9 --deflection 0.75 "
-      + "--shear-modulus 11.5e6 --allowable-stress {allowable_stress} {options}",
-    input: wires,
-  )
 }
 
 test "a bore leaves out the springs that are too wide" with scenarios {
@@ -159,15 +176,11 @@ test "a bore leaves out the springs that are too wide" with scenarios {
        1  0.090  0.8385   0.9285   0.9312  0.7485   9.32    8.00  10.00  0.9000   20.00   50790     74493   49.2%  0.960 (4.8%)
        2  0.090  0.8474   0.9374   0.9403  0.7574   9.42    7.75   9.75  0.8775   20.00   51255     76712   48.7%  0.960 (4.8%)
        3  0.090  0.8567   0.9467   0.9497  0.7667   9.52    7.50   9.50  0.8550   20.00   51740     78990   48.3%  0.959 (4.8%)
-
-    margin: what's left of the allowable stress or the rate tolerance, whichever is less
-    per thou: how far the rate moves for each 0.001 in of wire diameter
-    swelled: the outside diameter when it's pressed solid
-
     """
+    + legend(has_swelled: true)
 
   with_tool(() => {
-    expect run_fitted("--bore 1 --top 3") == CommandResult { stdout }
+    expect run_job("--bore 1 --top 3") == CommandResult { stdout }
   })
 }
 
@@ -185,17 +198,11 @@ test "springs are moved off the rate to fit between a bore and a rod" with scena
        6  0.071  0.7476   0.8186   0.8312  0.6766  10.53    4.25   6.25  0.44375   20.57   93313    193624    6.7%  1.241 (6.0%)     FS
        7  0.080  0.7466   0.8266   0.8312  0.6666   9.33    6.75   8.75  0.70000   20.96   67474    116956    4.0%  1.132 (5.4%)     FS
        8  0.080  0.7363   0.8163   0.8198  0.6563   9.20    7.75   9.75  0.78000   19.03   60546     98488    3.3%  1.029 (5.4%)      F
-
-    margin: what's left of the allowable stress or the rate tolerance, whichever is less
-    per thou: how far the rate moves for each 0.001 in of wire diameter
-    swelled: the outside diameter when it's pressed solid
-    F: fragile: wire that's 0.001 in off size can put the rate out of tolerance
-    S: reaches the allowable stress if it's pressed solid
-
     """
+    + legend("FS", has_swelled: true)
 
   with_tool(() => {
-    expect run_fitted("--bore 0.875 --rod 0.625") == CommandResult { stdout }
+    expect run_job("--bore 0.875 --rod 0.625") == CommandResult { stdout }
   })
 }
 
@@ -210,17 +217,11 @@ test "a clearance replaces the 5% at both" with scenarios {
        3  0.080  0.6970   0.7770   0.7800  0.6170   8.71    8.50  10.50  0.840   20.46   62114     96070   37.9%  1.111 (5.4%)      F
        4  0.080  0.6910   0.7710   0.7735  0.6110   8.64    9.25  11.25  0.900   19.29   58152     85289   29.3%  1.048 (5.4%)      F
        5  0.071  0.6820   0.7530   0.7598  0.6110   9.61    6.00   8.00  0.568   19.19   80406    153522   19.3%  1.166 (6.1%)     FS
-
-    margin: what's left of the allowable stress or the rate tolerance, whichever is less
-    per thou: how far the rate moves for each 0.001 in of wire diameter
-    swelled: the outside diameter when it's pressed solid
-    F: fragile: wire that's 0.001 in off size can put the rate out of tolerance
-    S: reaches the allowable stress if it's pressed solid
-
     """
+    + legend("FS", has_swelled: true)
 
   with_tool(() => {
-    expect run_fitted("--bore 0.8 --rod 0.591 --clearance 0.02 --top 5") == CommandResult { stdout }
+    expect run_job("--bore 0.8 --rod 0.591 --clearance 0.02 --top 5") == CommandResult { stdout }
   })
 }
 
@@ -231,18 +232,11 @@ test "a rod may rescue an overstressed spring" with scenarios {
     rank   wire   mean  outside  swelled  inside  index  active  total  solid    rate  stress  at solid  margin      per thou  notes
              in     in       in       in      in          coils  coils     in  lbf/in     psi       psi                lbf/in
        1  0.124  1.488    1.612   1.6153   1.364  12.00    5.25   7.25  0.899   19.65   32784     48127    0.7%  0.673 (3.4%)     FS
-
-    margin: what's left of the allowable stress or the rate tolerance, whichever is less
-    per thou: how far the rate moves for each 0.001 in of wire diameter
-    swelled: the outside diameter when it's pressed solid
-    F: fragile: wire that's 0.001 in off size can put the rate out of tolerance
-    S: reaches the allowable stress if it's pressed solid
-
     """
+    + legend("FS", has_swelled: true)
 
   with_tool(() => {
-    expect run_fitted("--rod 1.364 --clearance 0", allowable_stress: 33_000)
-      == CommandResult { stdout }
+    expect run_job("--allowable-stress 33000 --rod 1.364 --clearance 0") == CommandResult { stdout }
   })
 }
 
@@ -255,16 +249,11 @@ test "F and per thou allow for the maker holding the outside diameter" with scen
              in      in       in       in      in          coils  coils       in  lbf/in     psi       psi                lbf/in
        1  0.085  0.7614   0.8464    0.849  0.6764   8.96    8.50  10.50  0.89250   20.00   55071     81322   44.9%  1.020 (5.1%)      F
        2  0.085  0.7672   0.8522    0.855  0.6822   9.03    8.25  10.25  0.87125   20.14   55822     84012   44.2%  1.027 (5.1%)      F
-
-    margin: what's left of the allowable stress or the rate tolerance, whichever is less
-    per thou: how far the rate moves for each 0.001 in of wire diameter
-    swelled: the outside diameter when it's pressed solid
-    F: fragile: wire that's 0.001 in off size can put the rate out of tolerance
-
     """
+    + legend("F", has_swelled: true)
 
   with_tool(() => {
-    expect run_fitted("--bore 0.9 --top 2", wires: three_wires) == CommandResult { stdout }
+    expect run_job("--bore 0.9 --top 2", three_wires) == CommandResult { stdout }
   })
 }
 
@@ -277,13 +266,10 @@ test "springs of thick wire have no F" with scenarios {
        1  0.124  1.4792   1.6032  11.93    5.25   7.25  0.899   20.00   33197     48733   66.8%  0.686 (3.4%)
        2  0.100  1.0089   1.1089  10.09    7.00   9.00  0.900   20.00   44059     64620   55.9%  0.859 (4.3%)
        3  0.100  1.0212   1.1212  10.21    6.75   8.75  0.875   20.00   44525     66788   55.5%  0.859 (4.3%)
-
-    margin: what's left of the allowable stress or the rate tolerance, whichever is less
-    per thou: how far the rate moves for each 0.001 in of wire diameter
-
     """
+    + legend()
 
-  with_tool(() => { expect run_fitted("--top 3") == CommandResult { stdout } })
+  with_tool(() => { expect run_job("--top 3") == CommandResult { stdout } })
 }
 
 const nothing_fits = "spring: no design passes. Of the wires and coil counts that fit:\n"
@@ -293,14 +279,13 @@ const nothing_fits = "spring: no design passes. Of the wires and coil counts tha
 
 test "the reasons are counted as if there were no bore or rod" with scenarios {
   with_tool(() => {
-    expect run_fitted("--rod 1.5") == CommandResult { exit_code: 1, stderr: nothing_fits }
+    expect run_job("--rod 1.5") == CommandResult { exit_code: 1, stderr: nothing_fits }
   })
 }
 
 test "no bore is suggested if none would help" with scenarios {
   with_tool(() => {
-    expect run_fitted("--bore 1.6 --rod 1.5")
-      == CommandResult { exit_code: 1, stderr: nothing_fits }
+    expect run_job("--bore 1.6 --rod 1.5") == CommandResult { exit_code: 1, stderr: nothing_fits }
   })
 }
 
@@ -311,38 +296,14 @@ test "the smallest bore that works gives a design, and a thousandth less doesn't
     rank   wire    mean  outside  swelled  inside  index  active  total    solid    rate  stress  at solid  margin      per thou  notes
              in      in       in       in      in          coils  coils       in  lbf/in     psi       psi                lbf/in
        1  0.063  0.4458   0.5088   0.5111  0.3828   7.08   12.25  14.25  0.89775   20.86   85988    126374   13.5%  1.465 (7.0%)     FS
-
-    margin: what's left of the allowable stress or the rate tolerance, whichever is less
-    per thou: how far the rate moves for each 0.001 in of wire diameter
-    swelled: the outside diameter when it's pressed solid
-    F: fragile: wire that's 0.001 in off size can put the rate out of tolerance
-    S: reaches the allowable stress if it's pressed solid
-
     """
+    + legend("FS", has_swelled: true)
 
   stderr = nothing_fits + "The smallest bore that works is 0.538 in.\n"
   with_tool(() => {
-    expect run_fitted("--bore 0.537") == CommandResult { exit_code: 1, stderr }
-    expect run_fitted("--bore 0.538") == CommandResult { stdout }
+    expect run_job("--bore 0.537") == CommandResult { exit_code: 1, stderr }
+    expect run_job("--bore 0.538") == CommandResult { stdout }
   })
-}
-
-// Returns the order for a spring of the everyday request.
-fn everyday_order(wire: Str, outside: Str, coils: Str) -> Text {
-  "Compression spring, closed and ground ends\nwire diameter: {wire} in\n"
-    + "outside diameter: {outside} in\nfree length: 2.000 in\ntotal coils: {coils}\n"
-    + "rate: 20 lbf/in +/- 5%\n"
-}
-
-table warning(mark: Char) -> Str {
-  'F'  => "fragile: wire that's 0.001 in off size can put the rate out of tolerance"
-  'S'  => "reaches the allowable stress if it's pressed solid"
-  else => "has fewer than 3 active coils, so its real rate may differ from the formula's"
-}
-
-// Returns what an order says of these marks.
-fn warnings(marks: Str) -> Text {
-  marks.char_list().map(mark => "spring: {mark}: {warning(mark)}\n").join("")
 }
 
 table Order    | options: Str                         | wire: Str | outside: Str | coils: Str | marks: Str {
@@ -356,30 +317,19 @@ table Order    | options: Str                         | wire: Str | outside: Str
 test "an order is for the design of that rank, whatever --top is" with scenarios {
   wanted = each(Order.all)
   with_tool(() => {
-    expect run_fitted(wanted.options) == CommandResult {
-      stdout: everyday_order(wanted.wire, wanted.outside, wanted.coils),
+    expect run_job(wanted.options) == CommandResult {
+      stdout: order_text(wanted.wire, wanted.outside, wanted.coils),
       stderr: warnings(wanted.marks),
     }
   })
 }
 
 test "an order has the wire and the free length in full, and the rate as asked" with scenarios {
-  stdout = """
-    Compression spring, closed and ground ends
-    wire diameter: 0.0625 in
-    outside diameter: 0.654 in
-    free length: 1.4375 in
-    total coils: 10.50
-    rate: 12.5 lbf/in +/- 2.5%
-
-    """
-
+  job = "--rate 12.5 --tolerance 2.5 --free-length 1.4375 --max-solid-height 0.7 --deflection 0.5"
+  stdout = order_text("0.0625", "0.654", "10.50", "1.4375", "12.5 lbf/in +/- 2.5%")
   with_tool(() => {
-    expect run_command(
-      "- --rate 12.5 --tolerance 2.5 --free-length 1.4375 --max-solid-height 0.7 --deflection 0.5 "
-        + "--shear-modulus 11.5e6 --allowable-stress 100000 --order 3",
-      input: "diameter\n0.0475\n0.054\n0.0625\n",
-    ) == CommandResult { stdout, stderr: warnings("F") }
+    expect run_job("{job} --order 3", wires: "diameter\n0.0475\n0.054\n0.0625\n")
+      == CommandResult { stdout, stderr: warnings("F") }
   })
 }
 
@@ -394,8 +344,8 @@ table Spoiled | rank: Int | nearest: Str | outside: Str | coils: Str | marks: St
 test "an order says so if the nearest thousandth would spoil the spring" with scenarios {
   row = each(Spoiled.all)
   with_tool(() => {
-    expect run_fitted("--bore 0.875 --rod 0.625 --order {row.rank}") == CommandResult {
-      stdout: everyday_order("0.080", row.outside, row.coils),
+    expect run_job("--bore 0.875 --rod 0.625 --order {row.rank}") == CommandResult {
+      stdout: order_text("0.080", row.outside, row.coils),
       stderr: "spring: the outside diameter is given as {row.outside} in, since the spring "
         + "wouldn't pass at {row.nearest} in\n"
         + warnings(row.marks),
@@ -405,51 +355,46 @@ test "an order says so if the nearest thousandth would spoil the spring" with sc
 
 test "an order gives its spring's marks, in the legend's order" with scenarios {
   with_tool(() => {
-    expect run_fitted("--bore 0.9 --order 1", wires: three_wires)
-      == CommandResult { stdout: everyday_order("0.085", "0.846", "10.50"), stderr: warnings("F") }
-    expect run_fitted("--order 127", allowable_stress: 200_000)
-      == CommandResult { stdout: everyday_order("0.063", "0.807", "4.75"), stderr: warnings("FSC") }
+    expect run_job("--bore 0.9 --order 1", three_wires)
+      == CommandResult { stdout: order_text("0.085", "0.846", "10.50"), stderr: warnings("F") }
+    expect run_job("--allowable-stress 200000 --order 127")
+      == CommandResult { stdout: order_text("0.063", "0.807", "4.75"), stderr: warnings("FSC") }
   })
 }
 
 test "an order has a mark that only its rounded spring earns" with scenarios {
   with_tool(() => {
     // The row reaches 48,733 psi at solid, and the order 48,747.
-    expect run_fitted("--order 1", allowable_stress: 48_740)
-      == CommandResult { stdout: everyday_order("0.124", "1.603", "7.25"), stderr: warnings("S") }
+    expect run_job("--allowable-stress 48740 --order 1")
+      == CommandResult { stdout: order_text("0.124", "1.603", "7.25"), stderr: warnings("S") }
 
     // The row is 0.9374 in outside, and has no F.
-    expect run_fitted("--order 15")
-      == CommandResult { stdout: everyday_order("0.090", "0.937", "9.75"), stderr: warnings("F") }
+    expect run_job("--order 15")
+      == CommandResult { stdout: order_text("0.090", "0.937", "9.75"), stderr: warnings("F") }
   })
 }
 
 test "an order leaves out a mark that only its row earns" with scenarios {
   with_tool(() => {
     // The row reaches 74,493 psi at solid, and the order 74,398.
-    expect run_fitted("--bore 1 --order 1", allowable_stress: 74_480)
-      == CommandResult { stdout: everyday_order("0.090", "0.929", "10.00") }
+    expect run_job("--allowable-stress 74480 --bore 1 --order 1")
+      == CommandResult { stdout: order_text("0.090", "0.929", "10.00") }
 
     // The row is 0.9017 in outside, and has an F.
-    expect run_fitted("--order 1", wires: "diameter\n0.088\n")
-      == CommandResult { stdout: everyday_order("0.088", "0.902", "10.00") }
+    expect run_job("--order 1", wires: "diameter\n0.088\n")
+      == CommandResult { stdout: order_text("0.088", "0.902", "10.00") }
   })
 }
 
 // Orders a small spring, whose rate may move by 0.05 lbf/in without a note.
 fn run_small_order(rank: Int) -> CommandResult {
-  run_command(
-    "- --rate 10 --tolerance 2 --free-length 0.75 --max-solid-height 0.5 --deflection 0.1 "
-      + "--shear-modulus 11.5e6 --allowable-stress 100000 --bore 0.1 --order {rank}",
-    input: "diameter\n0.016\n0.018\n",
-  )
+  job = "--rate 10 --tolerance 2 --free-length 0.75 --max-solid-height 0.5 --deflection 0.1"
+  run_job("{job} --bore 0.1 --order {rank}", wires: "diameter\n0.016\n0.018\n")
 }
 
 fn small_order(outside: Str, coils: Str, notes: Str) -> CommandResult {
   CommandResult {
-    stdout: "Compression spring, closed and ground ends\nwire diameter: 0.016 in\n"
-      + "outside diameter: {outside} in\nfree length: 0.750 in\ntotal coils: {coils}\n"
-      + "rate: 10 lbf/in +/- 2%\n",
+    stdout: order_text("0.016", outside, coils, "0.750", "10 lbf/in +/- 2%"),
     stderr: notes + warnings("FS"),
   }
 }
@@ -481,18 +426,18 @@ test "an order's notes are on its diameter, then its rate, then its marks" with 
 
 test "a rank that isn't in the list is refused" with scenarios {
   with_tool(() => {
-    expect run_fitted("--bore 0.538 --order 2")
+    expect run_job("--bore 0.538 --order 2")
       == refusal("--order 2 is past the end of the list: only 1 design passes")
-    expect run_fitted("--order 113")
+    expect run_job("--order 113")
       == refusal("--order 113 is past the end of the list: only 112 designs pass")
-    expect run_fitted("--order 0") == refusal("--order must be at least 1 (see --help)")
-    expect run_fitted("--order 1.5") == refusal("--order has to be an integer (see --help)")
+    expect run_job("--order 0") == refusal("--order must be at least 1 (see --help)")
+    expect run_job("--order 1.5") == refusal("--order has to be an integer (see --help)")
   })
 }
 
 test "if no design passes, asking for an order changes nothing" with scenarios {
   stderr = nothing_fits + "The smallest bore that works is 0.538 in.\n"
   with_tool(() => {
-    expect run_fitted("--bore 0.537 --order 1") == CommandResult { exit_code: 1, stderr }
+    expect run_job("--bore 0.537 --order 1") == CommandResult { exit_code: 1, stderr }
   })
 }
