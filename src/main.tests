@@ -92,6 +92,21 @@ test "a column that isn't UTF-8 is ignored like any other" with scenarios {
   })
 }
 
+test "a spreadsheet's table is read from standard input as it is" with scenarios {
+  wires = "Part, Diameter \r\n\"MW, 100\",0.1\r\n,\r\nb, .080 \r\nc,0.100\r\n"
+  stdout = """
+    38 designs pass for 20 lbf/in +/- 5%. Showing the best 2.
+
+    rank   wire    mean  outside  index  active  total  solid    rate  stress  at solid  margin      per thou  notes
+             in      in       in          coils  coils     in  lbf/in     psi       psi                lbf/in
+       1  0.100  1.0089   1.1089  10.09    7.00   9.00  0.900   20.00   44059     64620   55.9%  0.859 (4.3%)
+       2  0.100  1.0212   1.1212  10.21    6.75   8.75  0.875   20.00   44525     66788   55.5%  0.859 (4.3%)
+    """
+    + legend()
+
+  with_tool(() => { expect run_job("--top 2", wires) == CommandResult { stdout } })
+}
+
 test "says why, and exits with 1, if no design passes" with scenarios {
   with_tool(() => {
     expect run_job("--allowable-stress 1000", two_wires) == CommandResult {
@@ -101,7 +116,14 @@ test "says why, and exits with 1, if no design passes" with scenarios {
         + "  65 are on rate, but overstressed\n",
     }
 
-    expect run_job("--max-solid-height 0.14", two_wires) == CommandResult {
+    expect run_job("--allowable-stress 33000") == CommandResult {
+      exit_code: 1,
+      stderr: "spring: no design passes. Of the wires and coil counts that fit:\n"
+        + "  80 are too stiff at the nearest allowed diameter\n"
+        + "  129 are on rate, but overstressed\n",
+    }
+
+    expect run_job("--max-solid-height 0.14", each(two_wires, six_wires)) == CommandResult {
       exit_code: 1,
       stderr: "spring: no design passes: every wire is too thick for the solid height limit, "
         + "or for the free length less the deflection\n",
@@ -155,6 +177,7 @@ table BadFit         | options: Str                  | message: Str {
   rod_as_wide        | "--bore 0.75 --rod 0.75"      | "--rod has to be less than --bore"
   rod_wider          | "--bore 0.75 --rod 0.750001"  | "--rod has to be less than --bore"
   lone_clearance     | "--clearance 0"               | "--clearance needs --bore or --rod"
+  lone_room          | "--clearance 0.01"            | "--clearance needs --bore or --rod"
   zero_bore          | "--bore 0"                    | "--bore: has to be above 0 and at most 1000000"
   huge_rod           | "--rod 1000000.000001"        | "--rod: has to be above 0 and at most 1000000"
   negative_clearance | "--rod 0.5 --clearance -0.01" | "--clearance: has to be from 0 to 1000000"
@@ -272,6 +295,23 @@ test "springs of thick wire have no F" with scenarios {
   with_tool(() => { expect run_job("--top 3") == CommandResult { stdout } })
 }
 
+test "a very stiff spring has few coils, and a rate with one decimal place" with scenarios {
+  stdout = """
+    21 designs pass for 2000 lbf/in +/- 5%. Showing the best 3.
+
+    rank   wire    mean  outside  index  active  total  solid    rate  stress  at solid  margin      per thou  notes
+             in      in       in          coils  coils     in  lbf/in     psi       psi                lbf/in
+       1  0.124  0.5142   0.6382   4.15    1.25   3.25  0.403  1999.8   19044   3041350   81.0%  76.18 (3.8%)     SC
+       2  0.124  0.5539   0.6779   4.47    1.00   3.00  0.372  1999.9   20032   3261237   80.0%  75.34 (3.8%)     SC
+       3  0.124  0.6096   0.7336   4.92    0.75   2.75  0.341  2000.3   21442   3557323   78.6%  74.37 (3.7%)     SC
+    """
+    + legend("SC")
+
+  with_tool(() => {
+    expect run_job("--rate 2000 --deflection 0.01 --top 3") == CommandResult { stdout }
+  })
+}
+
 const nothing_fits = "spring: no design passes. Of the wires and coil counts that fit:\n"
   + "  80 are too stiff at the nearest allowed diameter\n"
   + "  17 are on rate, but overstressed\n"
@@ -330,6 +370,15 @@ test "an order has the wire and the free length in full, and the rate as asked" 
   with_tool(() => {
     expect run_job("{job} --order 3", wires: "diameter\n0.0475\n0.054\n0.0625\n")
       == CommandResult { stdout, stderr: warnings("F") }
+  })
+}
+
+test "of two designs that tie, the first rank orders the thinner wire" with scenarios {
+  job = "--rate 1.43 --max-solid-height 0.5 --deflection 0.493 --allowable-stress 130000"
+  stdout = order_text("0.020", "0.260", "13.25", rate: "1.43 lbf/in +/- 5%")
+  with_tool(() => {
+    expect run_job("{job} --order 48", wires: "diameter\n0.028\n0.020\n")
+      == CommandResult { stdout, stderr: warnings("FS") }
   })
 }
 
