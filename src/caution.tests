@@ -1,9 +1,7 @@
-import ./helpers { everyday, passing }
+import ./helpers { everyday, passing, sample }
 import ./units { Quantity }
 
-// Its rate is 14.375 lbf/in, which a thousandth raises by 4.37% or lowers by 4.23%. It goes solid
-// after 0.8 in.
-const sample = Spring { wire_diameter: 0.1, mean_diameter: 1, quarter_turns: 40 }
+// A thousandth more or less wire raises the sample's rate by 4.37% or lowers it by 4.23%.
 const on_target = Request { ..everyday, rate: Quantity(14.375), max_solid_height: 1.2 }
 
 fn cautions(asked: Request, candidate: Spring) -> List<Caution> {

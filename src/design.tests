@@ -1,8 +1,6 @@
-import ./helpers { everyday, is_close, passing, verdict }
+import ./helpers { everyday, is_close, passing, sample, verdict }
 import ./units { Quantity }
 
-// Its rate is 14.375 lbf/in, and its stress at 0.75 in is 31,430.5 psi.
-const sample = Spring { wire_diameter: 0.1, mean_diameter: 1, quarter_turns: 40 }
 const on_target = Request { ..everyday, rate: Quantity(14.375) }
 
 fn margin(asked: Request) -> F64 { F64(passing(asked, sample).margin) }

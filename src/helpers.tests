@@ -15,6 +15,10 @@ pub const everyday = Request {
   allowable_stress: Quantity(100_000.0),
 }
 
+// Its figures are easy to work out by hand. For the everyday request, its rate is 14.375 lbf/in,
+// its stress is 31,430.5 psi, and it goes solid after 0.8 in.
+pub const sample = Spring { wire_diameter: 0.1, mean_diameter: 1, quarter_turns: 40 }
+
 // Whether two floats differ by no more than rounding.
 pub fn is_close(a: F64, b: F64) -> Bool { (a - b).abs() <= 1e-12 * b.abs() }
 

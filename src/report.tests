@@ -1,4 +1,4 @@
-import ./helpers { everyday, passing }
+import ./helpers { everyday, passing, sample }
 import ./spring { Spring }
 import ./units { Quantity }
 
@@ -6,8 +6,6 @@ import ./units { Quantity }
 fn cells(request: Request, candidate: Spring) -> List<Text> {
   columns(request, [passing(request, candidate)]).map(column => column.cells[0])
 }
-
-const sample = Spring { wire_diameter: 0.1, mean_diameter: 1, quarter_turns: 40 }
 
 test "each figure is in its own column" {
   expect cells(Request { ..everyday, rate: Quantity(14.0) }, sample).join(" ")

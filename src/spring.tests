@@ -1,10 +1,8 @@
-import ./helpers { is_close }
+import ./helpers { is_close, sample }
 
 const steel = 11.5e6
 
-// The figures for this spring were worked out by hand.
-const sample = Spring { wire_diameter: 0.1, mean_diameter: 1, quarter_turns: 40 }
-
+// These figures were worked out by hand.
 expect sample.active_coils() == 10 and sample.total_coils() == 12
 expect sample.solid_height() == 1.2
 expect sample.outside_diameter() == 1.1

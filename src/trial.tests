@@ -1,8 +1,7 @@
-import ./helpers { everyday }
+import ./helpers { everyday, sample }
 import ./units { Quantity }
 
-// With a shear modulus of 8e6 psi, its rate is 10 lbf/in.
-const sample = Spring { wire_diameter: 0.1, mean_diameter: 1, quarter_turns: 40 }
+// With a shear modulus of 8e6 psi, the sample's rate is 10 lbf/in.
 
 fn rate_fit(rate: F64, tolerance: F64, shear_modulus: F64) -> RateFit {
   request = Request {
