@@ -2,16 +2,13 @@
 # Runs the built program on 500 wire sizes and a 100 in pocket, which is 2.7 million candidates.
 # Then it checks every listed design against the rules, using only the sizes that were printed.
 set -eu
+. "$(dirname "$0")/helpers.sh"
 
-awk 'BEGIN { print "diameter"; for (i = 1; i <= 500; i++) printf "%.3f\n", i / 1000 }' > wires.csv
-"$PROGRAM" wires.csv --rate 3 --tolerance 2 --free-length 130 --max-solid-height 100 \
-  --deflection 25 --shear-modulus 11.5e6 --allowable-stress 90000 --top 1000000 > out
+write_wires 1000 3
+run_large_job --tolerance 2 --top 1000000 > out
 
-awk '
-  function check(holds, rule) { if (!holds) { print "broken: " rule ": " $0; broken = 1; exit } }
+check_with_awk '
   function near(a, b, by) { return a - b <= by && b - a <= by }
-  function units(inches) { return int(inches * 1e6 + 0.5) }
-  function wound_rate(d, outside, n) { return 11.5e6 * d ^ 4 / (8 * n * (outside - d) ^ 3) }
   function worst_miss(d, outside, n,    over, under) {
     over = wound_rate(d + 0.001, outside, n) - 3; under = 3 - wound_rate(d - 0.001, outside, n)
     return over > under ? over : under
@@ -20,9 +17,9 @@ awk '
   NR == FNR { stocked[units($1)] = 1; next }
   FNR == 1 { passing = $1; next }
   $1 ~ /^[0-9]+$/ {
-    d = $2; D = $3; n = $6; C = D / d
-    rate = 11.5e6 * d / (8 * n * C ^ 3)
-    stress = (1 + 0.75 / (C - 1) + 0.615 / C) * 8 * rate * 25 * C / (3.141592653589793 * d * d)
+    subject = $0
+    d = $2; D = $3; n = $6
+    rate = rate_of(d, D, n); stress = stress_of(d, D, n)
 
     check($1 == ++listed, "ranks count up")
     check(units(d) in stocked, "the wire is stocked")
@@ -30,7 +27,7 @@ awk '
     check(units($4) == units(D) + units(d), "outside diameter")
     check(!seen[d, n]++, "each wire and coil count is listed once")
     check(units($8) == $7 * units(d) && $8 <= 100, "solid height")
-    check(4 * units(d) <= units(D) && units(D) <= 12 * units(d), "index")
+    check(has_allowed_index(d, D), "index")
     check(near(rate, 3, 0.06 + 1e-12) && near($9, rate, 0.00051), "rate")
     check(stress < 90000 && near($10, stress - 0.5, 0.501), "stress")
     check(near($13, rate * (4 / d + 3 / D) * 0.001, 0.000051), "sensitivity")

@@ -2,30 +2,24 @@
 # Runs the built program on 500 wire sizes with a bore and a rod, and checks every listed design
 # using only the sizes that were printed. Then it follows the advice on a bore in the longest pocket.
 set -eu
+. "$(dirname "$0")/helpers.sh"
 
-awk 'BEGIN { print "diameter"; for (i = 1; i <= 500; i++) printf "%.3f\n", i / 1000 }' > wires.csv
-"$PROGRAM" wires.csv --rate 3 --tolerance 2 --free-length 130 --max-solid-height 100 \
-  --deflection 25 --shear-modulus 11.5e6 --allowable-stress 90000 --top 1000000 \
-  --bore 3 --rod 1 > out
+write_wires 1000 3
+run_large_job --tolerance 2 --bore 3 --rod 1 --top 1000000 > out
 
-awk '
-  function check(holds, rule) { if (!holds) { print "broken: " rule ": " $0; broken = 1; exit } }
-  function units(inches) { return int(inches * 1e6 + 0.5) }
-
+check_with_awk '
   NR == 1 { passing = $1; next }
   $1 ~ /^[0-9]+$/ {
-    pi = 3.141592653589793
-    d = $2; D = $3; n = $8; C = D / d; pitch = (130 - 2 * d) / n
-    swelled = d + sqrt(D * D + (pitch * pitch - d * d) / (pi * pi))
-    rate = 11.5e6 * d / (8 * n * C ^ 3)
-    stress = (1 + 0.75 / (C - 1) + 0.615 / C) * 8 * rate * 25 * C / (pi * d * d)
+    subject = $0
+    d = $2; D = $3; n = $8
+    rate = rate_of(d, D, n); stress = stress_of(d, D, n); swelled = swelled_of(d, D, n, 130)
 
     check($1 == ++listed, "ranks count up")
     check(swelled - 1e-12 <= $5 && $5 < swelled + 0.0001 + 1e-12, "swelled diameter")
     check(units($6) == units(D) - units(d), "inside diameter")
     check(units($5) <= 2850000 && units($6) >= 1050000, "it clears the bore and the rod")
     check((n + 2) * units(d) <= units(100), "solid height")
-    check(4 * units(d) <= units(D) && units(D) <= 12 * units(d), "index")
+    check(has_allowed_index(d, D), "index")
     check(2.94 - 1e-12 <= rate && rate <= 3.06 + 1e-12 && stress < 90000, "rate and stress")
     at_bore += units($5) == 2850000
     at_rod += units($6) == 1050000

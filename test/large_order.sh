@@ -3,12 +3,10 @@
 # rod. It checks each against its row of the table, and against the rules and its notes at the
 # order's own sizes.
 set -eu
+. "$(dirname "$0")/helpers.sh"
 
-awk 'BEGIN { print "diameter"; for (i = 1; i <= 500; i++) printf "%.6f\n", i / 1016 }' > wires.csv
-spring() {
-  "$PROGRAM" wires.csv --rate 3 --tolerance 0.1 --free-length 130 --max-solid-height 100 \
-    --deflection 25 --shear-modulus 11.5e6 --allowable-stress 90000 --bore 3 --rod 1 "$@"
-}
+write_wires 1016 6
+spring() { run_large_job --tolerance 0.1 --bore 3 --rod 1 "$@"; }
 
 spring --top 1000000 > table
 passing=$(awk 'NR == 1 { print $1 }' table)
@@ -19,26 +17,20 @@ for rank in 1 $(seq 20000 20000 "$passing") $((passing - 1)) "$passing"; do
   cat notes >> all_notes
   marks=$(sed -n 's/^spring: \([FSC]\): .*/\1/p' notes | tr -d '\n')
   rates=$(sed -n 's/^spring: rounding .* from \(.*\) lbf\/in$/\1/p' notes)
-  awk -v rank="$rank" -v marks="$marks" -v rates="$rates" '
-    function check(holds, rule) { if (!holds) { print "broken: " rule ": rank " rank; exit 1 } }
-    function units(inches) { return int(inches * 1e6 + 0.5) }
-    function wound_rate(d, outside, n) { return 11.5e6 * d ^ 4 / (8 * n * (outside - d) ^ 3) }
-
+  check_with_awk '
     NR == FNR { figure[$1] = $3; next }
     $1 == rank && FNR > 1 { row_wire = $2; row_outside = $4; row_coils = $9; row_rate = $11 }
 
     END {
-      pi = 3.141592653589793
-      d = figure["wire"]; D = figure["outside"] - d; n = figure["total"] - 2; C = D / d
-      pitch = (figure["free"] - 2 * d) / n
-      swelled = d + sqrt(D * D + (pitch * pitch - d * d) / (pi * pi))
-      rate = 11.5e6 * d / (8 * n * C ^ 3)
-      stress = (1 + 0.75 / (C - 1) + 0.615 / C) * 8 * rate * 25 * C / (pi * d * d)
+      subject = "rank " rank
+      d = figure["wire"]; D = figure["outside"] - d; n = figure["total"] - 2
+      rate = rate_of(d, D, n); stress = stress_of(d, D, n)
+      swelled = swelled_of(d, D, n, figure["free"])
       moved = units(figure["outside"]) - units(row_outside)
 
       check(d == row_wire && n + 2 == row_coils, "the wire and coils of its row")
       check(-1000 < moved && moved < 1000, "the outside diameter of its row")
-      check(4 * units(d) <= units(D) && units(D) <= 12 * units(d), "index")
+      check(has_allowed_index(d, D), "index")
       check(swelled <= 2.85 + 1e-12 && units(D - d) >= 1050000, "it clears the bore and the rod")
       check(2.997 - 1e-12 <= rate && rate <= 3.003 + 1e-12 && stress < 90000, "rate and stress")
 
@@ -49,7 +41,7 @@ for rank in 1 $(seq 20000 20000 "$passing") $((passing - 1)) "$passing"; do
       is_apart = (rate - wound_rate(d, row_outside, n)) ^ 2 > (0.003 / 4) ^ 2
       check(rates == (is_apart ? sprintf("%s to %.3f", row_rate, rate) : ""), "note on the rate")
     }
-  ' order table
+  ' rank="$rank" marks="$marks" rates="$rates" order table
 done
 
 # Some of those orders couldn't have the nearest thousandth, and some had their rate moved.
