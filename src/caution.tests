@@ -51,7 +51,7 @@ test "a design isn't fragile if a thousandth puts it exactly on the tolerance" {
 
 test "wire that a thousandth would take all of is fragile" {
   // Its rate is 0.216 lbf/in, and with thicker wire it's 140.
-  fine = Spring { wire_diameter: 0.0005, mean_diameter: 0.002, quarter_turns: 208 }
+  thin = Spring { wire_diameter: 0.0005, mean_diameter: 0.002, quarter_turns: 208 }
   loose = Request {
     ..everyday,
     rate: Quantity(100.0),
@@ -59,7 +59,7 @@ test "wire that a thousandth would take all of is fragile" {
     deflection: 0.001,
   }
 
-  expect cautions(loose, fine).has(:fragile)
+  expect cautions(loose, thin).has(:fragile)
 }
 
 test "a stress at solid that's very near the allowable stress is marked on the right side" {

@@ -26,7 +26,7 @@ test "rounding doesn't take the index out of range" {
   expect ordered_outside(loose, 0.047, 0.6106, 32) == 0.611   // It's exactly 12.
 }
 
-test "a spring that's too fine for thousandths keeps its diameter" {
+test "a spring that's too small for thousandths keeps its diameter" {
   expect ordered_outside(loose, 0.00001, 0.00011, 32) == 0.00011
 }
 

@@ -74,7 +74,7 @@ pub fn no_design(refusals: Refusals, smallest_bore: Bore?) -> Text {
     (refusals.too_stiff, "too stiff at the nearest allowed diameter"),
     (refusals.too_soft, "too soft at the nearest allowed diameter"),
     (refusals.overstressed, "on rate, but overstressed"),
-    (refusals.too_fine, "too fine for a mean diameter in steps of 0.0001 in"),
+    (refusals.too_thin, "too fine for a mean diameter in steps of 0.0001 in"),
   ]
 
   var text = "no design passes. Of the wires and coil counts that fit:"

@@ -54,7 +54,7 @@ test "lengths line up without being rounded" {
 expect psi(99_999.9) == "99999"
 
 test "each reason for having no design has its own count" {
-  refusals = Refusals { too_stiff: 1, too_soft: 2, overstressed: 3, too_fine: 4, would_pass: 5 }
+  refusals = Refusals { too_stiff: 1, too_soft: 2, overstressed: 3, too_thin: 4, would_pass: 5 }
   expect no_design(refusals, none) == """
     no design passes. Of the wires and coil counts that fit:
       1 is too stiff at the nearest allowed diameter

@@ -73,7 +73,7 @@ pub data Refusals {
   too_stiff: Int = 0,
   too_soft: Int = 0,
   overstressed: Int = 0,
-  too_fine: Int = 0,
+  too_thin: Int = 0,
   would_pass: Int = 0,  // but for the bore or rod
 }
 
@@ -85,14 +85,14 @@ pub fn count_refusals(asked: Request, stock: Set<Length>) -> Refusals {
     trial = Trial(request, wire)
     most = most_quarter_turns(request, wire)
     turns = reach(trial, most) else {
-      refusals.too_fine += most
+      refusals.too_thin += most
       continue
     }
 
     refusals.too_stiff += turns.first - 1
     refusals.too_soft += most - turns.last
     for quarter_turns in turns.first..=turns.last {
-      candidate = tune(trial, quarter_turns) else panic("a wire with a reach isn't too fine")
+      candidate = tune(trial, quarter_turns) else panic("a wire with a reach isn't too thin")
       match judge(trial, candidate) {
         :passed(_) => refusals.would_pass += 1
         :too_stiff => refusals.too_stiff += 1

@@ -81,13 +81,13 @@ test "each coil count that fits is refused for one reason" {
   expect count_refusals(Request { ..weak, rate: Quantity(1e5) }, Set.of([0.1]))
     == Refusals { too_soft: 28 }
   expect count_refusals(Request { ..weak, max_solid_height: 0.000003 }, Set.of([0.000001]))
-    == Refusals { too_fine: 4 }
+    == Refusals { too_thin: 4 }
 }
 
 const longest = Request { ..everyday, free_length: 1_000_000, max_solid_height: 999_999 }
 
-test "the longest pocket and the finest wire don't hold up the search" {
-  // 400 billion coil counts of the finer wire fit, and all of them are too soft.
+test "the longest pocket and the thinnest wire don't hold up the search" {
+  // 400 billion coil counts of the thinner wire fit, and all of them are too soft.
   expect springs(longest, [0.00001, 0.08])
     == springs(Request { ..longest, max_solid_height: 10 }, [0.08])
   expect count_refusals(longest, Set.of([0.00001])) == Refusals { too_soft: 399_999_599_992 }
@@ -111,7 +111,7 @@ test "a search of any pocket is quick, and accounts for every coil count" (
     Request { ..roomy, rate: Quantity(1e-15), shear_modulus: Quantity(1e15) },
   )
 
-  Refusals { too_stiff, too_soft, overstressed, too_fine, would_pass } =
+  Refusals { too_stiff, too_soft, overstressed, too_thin: too_fine, would_pass } =
     count_refusals(request, Set.of([wire]))
   fitting = max(4 * min(pocket.units, 999_999_999_999) / wire.units - 8, 0)
   expect springs(request, [wire]).size == would_pass
@@ -129,7 +129,7 @@ fn refusals_one_by_one(request: Request, wire: Length) -> Refusals {
     too_stiff: verdicts.count(verdict => verdict is some(:too_stiff)),
     too_soft: verdicts.count(verdict => verdict is some(:too_soft)),
     overstressed: verdicts.count(verdict => verdict is some(:overstressed)),
-    too_fine: verdicts.count(verdict => verdict is none),
+    too_thin: verdicts.count(verdict => verdict is none),
     would_pass: verdicts.count(verdict => verdict is some(:passed(_))),
   }
 }
@@ -195,7 +195,7 @@ test "the ends of every range give an answer" {
 
   // One quarter turn of the thicker wire fits, and 31 of the thinner.
   stock: Set<Length> = Set.of([100_000, 400_000])
-  Refusals { too_stiff, too_soft, overstressed, too_fine, would_pass } =
+  Refusals { too_stiff, too_soft, overstressed, too_thin: too_fine, would_pass } =
     count_refusals(request, stock)
   expect ranked_designs(request, stock).size == would_pass
   expect would_pass + too_stiff + too_soft + overstressed + too_fine == 32

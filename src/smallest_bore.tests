@@ -37,7 +37,7 @@ test "the answer may be the least or the largest bore, but is never one that's r
   expect find(Request { ..everyday, clearance: 999_999.49 }, Set.of(stocked)) is none
 }
 
-test "the longest pocket and the finest wire don't hold it up" {
+test "the longest pocket and the thinnest wire don't hold it up" {
   longest = Request { ..everyday, free_length: 1_000_000, max_solid_height: 999_999, bore: 1 }
   wires: List<Length> = [0.00001, 0.08, 0.124]
   bore = find(longest, Set.of(wires)) else panic("these pass with no bore")

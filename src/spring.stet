@@ -1,7 +1,7 @@
 // The mechanics of a round-wire compression spring with closed, ground ends, in inches and lbf.
 import math { pi }
 import extra/dual { Dual }
-import ./units { Inches, Length }
+import ./units { Inches, Length, PreciseInches, precise }
 
 // Each closed, ground end adds one coil that doesn't flex.
 pub const end_quarter_turns = 8
@@ -10,9 +10,6 @@ pub const min_index = 4
 pub const max_index = 12
 
 pub type Coils = Decimal(2)
-
-// A quarter of a length needs two more places to be exact.
-pub type SolidHeight = Decimal(8)
 
 pub data Spring {
   wire_diameter: Length,
@@ -33,13 +30,13 @@ pub fn Spring.active_coils(self) -> Coils { Coils.units(25 * @quarter_turns) }
 
 pub fn Spring.total_coils(self) -> Coils { Coils.units(25 * (@quarter_turns + end_quarter_turns)) }
 
-pub fn Spring.solid_height(self) -> SolidHeight {
-  SolidHeight.units(@total_coils().units * @wire_diameter.units)
+pub fn Spring.solid_height(self) -> PreciseInches {
+  PreciseInches.units(@total_coils().units * @wire_diameter.units)
 }
 
 // Returns how far the spring can be pressed before it's solid.
-pub fn Spring.travel(self, free_length: Length) -> SolidHeight {
-  SolidHeight.units(100 * free_length.units) - @solid_height()
+pub fn Spring.travel(self, free_length: Length) -> PreciseInches {
+  precise(free_length) - @solid_height()
 }
 
 pub fn Spring.outside_diameter(self) -> Inches { @mean_diameter + @wire_diameter }

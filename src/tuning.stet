@@ -73,7 +73,7 @@ pub fn tune(trial: Trial, quarter_turns: Int, near: Inches = 0) -> Spring? {
 pub data Reach { first: Int, last: Int }
 
 // Returns which of the quarter turns from 1 to `most` are in reach of the rate, or none if the wire
-// is too fine to tune.
+// is too thin to tune.
 pub fn reach(trial: Trial, most: Size) -> Reach? {
   claim if result is some(turns) { 1 <= turns.first and turns.last <= most }
   claim every spring: Spring {

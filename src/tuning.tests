@@ -66,7 +66,7 @@ test "fitting doesn't take the index out of its range" {
   expect fitted_diameter(Request { ..tight, bore: 0.502899 }) is none
 }
 
-test "the finest and the thickest wire" {
+test "the thinnest and the thickest wire" {
   expect tuned_diameter(20.0, 0.000008) is none
   expect tuned_diameter(20.0, 0.000009) == 0.0001
   expect tuned_diameter(20.0, 1_000_000) == 12_000_000
@@ -100,7 +100,7 @@ test "no allowed diameter comes nearer to the rate" (thousandths: u8, turns: u8,
   mean = F64(wire) * (2.0 + F64(index) / 19.7)
   rate = rate_formula(F64(wire), mean, quarter_turns, everyday.shear_modulus.float)
   request = Request { ..everyday, rate: Quantity(rate) }
-  tuned = tune(Trial(request, wire), quarter_turns) else panic("this wire isn't too fine")
+  tuned = tune(Trial(request, wire), quarter_turns) else panic("this wire isn't too thin")
   for units in 4 * wire.units..=12 * wire.units by 100 {
     other = Spring { ..tuned, mean_diameter: Inches.units(units) }
     expect rate_miss(request, tuned) <= rate_miss(request, other)

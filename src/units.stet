@@ -3,6 +3,11 @@
 
 pub type Inches = Decimal(6)
 
+// A quarter of a length, or 5% of one, needs two more places to be exact.
+pub type PreciseInches = Decimal(8)
+
+pub fn precise(length: Inches) -> PreciseInches { PreciseInches.units(100 * length.units) }
+
 // A part of a whole, rounded down from its exact value, so that equal parts are always equal.
 pub type Share = Decimal(18)
 

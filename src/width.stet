@@ -12,10 +12,7 @@ import ./textbook {
   swells_within,
 }
 import ./trial { diameter_step, pi_denominator, pi_numerator }
-import ./units { Inches, Length }
-
-// Five percent of a length needs two more places to be exact.
-type FineInches = Decimal(8)
+import ./units { Inches, Length, PreciseInches, precise }
 
 const default_clearance_percent = 5
 
@@ -44,11 +41,11 @@ pub fn clears_bore_and_rod(request: Request, spring: Spring) -> Bool {
   if request.bore is some(bore) {
     swelled = swelled_diameter(request, spring)
     proof clears_as_shown(request, spring, bore, swelled)
-    if fine(swelled) + clearance(request, bore) > fine(bore) { return false }
+    if precise(swelled) + clearance(request, bore) > precise(bore) { return false }
   }
 
   rod = request.rod else return true
-  fine(spring.inside_diameter()) >= fine(rod) + clearance(request, rod)
+  precise(spring.inside_diameter()) >= precise(rod) + clearance(request, rod)
 }
 
 // Returns the most steps of mean diameter that clear the bore, which is 0 if none do.
@@ -63,7 +60,8 @@ pub fn most_steps_in_bore(request: Request, bore: Length, wire: Length, quarter_
     }
   }
 
-  swelled_steps = (fine(bore) - clearance(request, bore)).units.floor_div(fine(diameter_step).units)
+  swelled_steps =
+    (precise(bore) - clearance(request, bore)).units.floor_div(precise(diameter_step).units)
   solid_mean = i128(swelled_steps * diameter_step.units - wire.units)
   gain = swelling(request, wire, quarter_turns)
   square = solid_mean * solid_mean - gain
@@ -90,7 +88,7 @@ pub fn fewest_steps_over_rod(request: Request, rod: Length, wire: Length) -> Int
     }
   }
 
-  (fine(rod + wire) + clearance(request, rod)).units.ceil_div(fine(diameter_step).units)
+  (precise(rod + wire) + clearance(request, rod)).units.ceil_div(precise(diameter_step).units)
 }
 
 // A spring that clears touches neither the bore nor the rod, anywhere from free length to solid.
@@ -120,12 +118,11 @@ pub proof fn clears_as_shown(request: Request, spring: Spring, bore: Length, swe
 }
 
 // Returns the room to leave at a bore or a rod of this diameter.
-fn clearance(request: Request, diameter: Length) -> FineInches {
-  given = request.clearance else return FineInches.units(default_clearance_percent * diameter.units)
-  fine(given)
+fn clearance(request: Request, diameter: Length) -> PreciseInches {
+  given =
+    request.clearance else return PreciseInches.units(default_clearance_percent * diameter.units)
+  precise(given)
 }
-
-fn fine(length: Inches) -> FineInches { FineInches.units(100 * length.units) }
 
 // Returns (p^2 - d^2) / pi^2, which is what going solid adds to the square of the mean diameter.
 // It's only compared with whole numbers, so rounding it up changes no answer.
