@@ -1,5 +1,4 @@
 // What a designer should know about a design, even though it passes.
-import ./design { Design }
 import ./request { Request }
 import ./spring { Spring }
 import ./textbook {
@@ -48,10 +47,6 @@ pub fn Caution.applies_to(self, request: Request, spring: Spring) -> Bool {
     :solid_overstress => Trial(request, spring.wire_diameter).is_overstressed_when_solid(spring)
     :few_coils => spring.active_coils() < 3
   }
-}
-
-pub fn stress_at_solid(request: Request, found: Design) -> F64 {
-  found.spring.stress(request.shear_modulus.float, F64(found.spring.travel(request.free_length)))
 }
 
 // The maker holds the outside diameter. This uses the rate itself and not its slope, which

@@ -17,7 +17,6 @@ test "a design is fragile if a thousandth takes more of the tolerance than is le
 }
 
 test "the stress at solid height is that of the whole travel" {
-  expect stress_at_solid(on_target, passing(on_target, sample)).round() == 33_526.0
   expect cautions(Request { ..on_target, allowable_stress: Quantity(33_526.0) }, sample) == []
   expect cautions(Request { ..on_target, allowable_stress: Quantity(33_525.0) }, sample)
     == [:solid_overstress]

@@ -2,7 +2,7 @@
 import math { pi }
 import ./request { Request }
 import ./spring { Spring }
-import ./textbook { is_allowed, is_below_allowable, is_on_rate, margin_units }
+import ./textbook { is_allowed_in_steps, is_below_allowable, is_on_rate, margin_units }
 import ./trial { Trial }
 import ./units { Share }
 
@@ -14,7 +14,7 @@ pub type Design {
   pub readonly stress: F64,    // at the working deflection
   pub readonly margin: Share,  // the lesser of what's left of the stress and the tolerance
 }
-  claim is_allowed(@spring)
+  claim is_allowed_in_steps(@spring)
 
 pub type Verdict = passed(Design) | too_stiff | too_soft | overstressed
 
@@ -34,7 +34,7 @@ pub fn judge(trial: Trial, candidate: Spring) -> Verdict {
 
   request = trial.request
   rate = candidate.rate(request.shear_modulus.float)
-  prove rate == textbook_rate(request, candidate)
+  prove rate == float_rate(request, candidate)
   stress = candidate.stress(request.shear_modulus.float, F64(request.deflection))
 
   // Both the figure that's reported and the exact stress have to be below the allowable stress.
@@ -60,20 +60,20 @@ pub spec fn meets_rate_and_stress(request: Request, candidate: Spring) -> Bool {
 
   is_on_rate(request, candidate)
     and is_below_allowable(request, candidate)
-    and textbook_stress(request, candidate) < request.allowable_stress.float
+    and float_stress(request, candidate) < request.allowable_stress.float
 }
 
 pub spec fn has_true_figures(request: Request, design: Design) -> Bool {
   opaque
 
-  design.rate == textbook_rate(request, design.spring)
-    and design.stress == textbook_stress(request, design.spring)
+  design.rate == float_rate(request, design.spring)
+    and design.stress == float_stress(request, design.spring)
     and design.margin.units == margin_units(request, design.spring)
     and 0 <= design.margin <= 1
 }
 
 // k = G d^4 / (8 n D^3)
-spec fn textbook_rate(request: Request, candidate: Spring) -> F64 {
+spec fn float_rate(request: Request, candidate: Spring) -> F64 {
   wire = F64(candidate.wire_diameter)
   mean = F64(candidate.mean_diameter)
   coils = F64(candidate.quarter_turns) / 4.0
@@ -81,11 +81,11 @@ spec fn textbook_rate(request: Request, candidate: Spring) -> F64 {
 }
 
 // stress = K 8 F D / (pi d^3), where K = (4C - 1) / (4C - 4) + 0.615 / C and C = D / d
-spec fn textbook_stress(request: Request, candidate: Spring) -> F64 {
+spec fn float_stress(request: Request, candidate: Spring) -> F64 {
   wire = F64(candidate.wire_diameter)
   mean = F64(candidate.mean_diameter)
   index = mean / wire
   correction = (4.0 * index - 1.0) / (4.0 * index - 4.0) + 0.615 / index
-  force = textbook_rate(request, candidate) * F64(request.deflection)
+  force = float_rate(request, candidate) * F64(request.deflection)
   correction * (8.0 * force * mean / (pi * (wire * wire * wire)))
 }

@@ -1,6 +1,6 @@
 // Lays out designs as a table or an order, or says why there are none.
 import unicode
-import ./caution { Caution, stress_at_solid }
+import ./caution { Caution }
 import ./design { Design }
 import ./request { Request }
 import ./search { Refusals }
@@ -164,7 +164,9 @@ fn figure_columns(request: Request, designs: [Design]) -> List<Column> {
     Column {
       title: "at solid",
       unit: "psi",
-      cells: designs.map(each => psi(stress_at_solid(request, each))),
+      cells: designs.map(each => {
+        psi(each.spring.stress_at_solid(request.shear_modulus.float, request.free_length))
+      }),
     },
     Column { title: "margin", cells: designs.map(each => percent(F64(each.margin))) },
     Column {

@@ -6,7 +6,7 @@ import ./request { Request }
 import ./search { designs_with_wire, fits, has_design }
 import ./spring { Spring }
 import ./textbook {
-  clears, is_allowed, is_alternative, is_below_allowable, is_on_rate, is_tuned, rate_miss,
+  clears, is_allowed_in_steps, is_alternative, is_below_allowable, is_on_rate, is_tuned, rate_miss,
 }
 import ./trial { Trial, nearer_is_on_rate, wider_is_less_stressed }
 import ./tuning { tune }

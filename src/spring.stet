@@ -63,3 +63,7 @@ pub fn Spring.stress(self, shear_modulus: F64, deflection: F64) -> F64 {
   force = @rate(shear_modulus) * deflection
   wahl_factor(@index()) * (8.0 * force * F64(@mean_diameter) / (pi * (wire * wire * wire)))
 }
+
+pub fn Spring.stress_at_solid(self, shear_modulus: F64, free_length: Length) -> F64 {
+  @stress(shear_modulus, F64(@travel(free_length)))
+}

@@ -10,6 +10,7 @@ expect is_close(sample.index(), 10.0)
 expect is_close(sample.rate(steel), 14.375)
 expect is_close(sample.rate_per_thousandth(steel), 0.618125)
 expect sample.stress(steel, 2.0).round() == 83_815.0
+expect sample.stress_at_solid(steel, 2).round() == 33_526.0
 
 test "the Wahl factor matches the handbook's table" {
   expect [4.0, 6.0, 8.0, 12.0].map(index => wahl_factor(index).to_fixed(2))

@@ -17,8 +17,10 @@ pub CellSpansLines is Shown {
   fn text(self) -> LogLine { "a quoted cell spans lines, on line {@line}" }
 }
 
-// Reads CSV with a column named diameter, in any case. Blank rows and other columns are ignored, so
-// a supplier's list can be used as it is. csv.named_reader would refuse some of them.
+// Reads CSV with a column named diameter, in any case. Blank rows are skipped and other columns may
+// have any names, so a supplier's list can be used as it is. csv.named_reader would refuse some of
+// them. Below the header, a cell that spans lines refuses the table whichever column it's in, and
+// so does a row with too many or too few cells.
 pub fn parse(table_text: Str) -> Set<Length> {
   var rows = csv.reader(table_text, ',')
   if not next_filled_row(edit rows) { fail NoWires {} }

@@ -11,16 +11,15 @@ pub spec fn is_in_steps(spring: Spring) -> Bool {
   spring.quarter_turns >= 1 and mean > 0 and mean % 100 == 0
 }
 
-// The spring can be a design: it also has an index from 4 to 12.
-pub spec fn is_allowed(spring: Spring) -> Bool {
-  wire = spring.wire_diameter.units
-  is_in_steps(spring) and 4 * wire <= spring.mean_diameter.units <= 12 * wire
-}
-
 // The spring has some active coils and an index from 4 to 12, at a mean diameter of any size.
 pub spec fn has_allowed_index(spring: Spring) -> Bool {
   wire = spring.wire_diameter.units
   spring.quarter_turns >= 1 and 4 * wire <= spring.mean_diameter.units <= 12 * wire
+}
+
+// The spring can be a design. An order's spring only needs the index.
+pub spec fn is_allowed_in_steps(spring: Spring) -> Bool {
+  has_allowed_index(spring) and is_in_steps(spring)
 }
 
 // The spring fits the bore and the rod, if there are any.
@@ -55,9 +54,9 @@ pub spec fn clearance_at(request: Request, diameter: Length) -> Fraction {
 pub spec fn is_tuned(request: Request, spring: Spring) -> Bool {
   opaque
 
-  claim if result { is_allowed(spring) and clears(request, spring) }
+  claim if result { is_allowed_in_steps(spring) and clears(request, spring) }
 
-  is_allowed(spring) and clears(request, spring) and every other: Spring {
+  is_allowed_in_steps(spring) and clears(request, spring) and every other: Spring {
     if is_alternative(other, spring) and clears(request, other) {
       not is_nearer(request, other, spring)
         and if other.mean_diameter < spring.mean_diameter { is_nearer(request, spring, other) }
@@ -67,7 +66,7 @@ pub spec fn is_tuned(request: Request, spring: Spring) -> Bool {
 
 // `other` is an allowed spring with the same wire and coil count.
 pub spec fn is_alternative(other: Spring, spring: Spring) -> Bool {
-  is_allowed(other)
+  is_allowed_in_steps(other)
     and other.wire_diameter == spring.wire_diameter
     and other.quarter_turns == spring.quarter_turns
 }

@@ -10,8 +10,8 @@ import ./fraction { Fraction, fraction }
 import ./request { Request }
 import ./spring { Spring }
 import ./textbook {
-  has_allowed_index, is_allowed, is_alternative, is_below_allowable, is_below_allowable_when_solid,
-  is_in_steps, is_nearer, is_on_rate, rate_miss,
+  has_allowed_index, is_allowed_in_steps, is_alternative, is_below_allowable,
+  is_below_allowable_when_solid, is_in_steps, is_nearer, is_on_rate, rate_miss,
 }
 import ./units { Inches, Length, Share }
 
@@ -102,7 +102,7 @@ fn stress_scale(request: Request, wire: Length) -> Ratio {
 }
 
 pub spec fn Trial.covers(self, spring: Spring) -> Bool {
-  spring.wire_diameter == @wire and is_allowed(spring)
+  spring.wire_diameter == @wire and is_allowed_in_steps(spring)
 }
 
 // Returns whether the spring is at least as stiff as the target.

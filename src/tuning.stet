@@ -4,7 +4,7 @@ part proofs/tuning
 import extra/dual { Dual }
 import ./request { Request }
 import ./spring { Spring, max_index, min_index, rate_formula }
-import ./textbook { clears, is_allowed, is_alternative, is_nearer, is_on_rate, is_tuned }
+import ./textbook { clears, is_allowed_in_steps, is_alternative, is_nearer, is_on_rate, is_tuned }
 import ./trial { Trial, diameter_step, nearer_from_below, nearer_is_on_rate, no_nearer_above }
 import ./units { Inches, Length }
 import ./width { fewest_steps_over_rod, most_steps_in_bore }

@@ -7,9 +7,9 @@ import ./fraction { Fraction, fraction }
 import ./request { Request }
 import ./spring { Spring }
 import ./textbook {
-  clearance_at, clears, clears_bore, clears_rod, free_pitch, has_allowed_index, inches, is_allowed,
-  is_in_steps, is_inside_bore, is_outside_rod, is_swelled_diameter, pressed_mean_squared,
-  swells_within,
+  clearance_at, clears, clears_bore, clears_rod, free_pitch, has_allowed_index, inches,
+  is_allowed_in_steps, is_in_steps, is_inside_bore, is_outside_rod, is_swelled_diameter,
+  pressed_mean_squared, swells_within,
 }
 import ./trial { diameter_step, pi_denominator, pi_numerator }
 import ./units { Inches, Length, PreciseInches, precise }

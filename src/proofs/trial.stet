@@ -149,7 +149,7 @@ spec fn distance(request: Request, spring: Spring) -> Int {
 
 // Of two different rates, the lower is nearer to the target just when their average is above it.
 pub proof fn nearer_by_flex(request: Request, smaller: Spring, larger: Spring) {
-  require is_allowed(smaller), is_alternative(larger, smaller)
+  require is_allowed_in_steps(smaller), is_alternative(larger, smaller)
   require smaller.mean_diameter < larger.mean_diameter
 
   spec lead = average_excess(
@@ -174,7 +174,7 @@ pub proof fn nearer_by_flex(request: Request, smaller: Spring, larger: Spring) {
 }
 
 proof fn flex_grows(smaller: Spring, larger: Spring) {
-  require is_allowed(smaller), is_alternative(larger, smaller)
+  require is_allowed_in_steps(smaller), is_alternative(larger, smaller)
   require smaller.mean_diameter < larger.mean_diameter
 
   claim 1 <= flex_of(smaller) < flex_of(larger)
@@ -188,7 +188,7 @@ proof fn cube_grows(a: Int, b: Int, factor: Int) {
 }
 
 proof fn nearer_by_distance(request: Request, spring: Spring, other: Spring) {
-  require is_allowed(spring), is_allowed(other)
+  require is_allowed_in_steps(spring), is_allowed_in_steps(other)
 
   claim is_nearer(request, spring, other)
     == (distance(request, spring) * flex_of(other) < distance(request, other) * flex_of(spring))
@@ -245,7 +245,7 @@ spec fn average_excess(target: Int, scale: Int, less: Int, more: Int) -> Int {
 
 // A spring that's nearer than a smaller one is nearer than any that's smaller still.
 pub proof fn nearer_from_below(request: Request, a: Spring, b: Spring, c: Spring) {
-  require is_allowed(c), is_alternative(a, c), is_alternative(b, c)
+  require is_allowed_in_steps(c), is_alternative(a, c), is_alternative(b, c)
   require a.mean_diameter <= b.mean_diameter < c.mean_diameter, is_nearer(request, c, b)
 
   claim is_nearer(request, c, a) and not is_nearer(request, a, c)
@@ -266,7 +266,7 @@ pub proof fn nearer_from_below(request: Request, a: Spring, b: Spring, c: Spring
 
 // If a larger spring is no nearer, nor is any that's larger still.
 pub proof fn no_nearer_above(request: Request, a: Spring, b: Spring, c: Spring) {
-  require is_allowed(a), is_alternative(b, a), is_alternative(c, a)
+  require is_allowed_in_steps(a), is_alternative(b, a), is_alternative(c, a)
   require a.mean_diameter < b.mean_diameter <= c.mean_diameter, not is_nearer(request, b, a)
 
   claim not is_nearer(request, c, a)
@@ -285,7 +285,7 @@ proof fn average_falls(target: Int, scale: Int, less: Int, more: Int, other: Int
 }
 
 pub proof fn nearer_is_on_rate(request: Request, spring: Spring, other: Spring) {
-  require is_allowed(spring), is_allowed(other)
+  require is_allowed_in_steps(spring), is_allowed_in_steps(other)
   require is_on_rate(request, other), not is_nearer(request, other, spring)
 
   claim is_on_rate(request, spring)
@@ -296,7 +296,7 @@ pub proof fn nearer_is_on_rate(request: Request, spring: Spring, other: Spring) 
 }
 
 proof fn tolerance_by_flex(request: Request, spring: Spring) {
-  require is_allowed(spring), is_on_rate(request, spring)
+  require is_allowed_in_steps(spring), is_on_rate(request, spring)
 
   spec used = distance(request, spring) * percent(request, 0)
   spec limit = request.tolerance.numerator * target_denominator(request) * flex_of(spring)
@@ -322,7 +322,7 @@ proof fn tolerance_by_flex(request: Request, spring: Spring) {
 }
 
 proof fn stress_by_flex(request: Request, spring: Spring) {
-  require is_allowed(spring)
+  require is_allowed_in_steps(spring)
 
   spec used = used_stress(request, spring)
   spec limit = stress_limit(request, spring)
@@ -337,7 +337,7 @@ proof fn stress_by_flex(request: Request, spring: Spring) {
 
 // At the same deflection, a spring that's wound wider is softer, and so it's less stressed.
 pub proof fn wider_is_less_stressed(request: Request, spring: Spring, wider: Spring) {
-  require is_allowed(spring),
+  require is_allowed_in_steps(spring),
     is_alternative(wider, spring),
     spring.mean_diameter <= wider.mean_diameter
   require is_below_allowable(request, spring)
@@ -367,7 +367,7 @@ spec fn spread(wire: Int, mean: Int) -> Int {
 }
 
 proof fn limit_by_mean(request: Request, spring: Spring) {
-  require is_allowed(spring)
+  require is_allowed_in_steps(spring)
 
   claim 1_000_000 * stress_limit(request, spring)
     == stress_denominator(request) * spring.quarter_turns
@@ -444,7 +444,7 @@ proof fn solid_stress_by_share(request: Request, spring: Spring, travel: Int) {
 
 // The textbook's fraction isn't reduced, so both of its parts are the code's times one factor.
 proof fn share_by_flex(request: Request, spring: Spring) {
-  require is_allowed(spring)
+  require is_allowed_in_steps(spring)
 
   spec wire = spring.wire_diameter.units
   spec mean = spring.mean_diameter.units
@@ -476,7 +476,7 @@ spec fn unreduced_factor(spring: Spring) -> Int {
 }
 
 proof fn stress_in_units(request: Request, spring: Spring) {
-  require is_allowed(spring)
+  require is_allowed_in_steps(spring)
 
   spec wire = spring.wire_diameter.units
   spec mean = spring.mean_diameter.units

@@ -10,7 +10,7 @@ proof fn best_of_neighbors(
   fewest: Int,
   most: Int,
 ) {
-  require is_allowed(spring), 100 * fewest <= spring.mean_diameter.units <= 100 * most
+  require is_allowed_in_steps(spring), 100 * fewest <= spring.mean_diameter.units <= 100 * most
   require every other: Spring {
     if is_alternative(other, spring) {
       clears(request, other) == (100 * fewest <= other.mean_diameter.units <= 100 * most)
@@ -21,11 +21,11 @@ proof fn best_of_neighbors(
     below.mean_diameter.units == spring.mean_diameter.units - 100
   require above == Spring { ..spring, mean_diameter: above.mean_diameter },
     above.mean_diameter.units == spring.mean_diameter.units + 100
-  require if is_allowed(below) and 100 * fewest <= below.mean_diameter.units {
+  require if is_allowed_in_steps(below) and 100 * fewest <= below.mean_diameter.units {
     is_nearer(request, spring, below)
   }
 
-  require if is_allowed(above) and above.mean_diameter.units <= 100 * most {
+  require if is_allowed_in_steps(above) and above.mean_diameter.units <= 100 * most {
     not is_nearer(request, above, spring)
   }
 

@@ -206,7 +206,7 @@ proof fn more_added(to: Fraction, less: Fraction, more: Fraction) {
 }
 
 pub proof fn rod_is_narrower(request: Request, spring: Spring) {
-  require is_allowed(spring), clears(request, spring)
+  require is_allowed_in_steps(spring), clears(request, spring)
 
   claim if request.rod is some(rod) and request.bore is some(bore) { rod < bore }
 
@@ -222,7 +222,7 @@ pub proof fn rod_is_narrower(request: Request, spring: Spring) {
 proof fn wider_than_inside(request: Request, spring: Spring, room: Int) {
   spec mean = spring.mean_diameter.units
 
-  require is_allowed(spring), room >= 0
+  require is_allowed_in_steps(spring), room >= 0
   require swelling_numerator(request, spring.wire_diameter, spring.quarter_turns)
     <= (room * room - mean * mean) * swelling_denominator(spring.quarter_turns)
 
@@ -245,7 +245,7 @@ pub proof fn clears_larger_bore(
   spec tight = Request { ..request, bore: smaller }
   spec roomy = Request { ..request, bore: larger }
 
-  require smaller <= larger, is_allowed(spring), clears(tight, spring)
+  require smaller <= larger, is_allowed_in_steps(spring), clears(tight, spring)
 
   claim clears(roomy, spring)
   claim if textbook.is_alternative(other, spring)
