@@ -111,11 +111,11 @@ test "a search of any pocket is quick, and accounts for every coil count" (
     Request { ..roomy, rate: Quantity(1e-15), shear_modulus: Quantity(1e15) },
   )
 
-  Refusals { too_stiff, too_soft, overstressed, too_thin: too_fine, would_pass } =
+  Refusals { too_stiff, too_soft, overstressed, too_thin, would_pass } =
     count_refusals(request, Set.of([wire]))
   fitting = max(4 * min(pocket.units, 999_999_999_999) / wire.units - 8, 0)
   expect springs(request, [wire]).size == would_pass
-  expect would_pass + too_stiff + too_soft + overstressed + too_fine == fitting
+  expect would_pass + too_stiff + too_soft + overstressed + too_thin == fitting
 }
 
 fn refusals_one_by_one(request: Request, wire: Length) -> Refusals {
@@ -195,10 +195,10 @@ test "the ends of every range give an answer" {
 
   // One quarter turn of the thicker wire fits, and 31 of the thinner.
   stock: Set<Length> = Set.of([100_000, 400_000])
-  Refusals { too_stiff, too_soft, overstressed, too_thin: too_fine, would_pass } =
+  Refusals { too_stiff, too_soft, overstressed, too_thin, would_pass } =
     count_refusals(request, stock)
   expect ranked_designs(request, stock).size == would_pass
-  expect would_pass + too_stiff + too_soft + overstressed + too_fine == 32
+  expect would_pass + too_stiff + too_soft + overstressed + too_thin == 32
 }
 
 // A plain model, written from the spec. It counts lengths in ten-thousandths of an inch, tries
