@@ -4,7 +4,9 @@ import system
 import ./caution { Caution }
 import ./design { Design }
 import ./order
-import ./report
+import ./report/no_design
+import ./report/order_form
+import ./report/ranking
 import ./request { Request }
 import ./search
 import ./smallest_bore
@@ -91,7 +93,7 @@ const exit_bad_input: u8 = 2
 
 fn main() -> u8 {
   // The table is of just what the search found, for the options and the wires that were read.
-  claim before report.ranking(request, designs, top) {
+  claim before ranking.text(request, designs, top) {
     (any cli.read<Options>(_, _, _, _, _) returned options {
       asks_for(options, request) and top == options.top and options.order is none
     })
@@ -116,11 +118,11 @@ fn main() -> u8 {
   }
 
   // The spring on an order keeps the rules at the sizes that are written there.
-  claim before report.order_form(request, spring) { order.keeps_rules(request, spring) }
+  claim before order_form.text(request, spring) { order.keeps_rules(request, spring) }
 
   // Nobody is told that no design passes when one does. Whoever gave a bore is told the smallest
   // that works, if there is one.
-  claim before report.no_design(_, bore) {
+  claim before no_design.text(_, bore) {
     any cli.read<Options>(_, _, _, _, _) returned options {
       any search.ranked_designs(searched, wires) returned found {
         found.is_empty()
@@ -144,46 +146,46 @@ fn main() -> u8 {
   designs = search.ranked_designs(request, wires)
   if designs.is_empty() {
     bore = if request.bore is none { none } else { smallest_bore.find(request, wires) }
-    io.print_error("spring: {report.no_design(search.count_refusals(request, wires), bore)}")
+    io.print_error("spring: {no_design.text(search.count_refusals(request, wires), bore)}")
     return exit_no_design
   }
 
   if options.order is some(rank) { return print_order(request, designs, rank) }
-  Console.print(report.ranking(request, designs, options.top).trim_end())
+  Console.print(ranking.text(request, designs, options.top).trim_end())
   0
 }
 
 fn print_order(request: Request, designs: [Design], rank: Count) -> u8 {
-  claim before report.order_form(asked, spring) {
+  claim before order_form.text(asked, spring) {
     identical(asked, request)
       and rank <= designs.size
       and order.is_order_for(request, designs[rank - 1].spring, spring)
   }
 
-  claim if rank <= designs.size { report.order_form called }
+  claim if rank <= designs.size { order_form.text called }
 
   // An order comes with just the warnings that the spring on it earns.
-  claim every report.order_form(_, spring) returned _ {
+  claim every order_form.text(_, spring) returned _ {
     every caution: Caution {
       (warn_of_mark(caution) called) == caution.is_earned_by(request, spring)
     }
   }
 
   // An order's rate is never more than a quarter of the tolerance from its row's without a note.
-  claim every report.order_form(_, spring) returned _ {
+  claim every order_form.text(_, spring) returned _ {
     rank <= designs.size
       and (warn_of_rate called) == are_rates_apart(request, designs[rank - 1].spring, spring)
   }
 
   chosen = designs.get(rank - 1) else {
-    message = report.no_such_rank(rank, designs.size)
+    message = order_form.no_such_rank(rank, designs.size)
     return io.report(exit_bad_input, "spring: {system.unquoted_line(message)}")
   }
 
   ordered = order.spring_to_order(request, chosen.spring)
   nearest = order.to_nearest_thousandth(chosen.spring)
   if ordered != nearest {
-    io.print_error("spring: {report.rounding_note(nearest, ordered)}")
+    io.print_error("spring: {order_form.diameter_note(nearest, ordered)}")
   }
 
   if Trial(request, ordered.wire_diameter).are_rates_apart(chosen.spring, ordered) {
@@ -194,14 +196,14 @@ fn print_order(request: Request, designs: [Design], rank: Count) -> u8 {
     if caution.applies_to(request, ordered) { warn_of_mark(caution) }
   }
 
-  Console.print(report.order_form(request, ordered))
+  Console.print(order_form.text(request, ordered))
   0
 }
 
 fn warn_of_rate(request: Request, designed: Spring, ordered: Spring) {
   claim io.print_error called
 
-  io.print_error("spring: {report.rate_note(request, designed, ordered)}")
+  io.print_error("spring: {order_form.rate_note(request, designed, ordered)}")
 }
 
 fn warn_of_mark(caution: Caution) {

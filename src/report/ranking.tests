@@ -1,6 +1,6 @@
-import ./helpers { everyday, passing, sample }
-import ./spring { Spring }
-import ./units { Quantity }
+import ../helpers { everyday, passing, sample }
+import ../spring { Spring }
+import ../units { Quantity }
 
 // Returns the table's cells for one spring that passes.
 fn cells(request: Request, candidate: Spring) -> List<Text> {
@@ -37,14 +37,6 @@ test "a very soft spring's rate still has four digits" {
   expect cells(soft, sample)[8] == "0.001375"
 }
 
-test "the note on an order's rate has the table's places" {
-  wider = Spring { ..sample, mean_diameter: 1.01 }
-  soft = Request { ..everyday, rate: Quantity(0.0014), shear_modulus: Quantity(1100.0) }
-  expect rate_note(soft, sample, wider).ends_with(" from 0.001375 to 0.001335 lbf/in")
-  stiff = Request { ..everyday, rate: Quantity(2000.0), shear_modulus: Quantity(16e8) }
-  expect rate_note(stiff, sample, wider).ends_with(" from 2000.0 to 1941.2 lbf/in")
-}
-
 test "lengths line up without being rounded" {
   expect length_column("", ["0.062500", "10.100000"]).cells == ["0.0625", "10.1000"]
   expect length_column("", ["100.000000"]).cells == ["100.000"]
@@ -52,31 +44,3 @@ test "lengths line up without being rounded" {
 }
 
 expect psi(99_999.9) == "99999"
-
-test "each reason for having no design has its own count" {
-  refusals = Refusals { too_stiff: 1, too_soft: 2, overstressed: 3, too_thin: 4, would_pass: 5 }
-  expect no_design(refusals, none) == """
-    no design passes. Of the wires and coil counts that fit:
-      1 is too stiff at the nearest allowed diameter
-      2 are too soft at the nearest allowed diameter
-      3 are on rate, but overstressed
-      4 are too fine for a mean diameter in steps of 0.0001 in
-      5 would pass but for the bore or rod
-    """
-}
-
-test "the smallest bore comes last, and always has three places" {
-  expect no_design(Refusals { would_pass: 1 }, 2) == """
-    no design passes. Of the wires and coil counts that fit:
-      1 would pass but for the bore or rod
-    The smallest bore that works is 2.000 in.
-    """
-}
-
-test length_text {
-  0.09      => "0.090"
-  0.0625    => "0.0625"
-  0.03937   => "0.03937"
-  0.000001  => "0.000001"
-  1_000_000 => "1000000.000"
-}

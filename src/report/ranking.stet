@@ -1,18 +1,17 @@
-// Lays out designs as a table or an order, or says why there are none.
+// Lays out the best designs as a table.
 import unicode
-import ./caution { Caution }
-import ./design { Design }
-import ./request { Request }
-import ./search { Refusals }
-import ./smallest_bore { Bore }
-import ./spring { Spring }
-import ./units { Inches }
-import ./width { swelled_diameter }
+import ../caution { Caution }
+import ../design { Design }
+import ../request { Request }
+import ../width { swelled_diameter }
+import ./wording {
+  has_spare_zero, how_many_pass, is_same_number, rate_places, target_rate, without_last_zero,
+}
 
 data Column { title: Text, unit: Text = "", cells: List<Text> }
 
 // Returns a table of the first `top` designs, under a line that says how many there are.
-pub fn ranking(request: Request, designs: [Design], top: Int) -> Text {
+pub fn text(request: Request, designs: [Design], top: Int) -> Text {
   require top >= 1
 
   claim before format_columns(shown_columns) {
@@ -27,88 +26,22 @@ pub fn ranking(request: Request, designs: [Design], top: Int) -> Text {
     + legend(request, shown)
 }
 
-// Returns what to send to the spring maker.
-pub fn order_form(request: Request, spring: Spring) -> Text {
-  """
-    Compression spring, closed and ground ends
-    wire diameter: {length_text(spring.wire_diameter)} in
-    outside diameter: {length_text(spring.outside_diameter())} in
-    free length: {length_text(request.free_length)} in
-    total coils: {spring.total_coils()}
-    rate: {target_rate(request)}
-    """
-}
-
-pub fn rounding_note(nearest: Spring, ordered: Spring) -> Text {
-  "the outside diameter is given as {length_text(ordered.outside_diameter())} in, since the "
-    + "spring wouldn't pass at {length_text(nearest.outside_diameter())} in"
-}
-
-pub fn rate_note(request: Request, designed: Spring, ordered: Spring) -> Text {
-  places = rate_places(request)
-  from = designed.rate(request.shear_modulus.float).to_fixed(places)
-  to = ordered.rate(request.shear_modulus.float).to_fixed(places)
-  "rounding the outside diameter moves the rate from {from} to {to} lbf/in"
-}
-
-pub fn no_such_rank(rank: Int, count: Int) -> Text {
-  "--order {rank} is past the end of the list: only {how_many_pass(count)}"
-}
-
-fn how_many_pass(count: Int) -> Text {
-  if count == 1 { "1 design passes" } else { "{count} designs pass" }
-}
-
-fn target_rate(request: Request) -> Text {
-  "{request.rate.float} lbf/in +/- {request.tolerance.float}%"
-}
-
-// Says why nothing passed, so that the designer knows what to change.
-pub fn no_design(refusals: Refusals, smallest_bore: Bore?) -> Text {
-  if refusals == Refusals {} {
-    return "no design passes: every wire is too thick for the solid height limit, or for the "
-      + "free length less the deflection"
-  }
-
-  reasons = [
-    (refusals.too_stiff, "too stiff at the nearest allowed diameter"),
-    (refusals.too_soft, "too soft at the nearest allowed diameter"),
-    (refusals.overstressed, "on rate, but overstressed"),
-    (refusals.too_thin, "too fine for a mean diameter in steps of 0.0001 in"),
-  ]
-
-  var text = "no design passes. Of the wires and coil counts that fit:"
-  for (count, reason) in reasons {
-    if count > 0 {
-      text.add("\n  {count} {if count == 1 { "is" } else { "are" }} {reason}")
-    }
-  }
-
-  if refusals.would_pass > 0 {
-    text.add("\n  {refusals.would_pass} would pass but for the bore or rod")
-  }
-
-  if smallest_bore is some(bore) { text.add("\nThe smallest bore that works is {bore} in.") }
-
-  text
-}
-
 // Explains the columns that need it, and each mark that's in the table.
 fn legend(request: Request, designs: [Design]) -> Text {
-  var text =
+  var lines =
     "margin: what's left of the allowable stress or the rate tolerance, whichever is less\n"
-  text.add("per thou: how far the rate moves for each 0.001 in of wire diameter\n")
+  lines.add("per thou: how far the rate moves for each 0.001 in of wire diameter\n")
   if request.has_bore_or_rod() {
-    text.add("swelled: the outside diameter when it's pressed solid\n")
+    lines.add("swelled: the outside diameter when it's pressed solid\n")
   }
 
   for each in Caution.all {
     if designs.any(found => each.applies_to(request, found.spring)) {
-      text.add("{each.legend_line()}\n")
+      lines.add("{each.legend_line()}\n")
     }
   }
 
-  text
+  lines
 }
 
 fn columns(request: Request, designs: [Design]) -> List<Column> {
@@ -181,12 +114,6 @@ fn figure_columns(request: Request, designs: [Design]) -> List<Column> {
   ]
 }
 
-// Rates get the places that give the target four significant digits, and at least one.
-fn rate_places(request: Request) -> Int {
-  places = request.rate.float.log10().floor().to_int() else panic("a rate is positive and finite")
-  max(3 - places, 1)
-}
-
 fn marks(request: Request, found: Design) -> Text {
   Caution.all.filter(each => each.applies_to(request, found.spring)).map(each => each.mark).join("")
 }
@@ -207,25 +134,6 @@ fn length_column(title: Str, lengths: [Text]) -> Column {
   }
 
   Column { title, unit: "in", cells }
-}
-
-// Writes a length in full, with at least three places and no spare zeros after those.
-fn length_text(length: Inches) -> Text {
-  claim is_same_number(result, fixed_point_text(length.units, 6)) and not has_spare_zero(result)
-
-  var text = length.text()
-  while has_spare_zero(text) { text = without_last_zero(text) }
-  text
-}
-
-fn without_last_zero(length: Str) -> Text {
-  claim if has_spare_zero(length) { result.has('.') and length == result + "0" }
-
-  length.trim_suffix("0")
-}
-
-fn has_spare_zero(length: Str) -> Bool {
-  length.cut('.') is (_, some(fraction)) and fraction.size > 3 and fraction.ends_with("0")
 }
 
 // This rounds down, so that a stress just below the allowable stress isn't shown as reaching it.
@@ -300,11 +208,4 @@ spec fn in_full(request: Request, dimension: Dimension, found: Design) -> List<u
     :total => fixed_point_text(total_hundredths, 2)
     :solid => fixed_point_text(total_hundredths * wire, 8)
   }
-}
-
-// The cell is the number, but for any zeros that end it after its decimal point.
-spec fn is_same_number(cell: [u8], number: [u8]) -> Bool {
-  cell.is_prefix_of(number)
-    and (cell.size == number.size or cell.has('.'))
-    and every at in cell.size..number.size { number[at] == '0' }
 }
