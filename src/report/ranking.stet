@@ -4,11 +4,12 @@ import ../caution { Caution }
 import ../design { Design }
 import ../request { Request }
 import ../width { swelled_diameter }
-import ./wording {
-  has_spare_zero, how_many_pass, is_same_number, rate_places, target_rate, without_last_zero,
-}
+import ./wording { how_many_pass, is_same_number, rate_places, target_rate, without_spare_zeros }
 
 data Column { title: Text, unit: Text = "", cells: List<Text> }
+
+// What a spring is ordered by. Each is named as its column is titled.
+type Dimension = wire | mean | outside | swelled | inside | active | total | solid
 
 // Returns a table of the first `top` designs, under a line that says how many there are.
 pub fn text(request: Request, designs: [Design], top: Int) -> Text {
@@ -55,32 +56,37 @@ fn dimension_columns(request: Request, designs: [Design]) -> List<Column> {
   claim shows_dimensions(request, result, designs) and has_rows(result, designs.size)
 
   var made: List<Column> = [
-    length_column("wire", designs.map(each => each.spring.wire_diameter.text())),
-    length_column("mean", designs.map(each => each.spring.mean_diameter.text())),
-    length_column("outside", designs.map(each => each.spring.outside_diameter().text())),
-    Column { title: "index", cells: designs.map(each => each.spring.index().to_fixed(2)) },
-    coils_column("active", designs.map(each => each.spring.active_coils().text())),
-    coils_column("total", designs.map(each => each.spring.total_coils().text())),
-    length_column("solid", designs.map(each => each.spring.solid_height().text())),
+    dimension_column(request, :wire, designs),
+    dimension_column(request, :mean, designs),
+    dimension_column(request, :outside, designs),
   ]
 
-  // These say which column holds each dimension.
-  prove shows(request, made[0], :wire, designs)
-  prove shows(request, made[1], :mean, designs)
-  prove shows(request, made[2], :outside, designs)
-  prove shows(request, made[4], :active, designs)
-  prove shows(request, made[5], :total, designs)
-  prove shows(request, made[6], :solid, designs)
   if request.has_bore_or_rod() {
-    swelled = designs.map(each => swelled_diameter(request, each.spring).text())
-    inside = designs.map(each => each.spring.inside_diameter().text())
-    made.insert(3, length_column("swelled", swelled))
-    made.insert(4, length_column("inside", inside))
-    prove shows(request, made[3], :swelled, designs)
-    prove shows(request, made[4], :inside, designs)
+    made.push(dimension_column(request, :swelled, designs))
+    made.push(dimension_column(request, :inside, designs))
   }
 
+  made.push(Column { title: "index", cells: designs.map(each => each.spring.index().to_fixed(2)) })
+  made.push(dimension_column(request, :active, designs))
+  made.push(dimension_column(request, :total, designs))
+  made.push(dimension_column(request, :solid, designs))
   made
+}
+
+fn dimension_column(request: Request, dimension: Dimension, designs: [Design]) -> Column {
+  claim shows(request, result, dimension, designs) and result.cells.size == designs.size
+
+  match dimension {
+    :wire => length_column("wire", designs.map(each => each.spring.wire_diameter.text()))
+    :mean => length_column("mean", designs.map(each => each.spring.mean_diameter.text()))
+    :outside => length_column("outside", designs.map(each => each.spring.outside_diameter().text()))
+    :swelled =>
+      length_column("swelled", designs.map(each => swelled_diameter(request, each.spring).text()))
+    :inside => length_column("inside", designs.map(each => each.spring.inside_diameter().text()))
+    :active => coils_column("active", designs.map(each => each.spring.active_coils().text()))
+    :total => coils_column("total", designs.map(each => each.spring.total_coils().text()))
+    :solid => length_column("solid", designs.map(each => each.spring.solid_height().text()))
+  }
 }
 
 fn figure_columns(request: Request, designs: [Design]) -> List<Column> {
@@ -122,18 +128,11 @@ fn coils_column(title: Str, take cells: List<Text>) -> Column {
   Column { title, unit: "coils", cells }
 }
 
-// Lengths are never rounded. This only drops the last zeros that the whole column has, down to
-// three places. Every cell has to come with the same number of places.
 fn length_column(title: Str, lengths: [Text]) -> Column {
   claim result.title == title and result.cells.size == lengths.size
   claim every i in 0..lengths.size { is_same_number(result.cells[i], lengths[i]) }
 
-  var cells = copy lengths
-  while not cells.is_empty() and cells.all(cell => has_spare_zero(cell)) {
-    cells = cells.map(cell => without_last_zero(cell))
-  }
-
-  Column { title, unit: "in", cells }
+  Column { title, unit: "in", cells: without_spare_zeros(lengths) }
 }
 
 // This rounds down, so that a stress just below the allowable stress isn't shown as reaching it.
@@ -164,9 +163,6 @@ fn format_columns(table_columns: [Column]) -> Text {
 
   unicode.format_table(rows, table_columns.map(_ => unicode.Align.right))
 }
-
-// What a spring is ordered by. Each is named as its column is titled.
-type Dimension = wire | mean | outside | swelled | inside | active | total | solid
 
 spec fn has_rows(shown: [Column], count: Int) -> Bool {
   every column in shown { column.cells.size == count }

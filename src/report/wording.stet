@@ -20,18 +20,31 @@ pub fn rate_places(request: Request) -> Int {
 pub fn length_text(length: Inches) -> Text {
   claim is_same_number(result, fixed_point_text(length.units, 6)) and not has_spare_zero(result)
 
-  var text = length.text()
-  while has_spare_zero(text) { text = without_last_zero(text) }
-  text
+  without_spare_zeros([length.text()])[0]
 }
 
-pub fn without_last_zero(length: Str) -> Text {
+// Lengths are never rounded. This only drops the last zeros that all of them have, down to three
+// places. They have to come with the same number of places.
+pub fn without_spare_zeros(lengths: [Text]) -> List<Text> {
+  claim result.size == lengths.size
+  claim every i in 0..lengths.size { is_same_number(result[i], lengths[i]) }
+  claim result.is_empty() or result.any(length => not has_spare_zero(length))
+
+  var shorter = copy lengths
+  while not shorter.is_empty() and shorter.all(length => has_spare_zero(length)) {
+    shorter = shorter.map(length => without_last_zero(length))
+  }
+
+  shorter
+}
+
+fn without_last_zero(length: Str) -> Text {
   claim if has_spare_zero(length) { result.has('.') and length == result + "0" }
 
   length.trim_suffix("0")
 }
 
-pub fn has_spare_zero(length: Str) -> Bool {
+fn has_spare_zero(length: Str) -> Bool {
   length.cut('.') is (_, some(fraction)) and fraction.size > 3 and fraction.ends_with("0")
 }
 
