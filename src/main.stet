@@ -91,30 +91,32 @@ spec fn asks_for(options: Options, request: Request) -> Bool {
 const exit_no_design: u8 = 1
 const exit_bad_input: u8 = 2
 
+// A search for this request has returned just these designs.
+spec fn were_found(request: Request, designs: [Design]) -> Bool {
+  any search.ranked_designs(searched, _) returned found {
+    identical(searched, request) and identical(found, designs)
+  }
+}
+
 fn main() -> u8 {
-  // The table is of just what the search found, for the options and the wires that were read.
+  // The search is for the options and the wires that were read. The claims below build on this.
+  claim before search.ranked_designs(request, wires) {
+    (any cli.read<Options>(_, _, _, _, _) returned options { asks_for(options, request) })
+      and any stock.parse(_) returned stocked { identical(stocked, wires) }
+  }
+
+  // The table is of just what the search found.
   claim before ranking.text(request, designs, top) {
-    (any cli.read<Options>(_, _, _, _, _) returned options {
-      asks_for(options, request) and top == options.top and options.order is none
-    })
-      and any search.ranked_designs(searched, wires) returned found {
-        identical(searched, request)
-          and identical(found, designs)
-          and any stock.parse(_) returned stocked { identical(stocked, wires) }
-      }
+    were_found(request, designs) and every cli.read<Options>(_, _, _, _, _) returned options {
+      top == options.top and options.order is none
+    }
   }
 
   // An order is only written when it's asked for, and its rank counts down that same list.
   claim before print_order(request, designs, rank) {
-    (any cli.read<Options>(_, _, _, _, _) returned options {
-      asks_for(options, request) and options.order == rank
-    })
+    were_found(request, designs)
       and not designs.is_empty()
-      and any search.ranked_designs(searched, wires) returned found {
-        identical(searched, request)
-          and identical(found, designs)
-          and any stock.parse(_) returned stocked { identical(stocked, wires) }
-      }
+      and every cli.read<Options>(_, _, _, _, _) returned options { options.order == rank }
   }
 
   // The spring on an order keeps the rules at the sizes that are written there.
@@ -123,30 +125,24 @@ fn main() -> u8 {
   // Nobody is told that no design passes when one does. Whoever gave a bore is told the smallest
   // that works, if there is one.
   claim before no_design.text(_, bore) {
-    any cli.read<Options>(_, _, _, _, _) returned options {
-      any search.ranked_designs(searched, wires) returned found {
-        found.is_empty()
-          and asks_for(options, searched)
-          and (if options.bore is none {
-            bore is none
-          } else {
-            smallest_bore.is_smallest(searched, wires, bore)
-          })
-          and any stock.parse(_) returned stocked { identical(stocked, wires) }
-      }
+    any search.ranked_designs(request, wires) returned found {
+      found.is_empty()
+        and if request.bore is none {
+          bore is none
+        } else {
+          smallest_bore.is_smallest(request, wires, bore)
+        }
     }
   }
 
   options = cli.read<Options>("spring") catch e { return cli.report(e) }
-  wires = stock.parse(read_table(options.wires.path())) catch e {
-    return io.report(exit_bad_input, "spring: {system.unquoted_line("{e}")}")
-  }
+  wires = stock.parse(read_table(options.wires.path())) catch e { return refuse("{e}") }
 
   request = options.request()
   designs = search.ranked_designs(request, wires)
   if designs.is_empty() {
     bore = if request.bore is none { none } else { smallest_bore.find(request, wires) }
-    io.print_error("spring: {no_design.text(search.count_refusals(request, wires), bore)}")
+    tell(no_design.text(search.count_refusals(request, wires), bore))
     return exit_no_design
   }
 
@@ -177,16 +173,10 @@ fn print_order(request: Request, designs: [Design], rank: Count) -> u8 {
       and (warn_of_rate called) == are_rates_apart(request, designs[rank - 1].spring, spring)
   }
 
-  chosen = designs.get(rank - 1) else {
-    message = order_form.no_such_rank(rank, designs.size)
-    return io.report(exit_bad_input, "spring: {system.unquoted_line(message)}")
-  }
-
+  chosen = designs.get(rank - 1) else return refuse(order_form.no_such_rank(rank, designs.size))
   ordered = order.spring_to_order(request, chosen.spring)
   nearest = order.to_nearest_thousandth(chosen.spring)
-  if ordered != nearest {
-    io.print_error("spring: {order_form.diameter_note(nearest, ordered)}")
-  }
+  if ordered != nearest { tell(order_form.diameter_note(nearest, ordered)) }
 
   if Trial(request, ordered.wire_diameter).are_rates_apart(chosen.spring, ordered) {
     warn_of_rate(request, chosen.spring, ordered)
@@ -200,17 +190,30 @@ fn print_order(request: Request, designs: [Design], rank: Count) -> u8 {
   0
 }
 
+// This and `warn_of_mark` are functions so that the claims in `print_order` can name them. Claims
+// on the text of every note were too much for the prover.
 fn warn_of_rate(request: Request, designed: Spring, ordered: Spring) {
   claim io.print_error called
 
-  io.print_error("spring: {order_form.rate_note(request, designed, ordered)}")
+  tell(order_form.rate_note(request, designed, ordered))
 }
 
 fn warn_of_mark(caution: Caution) {
   claim io.print_error("spring: {caution.legend_line()}") called
 
-  io.print_error("spring: {caution.legend_line()}")
+  tell(caution.legend_line())
 }
+
+// Writes a message, which may have several lines, to standard error.
+fn tell(message: Str) { io.print_error(with_prefix(message)) }
+
+// Says what's wrong with the input, and returns the exit code. The message may quote the input, so
+// it's kept to one line.
+fn refuse(message: Str) -> u8 {
+  io.report(exit_bad_input, system.unquoted_line(with_prefix(message)))
+}
+
+fn with_prefix(message: Str) -> Text { "spring: {message}" }
 
 // Reads standard input if there's no path. Only the digits of the table matter, so a part's name
 // that's in another encoding does no harm.
