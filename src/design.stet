@@ -26,7 +26,7 @@ pub fn judge(trial: Trial, candidate: Spring) -> Verdict {
     design.spring == candidate and has_true_figures(trial.request, design)
   }
 
-  match trial.rate_fit(candidate) {
+  match trial.rate_fit_in_steps(candidate) {
     :too_stiff => return :too_stiff
     :too_soft => return :too_soft
     :on_rate => {}
@@ -39,14 +39,14 @@ pub fn judge(trial: Trial, candidate: Spring) -> Verdict {
 
   // Both the figure that's reported and the exact stress have to be below the allowable stress.
   if not (stress < request.allowable_stress.float) { return :overstressed }
-  stress_left = trial.stress_left(candidate) else return :overstressed
+  stress_left = trial.stress_left_in_steps(candidate) else return :overstressed
 
   :passed(Design {
     spring: candidate,
     rate,
     rate_per_thousandth: candidate.rate_per_thousandth(request.shear_modulus.float),
     stress,
-    margin: min(stress_left, trial.tolerance_left(candidate)),
+    margin: min(stress_left, trial.tolerance_left_in_steps(candidate)),
   })
 }
 

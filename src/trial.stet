@@ -1,8 +1,12 @@
 // Makes the decisions that a rounding error could get wrong, in whole numbers.
 //
-// A spring's *flex* is its active quarter turns times the cube of its mean diameter, counted in
-// steps of 0.0001 in. For one wire, the rate is a constant divided by the flex. So the long numbers
-// are worked out once for each wire, and most decisions just compare a flex with a limit.
+// A spring's *flex* is its active quarter turns times the cube of its mean diameter. For one wire,
+// the rate is a constant divided by the flex. So the long numbers are worked out once for each
+// wire, and most decisions just compare a flex with a limit.
+//
+// There are two kinds of check. The search's are quick, since they count the diameter in steps of
+// 0.0001 in, and their names end with `in_steps`. The others count it in millionths of an inch, so
+// they also take an order's spring, or one that's wound from off-size wire.
 part proofs/trial
 
 import big { Integer }
@@ -22,7 +26,7 @@ pub const diameter_step: Inches = 0.0001
 pub const pi_numerator = 3_141_592_653_589_793_238
 pub const pi_denominator = 1_000_000_000_000_000_000
 
-// What a request asks of one wire.
+// What a request asks of one wire. Each flex here is counted in steps.
 pub type Trial {
   pub readonly request: Request,
   pub readonly wire: Length,
@@ -101,22 +105,26 @@ fn stress_scale(request: Request, wire: Length) -> Ratio {
   }
 }
 
+// The search's quick checks, for a mean diameter in whole steps.
+
 pub spec fn Trial.covers(self, spring: Spring) -> Bool {
   spring.wire_diameter == @wire and is_allowed_in_steps(spring)
 }
 
 // Returns whether the spring is at least as stiff as the target.
-pub fn Trial.reaches_target(self, spring: Spring) -> Bool { flex(spring) <= @most_at_target }
+pub fn Trial.reaches_target_in_steps(self, spring: Spring) -> Bool {
+  flex_in_steps(spring) <= @most_at_target
+}
 
 // Returns whether the spring with the larger mean diameter comes nearer to the target rate.
-pub fn Trial.is_larger_nearer(self, smaller: Spring, larger: Spring) -> Bool {
+pub fn Trial.is_larger_nearer_in_steps(self, smaller: Spring, larger: Spring) -> Bool {
   proved require @covers(smaller) and is_alternative(larger, smaller)
   proved require smaller.mean_diameter < larger.mean_diameter
 
   claim result == is_nearer(@request, larger, smaller)
 
-  less = flex(smaller)
-  more = flex(larger)
+  less = flex_in_steps(smaller)
+  more = flex_in_steps(larger)
   proof nearer_by_flex(@request, smaller, larger)
   proof compare_with_quotient(
     @most_at_target,
@@ -135,12 +143,12 @@ pub fn Trial.is_larger_nearer(self, smaller: Spring, larger: Spring) -> Bool {
 
 pub type RateFit = too_stiff | on_rate | too_soft
 
-pub fn Trial.rate_fit(self, spring: Spring) -> RateFit {
+pub fn Trial.rate_fit_in_steps(self, spring: Spring) -> RateFit {
   proved require spring.wire_diameter == @wire and is_in_steps(spring)
 
   claim (result == :on_rate) == is_on_rate(@request, spring)
 
-  spring_flex = flex(spring)
+  spring_flex = flex_in_steps(spring)
   proof on_rate_between_limits(self, spring)
   if spring_flex <= @most_too_stiff {
     :too_stiff
@@ -188,13 +196,13 @@ pub fn Trial.most_turns_stiff_enough(self, steps: Int) -> i128 {
 }
 
 // Returns the share of the tolerance that the spring's rate leaves.
-pub fn Trial.tolerance_left(self, spring: Spring) -> Share {
+pub fn Trial.tolerance_left_in_steps(self, spring: Spring) -> Share {
   proved require @covers(spring) and is_on_rate(@request, spring)
 
   claim result.units == textbook.tolerance_left_units(@request, spring)
   claim 0 <= result <= 1
 
-  scaled_flex = times(@target_flex.denominator, flex(spring))
+  scaled_flex = times(@target_flex.denominator, flex_in_steps(spring))
   miss = @target_flex.numerator.sub(scaled_flex).abs()
   tolerance = @request.tolerance
   proof tolerance_by_flex(@request, spring)
@@ -202,7 +210,7 @@ pub fn Trial.tolerance_left(self, spring: Spring) -> Share {
 }
 
 // Returns the share of the allowable stress that the spring leaves, or none if it isn't below it.
-pub fn Trial.stress_left(self, spring: Spring) -> Share? {
+pub fn Trial.stress_left_in_steps(self, spring: Spring) -> Share? {
   proved require @covers(spring)
 
   claim (result is not none) == is_below_allowable(@request, spring)
@@ -210,49 +218,45 @@ pub fn Trial.stress_left(self, spring: Spring) -> Share? {
     left.units == textbook.stress_left_units(@request, spring) and 0 <= left <= 1
   }
 
-  Ratio { numerator: used, denominator: limit } = @stress_used(spring)
+  Ratio { numerator: used, denominator: limit } = @stress_used_in_steps(spring)
   proof stress_by_flex(@request, spring)
   if used.compare(limit) >= 0 { return none }
   share_left(used, limit)
 }
 
-// The mean diameter needn't be a whole number of steps.
-pub fn Trial.is_overstressed_when_solid(self, spring: Spring) -> Bool {
-  proved require spring.wire_diameter == @wire and has_allowed_index(spring)
+// Returns the stress at the working deflection, over the allowable stress.
+fn Trial.stress_used_in_steps(self, spring: Spring) -> Ratio {
+  proved require @covers(spring)
 
-  claim result != is_below_allowable_when_solid(@request, spring)
+  claim result.holds(used_stress(@request, spring), stress_limit(@request, spring))
 
-  Ratio { numerator: used, denominator: limit } = @fine_stress_used(spring)
-  travel = spring.travel(@request.free_length)
-  proof solid_stress_by_fine_flex(@request, spring, travel.units)
-
-  // The travel has two more decimal places than the deflection.
-  used.mul_int(travel.units).compare(limit.mul_int(100 * @request.deflection.units)) >= 0
+  wire = i128(@wire.units)
+  mean = i128(spring.mean_diameter.units)
+  Ratio {
+    numerator: times(@stress_scale.numerator, wahl_numerator(wire, mean)),
+    denominator: times(times(@stress_scale.denominator, flex_in_steps(spring)), mean - wire),
+  }
 }
 
-// Returns whether the spring is on the rate and below the allowable stress. This is slower than the
-// checks above, but its mean diameter needn't be a whole number of steps.
-pub fn Trial.accepts(self, spring: Spring) -> Bool {
-  proved require spring.wire_diameter == @wire and has_allowed_index(spring)
+// For a spring that's at most 1,000,000 in solid, this is below 1e34.
+fn flex_in_steps(spring: Spring) -> i128 {
+  claim result == flex_in_steps_of(spring)
 
-  claim result == (is_on_rate(@request, spring) and is_below_allowable(@request, spring))
-
-  if not @gives_rate(spring) { return false }
-
-  Ratio { numerator: used, denominator: limit } = @fine_stress_used(spring)
-  proof stress_by_fine_flex(@request, spring)
-  used.compare(limit) < 0
+  steps = i128(spring.mean_diameter.units / diameter_step.units)
+  steps * steps * steps * spring.quarter_turns
 }
 
-// Returns whether the rate is within the tolerance, at any mean diameter. Wire that's off size can
-// take the diameter off its steps, and the index out of range.
+// The slower checks, for any mean diameter.
+
+// Returns whether the rate is within the tolerance. The index may be out of range, as off-size wire
+// can make it.
 pub fn Trial.gives_rate(self, spring: Spring) -> Bool {
   proved require spring.wire_diameter == @wire
 
   claim result == is_on_rate(@request, spring)
 
   proof on_rate_by_fine_flex(@request, spring)
-  scaled_flex = @target_flex.denominator.mul(fine_flex(spring))
+  scaled_flex = @target_flex.denominator.mul(flex(spring))
   miss = @target_flex.numerator.mul_int(1_000_000).sub(scaled_flex).abs()
   prove miss.value() == fine_distance(@request, spring)
   tolerance = @request.tolerance
@@ -265,8 +269,8 @@ pub fn Trial.are_rates_apart(self, spring: Spring, other: Spring) -> Bool {
 
   claim result == textbook.are_rates_apart(@request, spring, other)
 
-  first = fine_flex(spring)
-  second = fine_flex(other)
+  first = flex(spring)
+  second = flex(other)
   gap = @target_flex.numerator.mul_int(1_000_000).mul(second.sub(first).abs())
   scale = @target_flex.denominator.mul(first).mul(second)
   tolerance = @request.tolerance
@@ -274,22 +278,34 @@ pub fn Trial.are_rates_apart(self, spring: Spring, other: Spring) -> Bool {
   times(gap, 4 * 100 * tolerance.denominator).compare(scale.mul_int(tolerance.numerator)) > 0
 }
 
-// Returns the stress at the working deflection, over the allowable stress.
-fn Trial.stress_used(self, spring: Spring) -> Ratio {
-  proved require @covers(spring)
+// Returns whether the spring is on the rate and below the allowable stress.
+pub fn Trial.accepts(self, spring: Spring) -> Bool {
+  proved require spring.wire_diameter == @wire and has_allowed_index(spring)
 
-  claim result.holds(used_stress(@request, spring), stress_limit(@request, spring))
+  claim result == (is_on_rate(@request, spring) and is_below_allowable(@request, spring))
 
-  wire = i128(@wire.units)
-  mean = i128(spring.mean_diameter.units)
-  Ratio {
-    numerator: times(@stress_scale.numerator, wahl_numerator(wire, mean)),
-    denominator: times(times(@stress_scale.denominator, flex(spring)), mean - wire),
-  }
+  if not @gives_rate(spring) { return false }
+
+  Ratio { numerator: used, denominator: limit } = @stress_used(spring)
+  proof stress_by_fine_flex(@request, spring)
+  used.compare(limit) < 0
 }
 
-// This is slower than `stress_used`, but takes any mean diameter.
-fn Trial.fine_stress_used(self, spring: Spring) -> Ratio {
+pub fn Trial.is_overstressed_when_solid(self, spring: Spring) -> Bool {
+  proved require spring.wire_diameter == @wire and has_allowed_index(spring)
+
+  claim result != is_below_allowable_when_solid(@request, spring)
+
+  Ratio { numerator: used, denominator: limit } = @stress_used(spring)
+  travel = spring.travel(@request.free_length)
+  proof solid_stress_by_fine_flex(@request, spring, travel.units)
+
+  // The travel has two more decimal places than the deflection.
+  used.mul_int(travel.units).compare(limit.mul_int(100 * @request.deflection.units)) >= 0
+}
+
+// Returns the stress at the working deflection, over the allowable stress.
+fn Trial.stress_used(self, spring: Spring) -> Ratio {
   proved require spring.wire_diameter == @wire
 
   claim result.holds(1_000_000 * used_stress(@request, spring), fine_stress_limit(@request, spring))
@@ -298,9 +314,19 @@ fn Trial.fine_stress_used(self, spring: Spring) -> Ratio {
   mean = i128(spring.mean_diameter.units)
   Ratio {
     numerator: times(@stress_scale.numerator, wahl_numerator(wire, mean)).mul_int(1_000_000),
-    denominator: times(@stress_scale.denominator.mul(fine_flex(spring)), mean - wire),
+    denominator: times(@stress_scale.denominator.mul(flex(spring)), mean - wire),
   }
 }
+
+// The diameter is in millionths of an inch, so this is a million times the flex in steps.
+fn flex(spring: Spring) -> Integer {
+  claim result.value() == flex_of(spring)
+
+  mean = i128(spring.mean_diameter.units)
+  times(long(mean * mean), mean * spring.quarter_turns)
+}
+
+// The arithmetic behind both kinds of check.
 
 // Wahl's factor is this, over 200 D (D - d).
 fn wahl_numerator(wire: i128, mean: i128) -> i128 {
@@ -316,22 +342,6 @@ fn share_left(used: Integer, limit: Integer) -> Share {
   claim 0 <= result <= 1
 
   Share.units(Int(quotient(limit.sub(used).mul_int(Share(1).units), limit)))
-}
-
-// For a spring that's at most 1,000,000 in solid, this is below 1e34.
-fn flex(spring: Spring) -> i128 {
-  claim result == flex_of(spring)
-
-  steps = i128(spring.mean_diameter.units / diameter_step.units)
-  steps * steps * steps * spring.quarter_turns
-}
-
-// This is the flex with the diameter in millionths of an inch, so it's a million times as large.
-fn fine_flex(spring: Spring) -> Integer {
-  claim result.value() == fine_flex_of(spring)
-
-  mean = i128(spring.mean_diameter.units)
-  times(long(mean * mean), mean * spring.quarter_turns)
 }
 
 // Divides and rounds down. If there's no limit to how often the divisor fits, or it's more often

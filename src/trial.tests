@@ -11,7 +11,7 @@ fn rate_fit(rate: F64, tolerance: F64, shear_modulus: F64) -> RateFit {
     shear_modulus: Quantity(shear_modulus),
   }
 
-  Trial(request, sample.wire_diameter).rate_fit(sample)
+  Trial(request, sample.wire_diameter).rate_fit_in_steps(sample)
 }
 
 test rate_fit {
@@ -70,7 +70,8 @@ test "a spring in whole steps is accepted just when the search's checks pass it"
 
   trial = Trial(request, spring.wire_diameter)
   expect trial.accepts(spring)
-    == (trial.rate_fit(spring) == :on_rate and trial.stress_left(spring) is not none)
+    == (trial.rate_fit_in_steps(spring) == :on_rate
+      and trial.stress_left_in_steps(spring) is not none)
 }
 
 test "rates that are exactly a quarter of the tolerance apart aren't too far apart" {

@@ -133,8 +133,8 @@ fn guess_steps(trial: Trial, quarter_turns: Int, fewest: Int, most: Int, near: I
 
   claim fewest <= result <= most
 
-  if not trial.reaches_target(wound(trial.wire, quarter_turns, fewest)) { return fewest }
-  if trial.reaches_target(wound(trial.wire, quarter_turns, most)) { return most }
+  if not trial.reaches_target_in_steps(wound(trial.wire, quarter_turns, fewest)) { return fewest }
+  if trial.reaches_target_in_steps(wound(trial.wire, quarter_turns, most)) { return most }
   ideal = ideal_mean_diameter(trial.request, F64(trial.wire), quarter_turns, F64(near))
   (ideal / F64(diameter_step)).floor().to_int_clamped(fewest, most)
 }
@@ -150,7 +150,7 @@ fn is_next_nearer(trial: Trial, quarter_turns: Int, steps: Int) -> Bool {
     wound(trial.wire, quarter_turns, steps),
   )
 
-  trial.is_larger_nearer(
+  trial.is_larger_nearer_in_steps(
     wound(trial.wire, quarter_turns, steps),
     wound(trial.wire, quarter_turns, steps + 1),
   )

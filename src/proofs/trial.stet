@@ -5,8 +5,8 @@ proof fn mean_in_steps(spring: Spring) {
   require is_in_steps(spring)
 
   spec mean = spring.mean_diameter.units
-  claim flex_of(spring) >= 1
-  claim mean * mean * mean * spring.quarter_turns == 1_000_000 * flex_of(spring)
+  claim flex_in_steps_of(spring) >= 1
+  claim mean * mean * mean * spring.quarter_turns == 1_000_000 * flex_in_steps_of(spring)
 }
 
 // The rate misses its target by the distance from the flex to the target's flex, over the flex.
@@ -16,7 +16,7 @@ proof fn miss_by_flex(request: Request, spring: Spring) {
   claim rate_miss(request, spring).numerator == 4 * 10.power(18) * distance(request, spring)
   claim rate_miss(request, spring).denominator
     == 8 * 10.power(30) * request.shear_modulus.denominator * request.rate.denominator
-      * flex_of(spring)
+      * flex_in_steps_of(spring)
 
   mean_in_steps(spring)
   rate_by_flex(request, spring)
@@ -27,12 +27,12 @@ proof fn on_rate_by_flex(request: Request, spring: Spring) {
 
   claim is_on_rate(request, spring)
     == (distance(request, spring) * percent(request, 0)
-      <= request.tolerance.numerator * target_denominator(request) * flex_of(spring))
+      <= request.tolerance.numerator * target_denominator(request) * flex_in_steps_of(spring))
 
   miss_by_flex(request, spring)
   cancel(
     distance(request, spring) * percent(request, 0),
-    request.tolerance.numerator * target_denominator(request) * flex_of(spring),
+    request.tolerance.numerator * target_denominator(request) * flex_in_steps_of(spring),
     4 * 10.power(18) * request.rate.denominator,
   )
 }
@@ -40,10 +40,10 @@ proof fn on_rate_by_flex(request: Request, spring: Spring) {
 proof fn on_rate_between_limits(trial: Trial, spring: Spring) {
   require spring.wire_diameter == trial.wire,
     is_in_steps(spring),
-    flex_of(spring) <= i128.max_value()
+    flex_in_steps_of(spring) <= i128.max_value()
 
   claim is_on_rate(trial.request, spring)
-    == (trial.most_too_stiff < flex_of(spring) <= trial.most_on_rate)
+    == (trial.most_too_stiff < flex_in_steps_of(spring) <= trial.most_on_rate)
 
   request = trial.request
   target = target_numerator(request, trial.wire)
@@ -54,36 +54,36 @@ proof fn on_rate_between_limits(trial: Trial, spring: Spring) {
     trial.most_too_stiff,
     target * hundred - 1,
     scale * percent(request, 1),
-    flex_of(spring),
+    flex_in_steps_of(spring),
   )
   compare_with_quotient(
     trial.most_on_rate,
     target * hundred,
     scale * percent(request, -1),
-    flex_of(spring),
+    flex_in_steps_of(spring),
   )
-  either_way(target, scale, flex_of(spring), hundred, request.tolerance.numerator)
+  either_way(target, scale, flex_in_steps_of(spring), hundred, request.tolerance.numerator)
 }
 
 // Unlike `on_rate_between_limits`, this is for a flex of any size.
 proof fn on_rate_within_limits(trial: Trial, spring: Spring) {
   require trial.covers(spring), is_on_rate(trial.request, spring)
 
-  claim trial.most_too_stiff < flex_of(spring)
-  claim flex_of(spring) <= trial.most_on_rate or trial.most_on_rate == i128.max_value()
+  claim trial.most_too_stiff < flex_in_steps_of(spring)
+  claim flex_in_steps_of(spring) <= trial.most_on_rate or trial.most_on_rate == i128.max_value()
 
   request = trial.request
   target = target_numerator(request, trial.wire)
   scale = target_denominator(request)
   hundred = percent(request, 0)
-  if flex_of(spring) <= i128.max_value() { on_rate_between_limits(trial, spring) }
+  if flex_in_steps_of(spring) <= i128.max_value() { on_rate_between_limits(trial, spring) }
   on_rate_by_flex(request, spring)
-  either_way(target, scale, flex_of(spring), hundred, request.tolerance.numerator)
+  either_way(target, scale, flex_in_steps_of(spring), hundred, request.tolerance.numerator)
   at_most_quotient(
     trial.most_on_rate,
     target * hundred,
     scale * percent(request, -1),
-    flex_of(spring),
+    flex_in_steps_of(spring),
   )
 }
 
@@ -118,8 +118,8 @@ proof fn flex_by_steps(spring: Spring, steps: Int) {
 
   spec mean = spring.mean_diameter.units
   spec flex_at_steps = steps * steps * steps * spring.quarter_turns
-  claim if mean <= 100 * steps { flex_of(spring) <= flex_at_steps }
-  claim if mean >= 100 * steps { flex_of(spring) >= flex_at_steps }
+  claim if mean <= 100 * steps { flex_in_steps_of(spring) <= flex_at_steps }
+  claim if mean >= 100 * steps { flex_in_steps_of(spring) >= flex_at_steps }
 }
 
 proof fn either_way(target: Int, scale: Int, size: Int, hundred: Int, tolerance: Int) {
@@ -142,8 +142,8 @@ proof fn compare_with_quotient(times: Int, dividend: Int, divisor: Int, number: 
 }
 
 spec fn distance(request: Request, spring: Spring) -> Int {
-  excess =
-    target_numerator(request, spring.wire_diameter) - target_denominator(request) * flex_of(spring)
+  excess = target_numerator(request, spring.wire_diameter)
+    - target_denominator(request) * flex_in_steps_of(spring)
   max(excess, -excess)
 }
 
@@ -155,10 +155,10 @@ pub proof fn nearer_by_flex(request: Request, smaller: Spring, larger: Spring) {
   spec lead = average_excess(
     target_numerator(request, smaller.wire_diameter),
     target_denominator(request),
-    flex_of(smaller),
-    flex_of(larger),
+    flex_in_steps_of(smaller),
+    flex_in_steps_of(larger),
   )
-  claim 1 <= flex_of(smaller) < flex_of(larger)
+  claim 1 <= flex_in_steps_of(smaller) < flex_in_steps_of(larger)
   claim is_nearer(request, larger, smaller) == (lead > 0)
   claim is_nearer(request, smaller, larger) == (lead < 0)
 
@@ -168,8 +168,8 @@ pub proof fn nearer_by_flex(request: Request, smaller: Spring, larger: Spring) {
   nearer_by_average(
     target_numerator(request, smaller.wire_diameter),
     target_denominator(request),
-    flex_of(smaller),
-    flex_of(larger),
+    flex_in_steps_of(smaller),
+    flex_in_steps_of(larger),
   )
 }
 
@@ -177,7 +177,7 @@ proof fn flex_grows(smaller: Spring, larger: Spring) {
   require is_allowed_in_steps(smaller), is_alternative(larger, smaller)
   require smaller.mean_diameter < larger.mean_diameter
 
-  claim 1 <= flex_of(smaller) < flex_of(larger)
+  claim 1 <= flex_in_steps_of(smaller) < flex_in_steps_of(larger)
 
   cube_grows(smaller.mean_diameter.units, larger.mean_diameter.units, smaller.quarter_turns)
 }
@@ -191,7 +191,8 @@ proof fn nearer_by_distance(request: Request, spring: Spring, other: Spring) {
   require is_allowed_in_steps(spring), is_allowed_in_steps(other)
 
   claim is_nearer(request, spring, other)
-    == (distance(request, spring) * flex_of(other) < distance(request, other) * flex_of(spring))
+    == (distance(request, spring) * flex_in_steps_of(other)
+      < distance(request, other) * flex_in_steps_of(spring))
 
   miss_by_flex(request, spring)
   miss_by_flex(request, other)
@@ -200,8 +201,8 @@ proof fn nearer_by_distance(request: Request, spring: Spring, other: Spring) {
     rate_miss(request, other),
     distance(request, spring),
     distance(request, other),
-    flex_of(spring),
-    flex_of(other),
+    flex_in_steps_of(spring),
+    flex_in_steps_of(other),
     8 * 10.power(30) * request.shear_modulus.denominator * request.rate.denominator,
   )
 }
@@ -257,9 +258,9 @@ pub proof fn nearer_from_below(request: Request, a: Spring, b: Spring, c: Spring
     average_falls(
       target_numerator(request, c.wire_diameter),
       target_denominator(request),
-      flex_of(a),
-      flex_of(b),
-      flex_of(c),
+      flex_in_steps_of(a),
+      flex_in_steps_of(b),
+      flex_in_steps_of(c),
     )
   }
 }
@@ -299,7 +300,7 @@ proof fn tolerance_by_flex(request: Request, spring: Spring) {
   require is_allowed_in_steps(spring), is_on_rate(request, spring)
 
   spec used = distance(request, spring) * percent(request, 0)
-  spec limit = request.tolerance.numerator * target_denominator(request) * flex_of(spring)
+  spec limit = request.tolerance.numerator * target_denominator(request) * flex_in_steps_of(spring)
   claim 0 <= used <= limit and limit >= 1
   claim textbook.tolerance_left_units(request, spring) == textbook.units_left(fraction(used, limit))
 
@@ -310,7 +311,7 @@ proof fn tolerance_by_flex(request: Request, spring: Spring) {
   multiply_both_sides(
     rate_miss(request, spring).denominator,
     8 * 10.power(30) * request.shear_modulus.denominator * request.rate.denominator
-      * flex_of(spring),
+      * flex_in_steps_of(spring),
     request.rate.numerator * request.tolerance.numerator,
   )
   same_units_left(
@@ -458,7 +459,8 @@ proof fn share_by_flex(request: Request, spring: Spring) {
   stress_in_units(request, spring)
   multiply_equals(
     textbook.stress(request, spring).denominator,
-    request.shear_modulus.denominator * pi_numerator * flex_of(spring) * (mean - wire) * factor,
+    request.shear_modulus.denominator * pi_numerator * flex_in_steps_of(spring) * (mean - wire)
+      * factor,
     request.allowable_stress.numerator,
     request.allowable_stress.numerator,
     1,
@@ -485,7 +487,8 @@ proof fn stress_in_units(request: Request, spring: Spring) {
     == request.shear_modulus.numerator * wire * request.deflection.units * 20_000_000_000
       * curvature(wire, mean) * factor
   claim textbook.stress(request, spring).denominator
-    == request.shear_modulus.denominator * pi_numerator * flex_of(spring) * (mean - wire) * factor
+    == request.shear_modulus.denominator * pi_numerator * flex_in_steps_of(spring) * (mean - wire)
+      * factor
 
   rate = textbook.rate(request, spring)
   wahl = textbook.wahl_factor(fraction(mean * 1_000_000, 1_000_000 * wire))
@@ -502,7 +505,7 @@ proof fn stress_in_units(request: Request, spring: Spring) {
   )
   multiply_equals(
     rate.denominator,
-    8 * 10.power(30) * request.shear_modulus.denominator * flex_of(spring),
+    8 * 10.power(30) * request.shear_modulus.denominator * flex_in_steps_of(spring),
     wahl.denominator,
     4000 * 10.power(18) * wire * mean * (mean - wire),
     10.power(12) * pi_numerator * wire * wire * wire,
@@ -541,7 +544,7 @@ proof fn rate_by_flex(request: Request, spring: Spring) {
   claim textbook.rate(request, spring).numerator
     == 4 * 10.power(18) * request.shear_modulus.numerator * wire * wire * wire * wire
   claim textbook.rate(request, spring).denominator
-    == 8 * 10.power(30) * request.shear_modulus.denominator * flex_of(spring)
+    == 8 * 10.power(30) * request.shear_modulus.denominator * flex_in_steps_of(spring)
 }
 
 // The lemmas by fine flex are for a mean diameter that needn't be a whole number of steps.
@@ -550,14 +553,14 @@ proof fn rate_by_fine_flex(request: Request, spring: Spring) {
   claim textbook.rate(request, spring).numerator
     == 4 * 10.power(18) * request.shear_modulus.numerator * wire * wire * wire * wire
   claim textbook.rate(request, spring).denominator
-    == 8 * 10.power(24) * request.shear_modulus.denominator * fine_flex_of(spring)
+    == 8 * 10.power(24) * request.shear_modulus.denominator * flex_of(spring)
 }
 
 proof fn miss_by_fine_flex(request: Request, spring: Spring) {
   claim rate_miss(request, spring).numerator == 4 * 10.power(12) * fine_distance(request, spring)
   claim rate_miss(request, spring).denominator
     == 8 * 10.power(24) * request.shear_modulus.denominator * request.rate.denominator
-      * fine_flex_of(spring)
+      * flex_of(spring)
 
   rate_by_fine_flex(request, spring)
 }
@@ -565,12 +568,12 @@ proof fn miss_by_fine_flex(request: Request, spring: Spring) {
 proof fn on_rate_by_fine_flex(request: Request, spring: Spring) {
   claim is_on_rate(request, spring)
     == (fine_distance(request, spring) * percent(request, 0)
-      <= request.tolerance.numerator * target_denominator(request) * fine_flex_of(spring))
+      <= request.tolerance.numerator * target_denominator(request) * flex_of(spring))
 
   miss_by_fine_flex(request, spring)
   cancel(
     fine_distance(request, spring) * percent(request, 0),
-    request.tolerance.numerator * target_denominator(request) * fine_flex_of(spring),
+    request.tolerance.numerator * target_denominator(request) * flex_of(spring),
     4 * 10.power(12) * request.rate.denominator,
   )
 }
@@ -578,8 +581,8 @@ proof fn on_rate_by_fine_flex(request: Request, spring: Spring) {
 proof fn apart_by_fine_flex(request: Request, spring: Spring, other: Spring) {
   require other.wire_diameter == spring.wire_diameter
 
-  spec first = fine_flex_of(spring)
-  spec second = fine_flex_of(other)
+  spec first = flex_of(spring)
+  spec second = flex_of(other)
   spec gap = 1_000_000 * target_numerator(request, spring.wire_diameter) * (second - first).abs()
   spec limit = request.tolerance.numerator * target_denominator(request) * first * second
   claim textbook.are_rates_apart(request, spring, other) == (gap * 4 * percent(request, 0) > limit)
@@ -631,7 +634,7 @@ proof fn gap_by_parts(
 
 spec fn fine_distance(request: Request, spring: Spring) -> Int {
   excess = 1_000_000 * target_numerator(request, spring.wire_diameter)
-    - target_denominator(request) * fine_flex_of(spring)
+    - target_denominator(request) * flex_of(spring)
   max(excess, -excess)
 }
 
@@ -643,8 +646,7 @@ proof fn stress_in_fine_units(request: Request, spring: Spring) {
     == 2 * 10.power(16) * request.shear_modulus.numerator * wire * request.deflection.units
       * curvature(wire, mean) * factor
   claim textbook.stress(request, spring).denominator
-    == request.shear_modulus.denominator * pi_numerator * fine_flex_of(spring) * (mean - wire)
-      * factor
+    == request.shear_modulus.denominator * pi_numerator * flex_of(spring) * (mean - wire) * factor
 
   rate = textbook.rate(request, spring)
   wahl = textbook.wahl_factor(fraction(mean * 1_000_000, 1_000_000 * wire))
@@ -661,7 +663,7 @@ proof fn stress_in_fine_units(request: Request, spring: Spring) {
   )
   multiply_equals(
     rate.denominator,
-    8 * 10.power(24) * request.shear_modulus.denominator * fine_flex_of(spring),
+    8 * 10.power(24) * request.shear_modulus.denominator * flex_of(spring),
     wahl.denominator,
     4000 * 10.power(18) * wire * mean * (mean - wire),
     10.power(12) * pi_numerator * wire * wire * wire,
@@ -733,12 +735,12 @@ spec fn used_stress(request: Request, spring: Spring) -> Int {
 }
 
 spec fn stress_limit(request: Request, spring: Spring) -> Int {
-  stress_denominator(request) * flex_of(spring)
+  stress_denominator(request) * flex_in_steps_of(spring)
     * (spring.mean_diameter.units - spring.wire_diameter.units)
 }
 
 spec fn fine_stress_limit(request: Request, spring: Spring) -> Int {
-  stress_denominator(request) * fine_flex_of(spring)
+  stress_denominator(request) * flex_of(spring)
     * (spring.mean_diameter.units - spring.wire_diameter.units)
 }
 
@@ -757,14 +759,14 @@ spec fn is_quotient(times: Int, dividend: Int, divisor: Int) -> Bool {
     and (dividend < (times + 1) * divisor or times == i128.max_value())
 }
 
-spec fn flex_of(spring: Spring) -> Int {
+spec fn flex_in_steps_of(spring: Spring) -> Int {
   opaque
 
   steps = spring.mean_diameter.units / 100
   steps * steps * steps * spring.quarter_turns
 }
 
-spec fn fine_flex_of(spring: Spring) -> Int {
+spec fn flex_of(spring: Spring) -> Int {
   opaque
 
   mean = spring.mean_diameter.units
