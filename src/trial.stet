@@ -7,7 +7,8 @@
 // There are two kinds of check. The search's are quick, since they count the diameter in steps of
 // 0.0001 in, and their names end with `in_steps`. The others count it in millionths of an inch, so
 // they also take an order's spring, or one that's wound from off-size wire.
-part proofs/trial
+part proofs/trial/terms, proofs/trial/rate, proofs/trial/nearer, proofs/trial/stress
+part proofs/trial/arithmetic
 
 import big { Integer }
 import ./fraction { Fraction, fraction }
