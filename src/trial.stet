@@ -222,6 +222,12 @@ pub fn Trial.stress_left_in_steps(self, spring: Spring) -> Share? {
   Ratio { numerator: used, denominator: limit } = @stress_used_in_steps(spring)
   proof stress_by_flex(@request, spring)
   if used.compare(limit) >= 0 { return none }
+  proof same_units_left(
+    fraction(used_stress(@request, spring), stress_limit(@request, spring)),
+    used.value(),
+    limit.value(),
+    1_000_000,
+  )
   share_left(used, limit)
 }
 
@@ -229,8 +235,10 @@ pub fn Trial.stress_left_in_steps(self, spring: Spring) -> Share? {
 fn Trial.stress_used_in_steps(self, spring: Spring) -> Ratio {
   proved require @covers(spring)
 
-  claim result.holds(used_stress(@request, spring), stress_limit(@request, spring))
+  claim 1_000_000 * result.numerator.value() == used_stress(@request, spring)
+  claim 1_000_000 * result.denominator.value() == stress_limit(@request, spring)
 
+  proof mean_in_steps(spring)
   wire = i128(@wire.units)
   mean = i128(spring.mean_diameter.units)
   Ratio {
@@ -288,7 +296,7 @@ pub fn Trial.accepts(self, spring: Spring) -> Bool {
   if not @gives_rate(spring) { return false }
 
   Ratio { numerator: used, denominator: limit } = @stress_used(spring)
-  proof stress_by_fine_flex(@request, spring)
+  proof stress_by_flex(@request, spring)
   used.compare(limit) < 0
 }
 
@@ -299,7 +307,7 @@ pub fn Trial.is_overstressed_when_solid(self, spring: Spring) -> Bool {
 
   Ratio { numerator: used, denominator: limit } = @stress_used(spring)
   travel = spring.travel(@request.free_length)
-  proof solid_stress_by_fine_flex(@request, spring, travel.units)
+  proof solid_stress_by_flex(@request, spring, travel.units)
 
   // The travel has two more decimal places than the deflection.
   used.mul_int(travel.units).compare(limit.mul_int(100 * @request.deflection.units)) >= 0
@@ -309,7 +317,7 @@ pub fn Trial.is_overstressed_when_solid(self, spring: Spring) -> Bool {
 fn Trial.stress_used(self, spring: Spring) -> Ratio {
   proved require spring.wire_diameter == @wire
 
-  claim result.holds(1_000_000 * used_stress(@request, spring), fine_stress_limit(@request, spring))
+  claim result.holds(used_stress(@request, spring), stress_limit(@request, spring))
 
   wire = i128(@wire.units)
   mean = i128(spring.mean_diameter.units)

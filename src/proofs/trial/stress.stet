@@ -20,20 +20,46 @@ proof fn stress_from_parts(request: Request, spring: Spring, rate: Fraction, wah
     == rate.denominator * wahl.denominator * (10.power(12) * pi_numerator * wire * wire * wire)
 }
 
-spec fn fine_unreduced_factor(spring: Spring) -> Int {
+// The textbook's stress isn't reduced, so both of its parts have this factor. It's opaque to keep
+// the products below short, since the prover is slow and unsteady on long ones.
+spec fn unreduced_factor(spring: Spring) -> Int {
+  opaque
+
   wire = spring.wire_diameter.units
   32 * 10.power(57) * wire * wire * wire * wire * spring.mean_diameter.units
 }
 
-spec fn unreduced_factor(spring: Spring) -> Int {
-  wire = spring.wire_diameter.units
-  32 * 10.power(63) * wire * wire * wire * wire * spring.mean_diameter.units
-}
-
-proof fn stress_in_fine_units(request: Request, spring: Spring) {
+// In the numerator the factor comes from the rate, and in the denominator from Wahl's factor.
+proof fn factor_in_parts(request: Request, spring: Spring, rate: Fraction, wahl: Fraction) {
   spec wire = spring.wire_diameter.units
   spec mean = spring.mean_diameter.units
-  spec factor = 32 * 10.power(57) * wire * wire * wire * wire * mean
+
+  require rate.numerator
+    == 4 * 10.power(18) * request.shear_modulus.numerator * wire * wire * wire * wire
+  require wahl.denominator == 4000 * 10.power(18) * wire * mean * (mean - wire)
+
+  claim 8 * 10.power(39) * rate.numerator * mean
+    == request.shear_modulus.numerator * unreduced_factor(spring)
+  claim 8 * 10.power(36) * wahl.denominator * wire * wire * wire
+    == (mean - wire) * unreduced_factor(spring)
+
+  // Without these steps, the proof takes a long search.
+  multiply_both_sides(
+    wahl.denominator,
+    4000 * 10.power(18) * wire * mean * (mean - wire),
+    wire * wire * wire,
+  )
+  multiply_both_sides(
+    unreduced_factor(spring),
+    32 * 10.power(57) * wire * wire * wire * wire * mean,
+    mean - wire,
+  )
+}
+
+proof fn stress_in_units(request: Request, spring: Spring) {
+  spec wire = spring.wire_diameter.units
+  spec mean = spring.mean_diameter.units
+  spec factor = unreduced_factor(spring)
   claim textbook.stress(request, spring).numerator
     == 2 * 10.power(16) * request.shear_modulus.numerator * wire * request.deflection.units
       * curvature(wire, mean) * factor
@@ -45,57 +71,22 @@ proof fn stress_in_fine_units(request: Request, spring: Spring) {
   rate_by_fine_flex(request, spring)
   wahl_in_units(wire, mean)
   stress_from_parts(request, spring, rate, wahl)
+  factor_in_parts(request, spring, rate, wahl)
   multiply_equals(
-    rate.numerator,
-    4 * 10.power(18) * request.shear_modulus.numerator * wire * wire * wire * wire,
+    8 * 10.power(39) * rate.numerator * mean,
+    request.shear_modulus.numerator * factor,
     wahl.numerator,
     20 * 10.power(18) * wire * curvature(wire, mean),
-    8 * 10.power(36) * request.deflection.units * mean,
-    textbook.stress(request, spring).numerator,
+    request.deflection.units,
+    1000 * textbook.stress(request, spring).numerator,
   )
   multiply_equals(
     rate.denominator,
     8 * 10.power(24) * request.shear_modulus.denominator * flex_of(spring),
-    wahl.denominator,
-    4000 * 10.power(18) * wire * mean * (mean - wire),
-    10.power(12) * pi_numerator * wire * wire * wire,
-    textbook.stress(request, spring).denominator,
-  )
-}
-
-proof fn stress_in_units(request: Request, spring: Spring) {
-  require is_allowed_in_steps(spring)
-
-  spec wire = spring.wire_diameter.units
-  spec mean = spring.mean_diameter.units
-  spec factor = 32 * 10.power(63) * wire * wire * wire * wire * mean
-  claim textbook.stress(request, spring).numerator
-    == request.shear_modulus.numerator * wire * request.deflection.units * 20_000_000_000
-      * curvature(wire, mean) * factor
-  claim textbook.stress(request, spring).denominator
-    == request.shear_modulus.denominator * pi_numerator * flex_in_steps_of(spring) * (mean - wire)
-      * factor
-
-  rate = textbook.rate(request, spring)
-  wahl = textbook.wahl_factor(fraction(mean * 1_000_000, 1_000_000 * wire))
-  rate_by_flex(request, spring)
-  wahl_in_units(wire, mean)
-  stress_from_parts(request, spring, rate, wahl)
-  multiply_equals(
-    rate.numerator,
-    4 * 10.power(18) * request.shear_modulus.numerator * wire * wire * wire * wire,
-    wahl.numerator,
-    20 * 10.power(18) * wire * curvature(wire, mean),
-    8 * 10.power(36) * request.deflection.units * mean,
-    textbook.stress(request, spring).numerator,
-  )
-  multiply_equals(
-    rate.denominator,
-    8 * 10.power(30) * request.shear_modulus.denominator * flex_in_steps_of(spring),
-    wahl.denominator,
-    4000 * 10.power(18) * wire * mean * (mean - wire),
-    10.power(12) * pi_numerator * wire * wire * wire,
-    textbook.stress(request, spring).denominator,
+    8 * 10.power(36) * wahl.denominator * wire * wire * wire,
+    (mean - wire) * factor,
+    pi_numerator,
+    8 * 10.power(24) * textbook.stress(request, spring).denominator,
   )
 }
 
@@ -103,59 +94,21 @@ spec fn stress_share(request: Request, spring: Spring) -> Fraction {
   textbook.stress(request, spring).over(textbook.exact(request.allowable_stress))
 }
 
-proof fn share_by_fine_flex(request: Request, spring: Spring) {
-  require has_allowed_index(spring)
-
-  spec share = stress_share(request, spring)
-  spec factor = fine_unreduced_factor(spring)
-  claim factor >= 1
-  claim share.numerator == 1_000_000 * used_stress(request, spring) * factor
-  claim share.denominator == fine_stress_limit(request, spring) * factor
-
-  stress_in_fine_units(request, spring)
-}
-
 // The textbook's fraction isn't reduced, so both of its parts are the code's times one factor.
 proof fn share_by_flex(request: Request, spring: Spring) {
-  require is_allowed_in_steps(spring)
+  require has_allowed_index(spring)
 
-  spec wire = spring.wire_diameter.units
-  spec mean = spring.mean_diameter.units
   spec share = stress_share(request, spring)
   spec factor = unreduced_factor(spring)
   claim used_stress(request, spring) >= 0 and stress_limit(request, spring) >= 1 and factor >= 1
   claim share.numerator == used_stress(request, spring) * factor
   claim share.denominator == stress_limit(request, spring) * factor
 
-  mean_in_steps(spring)
   stress_in_units(request, spring)
-  multiply_equals(
-    textbook.stress(request, spring).denominator,
-    request.shear_modulus.denominator * pi_numerator * flex_in_steps_of(spring) * (mean - wire)
-      * factor,
-    request.allowable_stress.numerator,
-    request.allowable_stress.numerator,
-    1,
-    share.denominator,
-  )
-}
-
-proof fn stress_by_fine_flex(request: Request, spring: Spring) {
-  require has_allowed_index(spring)
-
-  claim is_below_allowable(request, spring)
-    == (1_000_000 * used_stress(request, spring) < fine_stress_limit(request, spring))
-
-  share_by_fine_flex(request, spring)
-  cancel(
-    fine_stress_limit(request, spring),
-    1_000_000 * used_stress(request, spring),
-    fine_unreduced_factor(spring),
-  )
 }
 
 proof fn stress_by_flex(request: Request, spring: Spring) {
-  require is_allowed_in_steps(spring)
+  require has_allowed_index(spring)
 
   spec used = used_stress(request, spring)
   spec limit = stress_limit(request, spring)
@@ -169,18 +122,18 @@ proof fn stress_by_flex(request: Request, spring: Spring) {
 }
 
 // The travel is in units of its eighth decimal place.
-proof fn solid_stress_by_fine_flex(request: Request, spring: Spring, travel: Int) {
+proof fn solid_stress_by_flex(request: Request, spring: Spring, travel: Int) {
   require has_allowed_index(spring)
   require travel
     == 100 * request.free_length.units
       - 25 * (spring.quarter_turns + 8) * spring.wire_diameter.units
 
-  spec used = 1_000_000 * used_stress(request, spring)
-  spec limit = fine_stress_limit(request, spring)
+  spec used = used_stress(request, spring)
+  spec limit = stress_limit(request, spring)
   spec deflection = 100 * request.deflection.units
   claim is_below_allowable_when_solid(request, spring) == (used * travel < limit * deflection)
 
-  share_by_fine_flex(request, spring)
+  share_by_flex(request, spring)
   solid_stress_by_share(request, spring, travel)
 }
 
@@ -226,9 +179,7 @@ spec fn spread(wire: Int, mean: Int) -> Int {
 }
 
 proof fn limit_by_mean(request: Request, spring: Spring) {
-  require is_allowed_in_steps(spring)
-
-  claim 1_000_000 * stress_limit(request, spring)
+  claim stress_limit(request, spring)
     == stress_denominator(request) * spring.quarter_turns
       * spread(spring.wire_diameter.units, spring.mean_diameter.units)
 }

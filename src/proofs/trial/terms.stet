@@ -15,12 +15,13 @@ spec fn flex_in_steps_of(spring: Spring) -> Int {
   steps * steps * steps * spring.quarter_turns
 }
 
+// The lemmas on the rate and the stress are for any mean diameter. This carries them over to the
+// search's quick checks.
 proof fn mean_in_steps(spring: Spring) {
   require is_in_steps(spring)
 
-  spec mean = spring.mean_diameter.units
   claim flex_in_steps_of(spring) >= 1
-  claim mean * mean * mean * spring.quarter_turns == 1_000_000 * flex_in_steps_of(spring)
+  claim flex_of(spring) == 1_000_000 * flex_in_steps_of(spring)
 }
 
 // The flex that gives exactly the target rate is this, divided by `target_denominator`.
@@ -68,16 +69,11 @@ spec fn curvature(wire: Int, mean: Int) -> Int {
 
 // The stress over the allowable stress is this, divided by `stress_limit`.
 spec fn used_stress(request: Request, spring: Spring) -> Int {
-  stress_numerator(request, spring.wire_diameter)
+  1_000_000 * stress_numerator(request, spring.wire_diameter)
     * curvature(spring.wire_diameter.units, spring.mean_diameter.units)
 }
 
 spec fn stress_limit(request: Request, spring: Spring) -> Int {
-  stress_denominator(request) * flex_in_steps_of(spring)
-    * (spring.mean_diameter.units - spring.wire_diameter.units)
-}
-
-spec fn fine_stress_limit(request: Request, spring: Spring) -> Int {
   stress_denominator(request) * flex_of(spring)
     * (spring.mean_diameter.units - spring.wire_diameter.units)
 }
