@@ -126,7 +126,7 @@ pub fn Trial.is_larger_nearer_in_steps(self, smaller: Spring, larger: Spring) ->
 
   less = flex_in_steps(smaller)
   more = flex_in_steps(larger)
-  proof nearer_by_flex(@request, smaller, larger)
+  proof nearer_in_steps(@request, smaller, larger)
   proof compare_with_quotient(
     @most_at_target,
     target_numerator(@request, @wire),
@@ -205,9 +205,18 @@ pub fn Trial.tolerance_left_in_steps(self, spring: Spring) -> Share {
 
   scaled_flex = times(@target_flex.denominator, flex_in_steps(spring))
   miss = @target_flex.numerator.sub(scaled_flex).abs()
-  tolerance = @request.tolerance
+  used = times(miss, 100 * @request.tolerance.denominator)
+  limit = scaled_flex.mul_int(@request.tolerance.numerator)
+  proof mean_in_steps(spring)
   proof tolerance_by_flex(@request, spring)
-  share_left(times(miss, 100 * tolerance.denominator), scaled_flex.mul_int(tolerance.numerator))
+  prove 1_000_000 * miss.value() == distance(@request, spring)
+  proof same_units_left(
+    fraction(used_tolerance(@request, spring), tolerance_limit(@request, spring)),
+    used.value(),
+    limit.value(),
+    1_000_000,
+  )
+  share_left(used, limit)
 }
 
 // Returns the share of the allowable stress that the spring leaves, or none if it isn't below it.
@@ -264,10 +273,10 @@ pub fn Trial.gives_rate(self, spring: Spring) -> Bool {
 
   claim result == is_on_rate(@request, spring)
 
-  proof on_rate_by_fine_flex(@request, spring)
+  proof on_rate_by_flex(@request, spring)
   scaled_flex = @target_flex.denominator.mul(flex(spring))
   miss = @target_flex.numerator.mul_int(1_000_000).sub(scaled_flex).abs()
-  prove miss.value() == fine_distance(@request, spring)
+  prove miss.value() == distance(@request, spring)
   tolerance = @request.tolerance
   times(miss, 100 * tolerance.denominator).compare(scaled_flex.mul_int(tolerance.numerator)) <= 0
 }
@@ -283,7 +292,7 @@ pub fn Trial.are_rates_apart(self, spring: Spring, other: Spring) -> Bool {
   gap = @target_flex.numerator.mul_int(1_000_000).mul(second.sub(first).abs())
   scale = @target_flex.denominator.mul(first).mul(second)
   tolerance = @request.tolerance
-  proof apart_by_fine_flex(@request, spring, other)
+  proof apart_by_flex(@request, spring, other)
   times(gap, 4 * 100 * tolerance.denominator).compare(scale.mul_int(tolerance.numerator)) > 0
 }
 

@@ -21,6 +21,20 @@ proof fn cube_grows(a: Int, b: Int, factor: Int) {
   claim a * a * a * factor < b * b * b * factor
 }
 
+proof fn still_below(scale: Int, limit: Int, more: Fraction, less: Fraction) {
+  require scale >= 0, more.denominator >= 1, less.denominator >= 1, less.is_at_most(more)
+  require scale * more.numerator < limit * more.denominator
+
+  claim scale * less.numerator < limit * less.denominator
+}
+
+proof fn still_at_most(scale: Int, limit: Int, more: Fraction, less: Fraction) {
+  require scale >= 0, more.denominator >= 1, less.denominator >= 1, less.is_at_most(more)
+  require scale * more.numerator <= limit * more.denominator
+
+  claim scale * less.numerator <= limit * less.denominator
+}
+
 proof fn compare_with_quotient(times: Int, dividend: Int, divisor: Int, number: Int) {
   require is_quotient(times, dividend, divisor), dividend >= 0, 0 <= number <= i128.max_value()
   claim (number <= times) == (number * divisor <= dividend)

@@ -7,17 +7,17 @@ spec fn average_excess(target: Int, scale: Int, less: Int, more: Int) -> Int {
 }
 
 // Of two different rates, the lower is nearer to the target just when their average is above it.
-pub proof fn nearer_by_flex(request: Request, smaller: Spring, larger: Spring) {
+proof fn nearer_by_flex(request: Request, smaller: Spring, larger: Spring) {
   require is_allowed_in_steps(smaller), is_alternative(larger, smaller)
   require smaller.mean_diameter < larger.mean_diameter
 
   spec lead = average_excess(
-    target_numerator(request, smaller.wire_diameter),
+    1_000_000 * target_numerator(request, smaller.wire_diameter),
     target_denominator(request),
-    flex_in_steps_of(smaller),
-    flex_in_steps_of(larger),
+    flex_of(smaller),
+    flex_of(larger),
   )
-  claim 1 <= flex_in_steps_of(smaller) < flex_in_steps_of(larger)
+  claim 1 <= flex_of(smaller) < flex_of(larger)
   claim is_nearer(request, larger, smaller) == (lead > 0)
   claim is_nearer(request, smaller, larger) == (lead < 0)
 
@@ -25,10 +25,10 @@ pub proof fn nearer_by_flex(request: Request, smaller: Spring, larger: Spring) {
   nearer_by_distance(request, smaller, larger)
   nearer_by_distance(request, larger, smaller)
   nearer_by_average(
-    target_numerator(request, smaller.wire_diameter),
+    1_000_000 * target_numerator(request, smaller.wire_diameter),
     target_denominator(request),
-    flex_in_steps_of(smaller),
-    flex_in_steps_of(larger),
+    flex_of(smaller),
+    flex_of(larger),
   )
 }
 
@@ -36,7 +36,7 @@ proof fn flex_grows(smaller: Spring, larger: Spring) {
   require is_allowed_in_steps(smaller), is_alternative(larger, smaller)
   require smaller.mean_diameter < larger.mean_diameter
 
-  claim 1 <= flex_in_steps_of(smaller) < flex_in_steps_of(larger)
+  claim 1 <= flex_of(smaller) < flex_of(larger)
 
   cube_grows(smaller.mean_diameter.units, larger.mean_diameter.units, smaller.quarter_turns)
 }
@@ -45,8 +45,7 @@ proof fn nearer_by_distance(request: Request, spring: Spring, other: Spring) {
   require is_allowed_in_steps(spring), is_allowed_in_steps(other)
 
   claim is_nearer(request, spring, other)
-    == (distance(request, spring) * flex_in_steps_of(other)
-      < distance(request, other) * flex_in_steps_of(spring))
+    == (distance(request, spring) * flex_of(other) < distance(request, other) * flex_of(spring))
 
   miss_by_flex(request, spring)
   miss_by_flex(request, other)
@@ -55,9 +54,9 @@ proof fn nearer_by_distance(request: Request, spring: Spring, other: Spring) {
     rate_miss(request, other),
     distance(request, spring),
     distance(request, other),
-    flex_in_steps_of(spring),
-    flex_in_steps_of(other),
-    8 * 10.power(30) * request.shear_modulus.denominator * request.rate.denominator,
+    flex_of(spring),
+    flex_of(other),
+    8 * 10.power(24) * request.shear_modulus.denominator * request.rate.denominator,
   )
 }
 
@@ -70,8 +69,8 @@ proof fn below_by_parts(
   b_under: Int,
   factor: Int,
 ) {
-  require a.numerator == 4 * 10.power(18) * a_over, a.denominator == factor * a_under
-  require b.numerator == 4 * 10.power(18) * b_over, b.denominator == factor * b_under
+  require a.numerator == 4 * 10.power(12) * a_over, a.denominator == factor * a_under
+  require b.numerator == 4 * 10.power(12) * b_over, b.denominator == factor * b_under
   require factor >= 1
 
   claim a.is_below(b) == (a_over * b_under < b_over * a_under)
@@ -86,13 +85,6 @@ proof fn nearer_by_average(target: Int, scale: Int, less: Int, more: Int) {
   claim (less_miss < more_miss) == (average_excess(target, scale, less, more) < 0)
 }
 
-proof fn same_side(target: Int, scale: Int, less: Int, more: Int) {
-  require scale >= 1, 1 <= less < more
-
-  claim if more * scale <= target { average_excess(target, scale, less, more) > 0 }
-  claim if less * scale > target { average_excess(target, scale, less, more) < 0 }
-}
-
 // A spring that's nearer than a smaller one is nearer than any that's smaller still.
 pub proof fn nearer_from_below(request: Request, a: Spring, b: Spring, c: Spring) {
   require is_allowed_in_steps(c), is_alternative(a, c), is_alternative(b, c)
@@ -105,11 +97,11 @@ pub proof fn nearer_from_below(request: Request, a: Spring, b: Spring, c: Spring
   if a != b {
     flex_grows(a, b)
     average_falls(
-      target_numerator(request, c.wire_diameter),
+      1_000_000 * target_numerator(request, c.wire_diameter),
       target_denominator(request),
-      flex_in_steps_of(a),
-      flex_in_steps_of(b),
-      flex_in_steps_of(c),
+      flex_of(a),
+      flex_of(b),
+      flex_of(c),
     )
   }
 }
@@ -123,7 +115,16 @@ pub proof fn no_nearer_above(request: Request, a: Spring, b: Spring, c: Spring) 
 
   nearer_by_flex(request, a, b)
   nearer_by_flex(request, a, c)
-  if b != c { flex_grows(b, c) }
+  if b != c {
+    flex_grows(b, c)
+    average_falls(
+      1_000_000 * target_numerator(request, a.wire_diameter),
+      target_denominator(request),
+      flex_of(b),
+      flex_of(c),
+      flex_of(a),
+    )
+  }
 }
 
 proof fn average_falls(target: Int, scale: Int, less: Int, more: Int, other: Int) {
@@ -143,4 +144,34 @@ pub proof fn nearer_is_on_rate(request: Request, spring: Spring, other: Spring) 
   on_rate_by_flex(request, spring)
   on_rate_by_flex(request, other)
   nearer_by_distance(request, other, spring)
+  still_at_most(
+    percent(request, 0),
+    request.tolerance.numerator * target_denominator(request),
+    fraction(distance(request, other), flex_of(other)),
+    fraction(distance(request, spring), flex_of(spring)),
+  )
+}
+
+// This is `nearer_by_flex` for the search, which counts the flex in steps.
+proof fn nearer_in_steps(request: Request, smaller: Spring, larger: Spring) {
+  require is_allowed_in_steps(smaller), is_alternative(larger, smaller)
+  require smaller.mean_diameter < larger.mean_diameter
+
+  spec less = flex_in_steps_of(smaller)
+  spec more = flex_in_steps_of(larger)
+  spec target = target_numerator(request, smaller.wire_diameter)
+  claim 1 <= less < more
+  claim is_nearer(request, larger, smaller)
+    == (average_excess(target, target_denominator(request), less, more) > 0)
+
+  mean_in_steps(smaller)
+  mean_in_steps(larger)
+  nearer_by_flex(request, smaller, larger)
+}
+
+proof fn same_side(target: Int, scale: Int, less: Int, more: Int) {
+  require scale >= 1, 1 <= less < more
+
+  claim if more * scale <= target { average_excess(target, scale, less, more) > 0 }
+  claim if less * scale > target { average_excess(target, scale, less, more) < 0 }
 }

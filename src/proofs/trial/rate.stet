@@ -1,8 +1,7 @@
 // Shows that the decisions on a spring's rate are those of the textbook's formula.
 part of trial
 
-// The lemmas by fine flex are for a mean diameter that needn't be a whole number of steps.
-proof fn rate_by_fine_flex(request: Request, spring: Spring) {
+proof fn rate_by_flex(request: Request, spring: Spring) {
   spec wire = spring.wire_diameter.units
   claim textbook.rate(request, spring).numerator
     == 4 * 10.power(18) * request.shear_modulus.numerator * wire * wire * wire * wire
@@ -10,93 +9,68 @@ proof fn rate_by_fine_flex(request: Request, spring: Spring) {
     == 8 * 10.power(24) * request.shear_modulus.denominator * flex_of(spring)
 }
 
-proof fn rate_by_flex(request: Request, spring: Spring) {
-  require is_in_steps(spring)
-
-  spec wire = spring.wire_diameter.units
-  claim textbook.rate(request, spring).numerator
-    == 4 * 10.power(18) * request.shear_modulus.numerator * wire * wire * wire * wire
-  claim textbook.rate(request, spring).denominator
-    == 8 * 10.power(30) * request.shear_modulus.denominator * flex_in_steps_of(spring)
-}
-
-proof fn miss_by_fine_flex(request: Request, spring: Spring) {
-  claim rate_miss(request, spring).numerator == 4 * 10.power(12) * fine_distance(request, spring)
+// The rate misses its target by the distance from the flex to the target's flex, over the flex.
+proof fn miss_by_flex(request: Request, spring: Spring) {
+  claim rate_miss(request, spring).numerator == 4 * 10.power(12) * distance(request, spring)
   claim rate_miss(request, spring).denominator
     == 8 * 10.power(24) * request.shear_modulus.denominator * request.rate.denominator
       * flex_of(spring)
 
-  rate_by_fine_flex(request, spring)
-}
-
-// The rate misses its target by the distance from the flex to the target's flex, over the flex.
-proof fn miss_by_flex(request: Request, spring: Spring) {
-  require is_in_steps(spring)
-
-  claim rate_miss(request, spring).numerator == 4 * 10.power(18) * distance(request, spring)
-  claim rate_miss(request, spring).denominator
-    == 8 * 10.power(30) * request.shear_modulus.denominator * request.rate.denominator
-      * flex_in_steps_of(spring)
-
-  mean_in_steps(spring)
   rate_by_flex(request, spring)
 }
 
-proof fn on_rate_by_fine_flex(request: Request, spring: Spring) {
-  claim is_on_rate(request, spring)
-    == (fine_distance(request, spring) * percent(request, 0)
-      <= request.tolerance.numerator * target_denominator(request) * flex_of(spring))
+spec fn tolerance_share(request: Request, spring: Spring) -> Fraction {
+  rate_miss(request, spring).over(textbook.allowed_miss(request))
+}
 
-  miss_by_fine_flex(request, spring)
-  cancel(
-    fine_distance(request, spring) * percent(request, 0),
-    request.tolerance.numerator * target_denominator(request) * flex_of(spring),
-    4 * 10.power(12) * request.rate.denominator,
+// The textbook's fraction isn't reduced, so both of its parts are the code's times one factor.
+proof fn tolerance_share_by_flex(request: Request, spring: Spring) {
+  spec share = tolerance_share(request, spring)
+  spec factor = 4 * 10.power(12) * request.rate.denominator
+  claim share.numerator == used_tolerance(request, spring) * factor
+  claim share.denominator == tolerance_limit(request, spring) * factor
+
+  miss_by_flex(request, spring)
+
+  // Without this step, the proof takes a long search.
+  multiply_both_sides(
+    rate_miss(request, spring).denominator,
+    8 * 10.power(24) * request.shear_modulus.denominator * request.rate.denominator
+      * flex_of(spring),
+    request.rate.numerator * request.tolerance.numerator,
   )
 }
 
 proof fn on_rate_by_flex(request: Request, spring: Spring) {
-  require is_in_steps(spring)
+  spec used = used_tolerance(request, spring)
+  spec limit = tolerance_limit(request, spring)
+  claim is_on_rate(request, spring) == (used <= limit)
 
-  claim is_on_rate(request, spring)
-    == (distance(request, spring) * percent(request, 0)
-      <= request.tolerance.numerator * target_denominator(request) * flex_in_steps_of(spring))
-
-  miss_by_flex(request, spring)
-  cancel(
-    distance(request, spring) * percent(request, 0),
-    request.tolerance.numerator * target_denominator(request) * flex_in_steps_of(spring),
-    4 * 10.power(18) * request.rate.denominator,
-  )
+  share = tolerance_share(request, spring)
+  prove is_on_rate(request, spring) == (share.numerator <= share.denominator)
+  tolerance_share_by_flex(request, spring)
+  cancel(used, limit, 4 * 10.power(12) * request.rate.denominator)
 }
 
 proof fn tolerance_by_flex(request: Request, spring: Spring) {
   require is_allowed_in_steps(spring), is_on_rate(request, spring)
 
-  spec used = distance(request, spring) * percent(request, 0)
-  spec limit = request.tolerance.numerator * target_denominator(request) * flex_in_steps_of(spring)
+  spec used = used_tolerance(request, spring)
+  spec limit = tolerance_limit(request, spring)
   claim 0 <= used <= limit and limit >= 1
   claim textbook.tolerance_left_units(request, spring) == textbook.units_left(fraction(used, limit))
 
-  miss_by_flex(request, spring)
+  tolerance_share_by_flex(request, spring)
   on_rate_by_flex(request, spring)
-
-  // Without this step, the proof takes a long search.
-  multiply_both_sides(
-    rate_miss(request, spring).denominator,
-    8 * 10.power(30) * request.shear_modulus.denominator * request.rate.denominator
-      * flex_in_steps_of(spring),
-    request.rate.numerator * request.tolerance.numerator,
-  )
   same_units_left(
-    rate_miss(request, spring).over(textbook.allowed_miss(request)),
+    tolerance_share(request, spring),
     used,
     limit,
-    4 * 10.power(18) * request.rate.denominator,
+    4 * 10.power(12) * request.rate.denominator,
   )
 }
 
-proof fn apart_by_fine_flex(request: Request, spring: Spring, other: Spring) {
+proof fn apart_by_flex(request: Request, spring: Spring, other: Spring) {
   require other.wire_diameter == spring.wire_diameter
 
   spec first = flex_of(spring)
@@ -112,8 +86,8 @@ proof fn apart_by_fine_flex(request: Request, spring: Spring, other: Spring) {
     request.rate.numerator * request.tolerance.numerator,
     request.rate.denominator * 4 * percent(request, 0),
   )
-  rate_by_fine_flex(request, spring)
-  rate_by_fine_flex(request, other)
+  rate_by_flex(request, spring)
+  rate_by_flex(request, other)
   prove textbook.allowed_miss(request).over(fraction(4, 1)) == quarter
   gap_by_parts(
     textbook.rate(request, spring),
@@ -150,6 +124,39 @@ proof fn gap_by_parts(
   cancel(gap.numerator * limit.denominator, limit.numerator * gap.denominator, factor)
 }
 
+// The lemmas from here on are for the search, which compares a flex in steps with a trial's limits.
+
+proof fn on_rate_in_steps(request: Request, spring: Spring) {
+  require is_in_steps(spring)
+
+  spec target = target_numerator(request, spring.wire_diameter)
+  spec scale = target_denominator(request)
+  spec size = flex_in_steps_of(spring)
+  claim is_on_rate(request, spring)
+    == (size * (scale * percent(request, -1))
+      <= target * percent(request, 0)
+      <= size * (scale * percent(request, 1)))
+
+  mean_in_steps(spring)
+  on_rate_by_flex(request, spring)
+  either_way(
+    1_000_000 * target,
+    scale,
+    flex_of(spring),
+    percent(request, 0),
+    request.tolerance.numerator,
+  )
+}
+
+proof fn either_way(target: Int, scale: Int, size: Int, hundred: Int, tolerance: Int) {
+  require hundred >= 1
+
+  claim (max(target - scale * size, scale * size - target) * hundred <= tolerance * scale * size)
+    == (size * (scale * (hundred - tolerance))
+      <= target * hundred
+      <= size * (scale * (hundred + tolerance)))
+}
+
 proof fn on_rate_between_limits(trial: Trial, spring: Spring) {
   require spring.wire_diameter == trial.wire,
     is_in_steps(spring),
@@ -162,7 +169,7 @@ proof fn on_rate_between_limits(trial: Trial, spring: Spring) {
   target = target_numerator(request, trial.wire)
   scale = target_denominator(request)
   hundred = percent(request, 0)
-  on_rate_by_flex(request, spring)
+  on_rate_in_steps(request, spring)
   compare_with_quotient(
     trial.most_too_stiff,
     target * hundred - 1,
@@ -175,7 +182,6 @@ proof fn on_rate_between_limits(trial: Trial, spring: Spring) {
     scale * percent(request, -1),
     flex_in_steps_of(spring),
   )
-  either_way(target, scale, flex_in_steps_of(spring), hundred, request.tolerance.numerator)
 }
 
 // Unlike `on_rate_between_limits`, this is for a flex of any size.
@@ -190,23 +196,13 @@ proof fn on_rate_within_limits(trial: Trial, spring: Spring) {
   scale = target_denominator(request)
   hundred = percent(request, 0)
   if flex_in_steps_of(spring) <= i128.max_value() { on_rate_between_limits(trial, spring) }
-  on_rate_by_flex(request, spring)
-  either_way(target, scale, flex_in_steps_of(spring), hundred, request.tolerance.numerator)
+  on_rate_in_steps(request, spring)
   at_most_quotient(
     trial.most_on_rate,
     target * hundred,
     scale * percent(request, -1),
     flex_in_steps_of(spring),
   )
-}
-
-proof fn either_way(target: Int, scale: Int, size: Int, hundred: Int, tolerance: Int) {
-  require hundred >= 1
-
-  claim (max(target - scale * size, scale * size - target) * hundred <= tolerance * scale * size)
-    == (size * (scale * (hundred - tolerance))
-      <= target * hundred
-      <= size * (scale * (hundred + tolerance)))
 }
 
 proof fn enough_turns(trial: Trial, spring: Spring, steps: Int) {

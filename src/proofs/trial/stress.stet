@@ -68,7 +68,7 @@ proof fn stress_in_units(request: Request, spring: Spring) {
 
   rate = textbook.rate(request, spring)
   wahl = textbook.wahl_factor(fraction(mean * 1_000_000, 1_000_000 * wire))
-  rate_by_fine_flex(request, spring)
+  rate_by_flex(request, spring)
   wahl_in_units(wire, mean)
   stress_from_parts(request, spring, rate, wahl)
   factor_in_parts(request, spring, rate, wahl)
@@ -95,7 +95,7 @@ spec fn stress_share(request: Request, spring: Spring) -> Fraction {
 }
 
 // The textbook's fraction isn't reduced, so both of its parts are the code's times one factor.
-proof fn share_by_flex(request: Request, spring: Spring) {
+proof fn stress_share_by_flex(request: Request, spring: Spring) {
   require has_allowed_index(spring)
 
   spec share = stress_share(request, spring)
@@ -116,7 +116,7 @@ proof fn stress_by_flex(request: Request, spring: Spring) {
   claim is_below_allowable(request, spring) == (used < limit)
   claim textbook.stress_left_units(request, spring) == textbook.units_left(fraction(used, limit))
 
-  share_by_flex(request, spring)
+  stress_share_by_flex(request, spring)
   cancel(limit, used, unreduced_factor(spring))
   same_units_left(stress_share(request, spring), used, limit, unreduced_factor(spring))
 }
@@ -133,7 +133,7 @@ proof fn solid_stress_by_flex(request: Request, spring: Spring, travel: Int) {
   spec deflection = 100 * request.deflection.units
   claim is_below_allowable_when_solid(request, spring) == (used * travel < limit * deflection)
 
-  share_by_flex(request, spring)
+  stress_share_by_flex(request, spring)
   solid_stress_by_share(request, spring, travel)
 }
 
@@ -212,11 +212,4 @@ proof fn factor_falls(wire: Int, mean: Int, wider: Int) {
       - curvature(wire, wider) * (mean * (mean - wire))
     == (wider - mean) * wire * slope
   claim (wider - mean) * wire * slope >= 0
-}
-
-proof fn still_below(scale: Int, limit: Int, more: Fraction, less: Fraction) {
-  require scale >= 0, more.denominator >= 1, less.denominator >= 1, less.is_at_most(more)
-  require scale * more.numerator < limit * more.denominator
-
-  claim scale * less.numerator < limit * less.denominator
 }

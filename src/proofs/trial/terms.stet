@@ -24,7 +24,7 @@ proof fn mean_in_steps(spring: Spring) {
   claim flex_of(spring) == 1_000_000 * flex_in_steps_of(spring)
 }
 
-// The flex that gives exactly the target rate is this, divided by `target_denominator`.
+// The flex in steps that gives exactly the target rate is this, divided by `target_denominator`.
 spec fn target_numerator(request: Request, wire: Length) -> Int {
   request.rate.denominator * request.shear_modulus.numerator * wire.units * wire.units * wire.units
     * wire.units
@@ -39,16 +39,20 @@ spec fn percent(request: Request, tolerances: Int) -> Int {
   100 * request.tolerance.denominator + tolerances * request.tolerance.numerator
 }
 
+// How far the spring's flex is from the target's, times `target_denominator`.
 spec fn distance(request: Request, spring: Spring) -> Int {
-  excess = target_numerator(request, spring.wire_diameter)
-    - target_denominator(request) * flex_in_steps_of(spring)
-  max(excess, -excess)
-}
-
-spec fn fine_distance(request: Request, spring: Spring) -> Int {
   excess = 1_000_000 * target_numerator(request, spring.wire_diameter)
     - target_denominator(request) * flex_of(spring)
   max(excess, -excess)
+}
+
+// The rate's miss over the tolerance is this, divided by `tolerance_limit`.
+spec fn used_tolerance(request: Request, spring: Spring) -> Int {
+  distance(request, spring) * percent(request, 0)
+}
+
+spec fn tolerance_limit(request: Request, spring: Spring) -> Int {
+  request.tolerance.numerator * target_denominator(request) * flex_of(spring)
 }
 
 spec fn stress_numerator(request: Request, wire: Length) -> Int {
