@@ -2,7 +2,7 @@
 // outside diameter gives a different spring from the design, and that one has to pass too.
 import ./request { Request }
 import ./spring { Spring, max_index, min_index }
-import ./textbook { clears, has_allowed_index, is_below_allowable, is_on_rate }
+import ./textbook { clears, has_allowed_index, is_below_allowable, is_on_rate, outside_units }
 import ./trial { Trial }
 import ./units { Inches }
 import ./width { clears_bore_and_rod }
@@ -18,16 +18,30 @@ pub fn spring_to_order(request: Request, designed: Spring) -> Spring {
   claim if keeps_rules(request, designed) { keeps_rules(request, result) }
 
   nearest = to_nearest_thousandth(designed)
+  proof judged_by_outside(request, designed, nearest)
   if passes(request, nearest) { return nearest }
 
   is_wider = nearest.mean_diameter > designed.mean_diameter
   other = rounded(designed, if is_wider { :floor } else { :ceiling })
+  proof judged_by_outside(request, designed, other)
   if passes(request, other) { other } else { designed }
 }
 
 pub fn to_nearest_thousandth(spring: Spring) -> Spring { rounded(spring, :half_up) }
 
 fn rounded(spring: Spring, rounding: Round) -> Spring {
+  // These claims keep the proof of `spring_to_order` quick and steady.
+  claim result == Spring { ..spring, mean_diameter: result.mean_diameter }
+  spec given = outside_units(spring)
+  claim if given > 0 {
+    match rounding {
+      :half_up => outside_units(result) == (given + 500) / 1000 * 1000
+      :floor => outside_units(result) == given / 1000 * 1000
+      :ceiling => outside_units(result) == (given + 999) / 1000 * 1000
+      else => true
+    }
+  }
+
   outside = spring.outside_diameter().round(3, rounding) else panic("a spring isn't that wide")
   Spring { ..spring, mean_diameter: outside - spring.wire_diameter }
 }
@@ -76,4 +90,11 @@ spec fn keeps_rules_at(request: Request, designed: Spring, outside: Int) -> Bool
   mean = outside - designed.wire_diameter.units
   0 < mean <= 12 * designed.wire_diameter.units
     and keeps_rules(request, Spring { ..designed, mean_diameter: Inches.units(mean) })
+}
+
+// A spring with the design's wire and coils is known by its outside diameter.
+proof fn judged_by_outside(request: Request, designed: Spring, other: Spring) {
+  require other == Spring { ..designed, mean_diameter: other.mean_diameter }
+
+  claim keeps_rules_at(request, designed, outside_units(other)) == keeps_rules(request, other)
 }

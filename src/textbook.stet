@@ -108,7 +108,7 @@ pub spec fn is_wound_off_size(delivered: Spring, spring: Spring) -> Bool {
     and (delivered.wire_diameter.units - spring.wire_diameter.units) is -1000 | 1000
 }
 
-spec fn outside_units(spring: Spring) -> Int {
+pub spec fn outside_units(spring: Spring) -> Int {
   spring.mean_diameter.units + spring.wire_diameter.units
 }
 
