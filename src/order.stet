@@ -18,12 +18,10 @@ pub fn spring_to_order(request: Request, designed: Spring) -> Spring {
   claim if keeps_rules(request, designed) { keeps_rules(request, result) }
 
   nearest = to_nearest_thousandth(designed)
-  proof judged_by_outside(request, designed, nearest)
   if passes(request, nearest) { return nearest }
 
   is_wider = nearest.mean_diameter > designed.mean_diameter
   other = rounded(designed, if is_wider { :floor } else { :ceiling })
-  proof judged_by_outside(request, designed, other)
   if passes(request, other) { other } else { designed }
 }
 
@@ -90,11 +88,4 @@ spec fn keeps_rules_at(request: Request, designed: Spring, outside: Int) -> Bool
   mean = outside - designed.wire_diameter.units
   0 < mean <= 12 * designed.wire_diameter.units
     and keeps_rules(request, Spring { ..designed, mean_diameter: Inches.units(mean) })
-}
-
-// A spring with the design's wire and coils is known by its outside diameter.
-proof fn judged_by_outside(request: Request, designed: Spring, other: Spring) {
-  require other == Spring { ..designed, mean_diameter: other.mean_diameter }
-
-  claim keeps_rules_at(request, designed, outside_units(other)) == keeps_rules(request, other)
 }

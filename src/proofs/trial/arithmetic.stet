@@ -40,11 +40,6 @@ proof fn compare_with_quotient(times: Int, dividend: Int, divisor: Int, number: 
   claim (number <= times) == (number * divisor <= dividend)
 }
 
-proof fn at_most_quotient(times: Int, dividend: Int, divisor: Int, number: Int) {
-  require is_quotient(times, dividend, divisor), dividend >= 0, number * divisor <= dividend
-  claim number <= times or times == i128.max_value()
-}
-
 proof fn same_units_left(share: Fraction, used: Int, limit: Int, factor: Int) {
   require share.numerator == used * factor, share.denominator == limit * factor
   require limit >= 1, factor >= 1

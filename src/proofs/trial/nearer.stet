@@ -164,7 +164,10 @@ proof fn nearer_in_steps(request: Request, smaller: Spring, larger: Spring) {
   claim is_nearer(request, larger, smaller)
     == (average_excess(target, target_denominator(request), less, more) > 0)
 
+  // The flexes and the target are all a million times smaller in steps, which keeps the sign.
   mean_in_steps(smaller)
+
+  // The same goes for the larger spring.
   mean_in_steps(larger)
   nearer_by_flex(request, smaller, larger)
 }

@@ -49,7 +49,6 @@ proof fn on_rate_by_flex(request: Request, spring: Spring) {
   share = tolerance_share(request, spring)
   prove is_on_rate(request, spring) == (share.numerator <= share.denominator)
   tolerance_share_by_flex(request, spring)
-  cancel(used, limit, 4 * 10.power(12) * request.rate.denominator)
 }
 
 proof fn tolerance_by_flex(request: Request, spring: Spring) {
@@ -137,6 +136,7 @@ proof fn on_rate_in_steps(request: Request, spring: Spring) {
       <= target * percent(request, 0)
       <= size * (scale * percent(request, 1)))
 
+  // The flex and the target are both a million times smaller in steps.
   mean_in_steps(spring)
   on_rate_by_flex(request, spring)
   either_way(
@@ -191,18 +191,8 @@ proof fn on_rate_within_limits(trial: Trial, spring: Spring) {
   claim trial.most_too_stiff < flex_in_steps_of(spring)
   claim flex_in_steps_of(spring) <= trial.most_on_rate or trial.most_on_rate == i128.max_value()
 
-  request = trial.request
-  target = target_numerator(request, trial.wire)
-  scale = target_denominator(request)
-  hundred = percent(request, 0)
   if flex_in_steps_of(spring) <= i128.max_value() { on_rate_between_limits(trial, spring) }
-  on_rate_in_steps(request, spring)
-  at_most_quotient(
-    trial.most_on_rate,
-    target * hundred,
-    scale * percent(request, -1),
-    flex_in_steps_of(spring),
-  )
+  on_rate_in_steps(trial.request, spring)
 }
 
 proof fn enough_turns(trial: Trial, spring: Spring, steps: Int) {

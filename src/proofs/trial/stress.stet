@@ -117,7 +117,6 @@ proof fn stress_by_flex(request: Request, spring: Spring) {
   claim textbook.stress_left_units(request, spring) == textbook.units_left(fraction(used, limit))
 
   stress_share_by_flex(request, spring)
-  cancel(limit, used, unreduced_factor(spring))
   same_units_left(stress_share(request, spring), used, limit, unreduced_factor(spring))
 }
 
