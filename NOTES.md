@@ -36,13 +36,13 @@ table and on an order.
 - A length has at most six decimal places and is at most 1,000,000 in. It's above 0, though a
   clearance may be 0. The other numbers are from 1e-15 to 1e15. Anything else is bad input.
 - So is a deflection that isn't less than the free length, a rod that isn't less than the bore, or a
-  clearance with neither a bore nor a rod. A clearance that leaves no room isn't bad input: no design
-  passes.
+  clearance with neither a bore nor a rod. A clearance that leaves no room isn't bad input: no
+  design passes.
 - A rate that's exactly on the tolerance passes. For this the numbers are taken exactly as they were
   written, though one with more than 15 significant digits may be rounded after the 15th.
 
 ### The wire table
-- A repeated size counts once, and blank rows are ignored.
+- A repeated size counts once. Blank rows are ignored, and so is what other columns say.
 - One bad size refuses the whole table. So does a second column named diameter, a row with more or
   fewer cells than the header, or anything else that isn't CSV, such as an inch mark in an unquoted
   cell.
@@ -50,8 +50,8 @@ table and on an order.
   with a single ditto mark, is refused for that reason instead.
 
 ### The answers
-- The table's stresses are rounded down to a whole psi.
-- The smallest bore that works is a multiple of 0.001 in, and a default clearance is 5% of that bore.
+- The table's lengths are printed exactly, and its stresses are rounded down to a whole psi.
+- The smallest bore that works is a multiple of 0.001 in, and a default clearance is 5% of it.
 - An ordered spring's mean diameter is the order's outside diameter less the wire, which needn't be
   a multiple of 0.0001 in.
 - The note on an order's rate compares the exact rates, and not their printed digits. So with a very
